@@ -1,0 +1,2 @@
+# Carrom Club Night Caller
+Calls a round robin's matches to free boards as results arrive.

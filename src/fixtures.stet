@@ -1,0 +1,102 @@
+// Reads the night's fixture list.
+import unicode
+
+// A player's name, as the fixture list first spells it.
+pub type Player = Text
+
+// One player, or a doubles pair in alphabetical order.
+pub type Side = List<Player>
+
+pub table Kind | title: Str {
+  singles      | "Singles"
+  doubles      | "Doubles"
+}
+
+pub data Fixture { home: Side, away: Side }
+
+pub fn Fixture.kind(self) -> Kind {
+  if @home.size == 1 { :singles } else { :doubles }
+}
+
+pub fn Fixture.has(self, player: Player) -> Bool { @home.has(player) or @away.has(player) }
+
+// Writes the fixture as a line of a fixture list.
+pub fn Fixture.title(self) -> Text { "{side_name(@home)} vs {side_name(@away)}" }
+pub fn side_name(side: Side) -> Text { side.join(" & ") }
+
+// Finds players by name, whatever its case or spacing.
+pub type Roster { by_key: Map<Text, Player> }
+
+pub fn Roster.find(self, name: Str) -> Player? { copy try @by_key.get(key(name)) }
+
+fn Roster.enroll(edit self, name: Str) -> Player {
+  if key(name).is_empty() { fail Problem.blank_name }
+  if name.contains(",") or name.contains(":") or name.char_list().any(c => c.is_unsafe_to_print()) {
+    fail Problem.bad_name
+  }
+
+  copy @by_key.get_or_insert(key(name), single_spaced(name))
+}
+
+fn single_spaced(text: Str) -> Text { unicode.words(text).join(" ") }
+fn key(name: Str) -> Text { unicode.name_key(single_spaced(name)) }
+
+pub table Problem | message: Str {
+  not_a_fixture   | "expected a fixture, such as Asha vs Ben"
+  blank_name      | "a name is missing"
+  bad_name        | "a name can't have a comma, a colon or a control character"
+  uneven_sides    | "a fixture has one player on each side, or two on each"
+  repeated_player | "a player can only be in a fixture once"
+  too_few_sides   | "a round robin needs at least two sides"
+}
+
+pub data BadLine { number: Int, problem: Problem }
+pub data FixtureList { roster: Roster, fixtures: List<Fixture> }
+
+pub fn parse(text: Str) -> FixtureList {
+  var list = FixtureList { roster: Roster { by_key: Map() }, fixtures: [] }
+  for index, line in text.trim_prefix("\u{feff}").lines() {
+    (content, _comment) = line.cut('#')
+    list.add_line(single_spaced(content)) catch problem {
+      fail BadLine { number: index + 1, problem }
+    }
+  }
+
+  list
+}
+
+fn FixtureList.add_line(edit self, line: Str) {
+  if line.is_empty() { return }
+  (label, rest) = line.cut(':')
+  if rest is some(entrants) and label.trim().equals_no_case_ascii("round robin") {
+    return @add_round_robin(entrants)
+  }
+
+  sides = line.split_text(" vs ").list()
+  [home, away] = sides else fail Problem.not_a_fixture
+  @fixtures.push(pair_up(@read_side(home), @read_side(away)))
+}
+
+fn FixtureList.add_round_robin(edit self, entrants: Str) {
+  var sides = List<Side>()
+  for entrant in entrants.split(',') { sides.push(@read_side(entrant)) }
+  if sides.size < 2 { fail Problem.too_few_sides }
+
+  for index, home in sides {
+    for away in sides[index + 1..] { @fixtures.push(pair_up(home, away)) }
+  }
+}
+
+fn FixtureList.read_side(edit self, text: Str) -> Side {
+  // A fixture that's carried over has to read back from its title.
+  if unicode.words(text).has("vs") { fail Problem.not_a_fixture }
+  var side = List<Player>()
+  for name in text.split('&') { side.push(@roster.enroll(name)) }
+  side.sorted_by(player => key(player))
+}
+
+fn pair_up(home: Side, away: Side) -> Fixture {
+  if home.size != away.size or home.size > 2 { fail Problem.uneven_sides }
+  if Set.of(home + away).size != home.size + away.size { fail Problem.repeated_player }
+  Fixture { home, away }
+}

@@ -1,0 +1,49 @@
+fn titles(text: Str) -> List<Text> { parse(text).fixtures.map(fixture => fixture.title()) }
+
+fn mistake_in(text: Str) -> BadLine? {
+  _ = parse(text) catch e { return e }
+  none
+}
+
+test "a list has singles, doubles, comments and blank lines" {
+  text = "\u{feff}# Week 1\r\nAsha vs Ben  # replay\r\n\r\nDev&Asha\tvs  Ben & Ravi V\n"
+  expect titles(text) == ["Asha vs Ben", "Asha & Dev vs Ben & Ravi V"]
+  expect parse(text).fixtures.map(fixture => fixture.kind()) == [:singles, :doubles]
+}
+
+test "a round robin pairs each side with every other" {
+  expect titles("Round robin: A, B, C") == ["A vs B", "A vs C", "B vs C"]
+  expect titles("round robin: A & B, C & D") == ["A & B vs C & D"]
+}
+
+test "a name is one player, however it's typed" {
+  text = "Zoë Li vs Ben\nBEN vs zoe\u{308}   li"
+  expect titles(text) == ["Zoë Li vs Ben", "Ben vs Zoë Li"]
+  expect parse(text).roster.find(" ZOË  LI") == "Zoë Li"
+  expect parse(text).roster.find("Zoë") is none
+}
+
+test "a mistake is reported with its line" {
+  (line, problem) = each(
+    ("Asha", Problem.not_a_fixture),
+    ("A vs B vs C", Problem.not_a_fixture),
+    ("round robin: A vs B, C", Problem.not_a_fixture),
+    ("A & vs B & C", Problem.blank_name),
+    ("round robin: A, B,", Problem.blank_name),
+    ("A, B vs C, D", Problem.bad_name),
+    ("A\u{1b}[2J vs B", Problem.bad_name),
+    ("A & B vs C", Problem.uneven_sides),
+    ("A & B & C vs D & E & F", Problem.uneven_sides),
+    ("A vs a", Problem.repeated_player),
+    ("A & A vs B & C", Problem.repeated_player),
+    ("round robin: A, B, A", Problem.repeated_player),
+    ("round robin: A", Problem.too_few_sides),
+  )
+  expect mistake_in("X vs Y\n{line}") == BadLine { number: 2, problem }
+}
+
+test "the fixtures of any list read back from their titles" (first: Text, second: Text) {
+  text = each("{first} vs {second}", "round robin: {first} & X, Y & {second}")
+  written = titles(text) catch _ { return }
+  expect titles(written.join("\n")) == written
+}
