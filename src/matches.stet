@@ -1,0 +1,156 @@
+// One match, from its call to its outcome.
+import ./fixtures { Fixture, Kind, Player, Side }
+
+pub type Board = Int where it >= 1
+
+// A night lasts at most a day, since its end is given as a time of day.
+pub type Rest = Duration where 0s <= it <= 24h, "has to be from 0s to 24h"
+pub type Allowance = Duration where 0s < it <= 24h, "has to be more than 0s, and at most 24h"
+
+pub data Rules {
+  boards: Board,
+  closes: Moment,
+  rest: Rest,
+  check_in: Allowance,
+  confirm: Allowance,
+  singles: Allowance,
+  doubles: Allowance,
+}
+
+pub fn Rules.length(self, kind: Kind) -> Duration {
+  match kind {
+    :singles => @singles
+    :doubles => @doubles
+  }
+}
+
+// A match that's called by this time can finish, even if its players check in at the last moment.
+pub fn Rules.last_call(self, kind: Kind) -> Moment { @closes - @check_in - @length(kind) }
+
+// A side of a fixture, by the order in which they're listed.
+pub type End = home | away
+
+pub type Points = Int where it >= 0
+pub data Score { home: Points, away: Points }
+pub data Report { by: End, score: Score }
+
+pub table CarryReason | text: Str {
+  no_time             | "no time left"
+  both_absent         | "both sides were absent"
+  closed_early        | "the night closed early"
+  unfinished          | "no score by closing"
+}
+
+pub type Outcome =
+  | played(Score)
+  | forfeited(winner: End, absent: List<Player>)
+  | disputed(first: Report, second: Report?)
+  | carried_over(CarryReason)
+
+pub data Call { board: Board, at: Moment }
+pub type Phase = checking_in(missing: List<Player>) | playing | reported(Report, since: Moment)
+pub type Stage = waiting | on_board(Call, Phase) | ended(Outcome, at: Moment)
+
+pub data Match { fixture: Fixture, stage: Stage = :waiting }
+
+pub fn Match.side(self, end: End) -> Side {
+  match end {
+    :home => @fixture.home
+    :away => @fixture.away
+  }
+}
+
+pub fn Match.board(self) -> Board? {
+  if @stage is :on_board(call, _) { call.board } else { none }
+}
+
+pub fn Match.outcome(self) -> Outcome? {
+  if @stage is :ended(outcome, _) { outcome } else { none }
+}
+
+// Says whether this match keeps its players from being called to another, because they're at its
+// board or resting after it. A walkover needs no rest.
+pub fn Match.holds_players(self, rules: Rules, now: Moment) -> Bool {
+  match @stage {
+    :on_board(_, _) => true
+    :ended(_, _) => @rest_ends(rules) is some(rested) and now < rested
+    :waiting => false
+  }
+}
+
+pub fn Match.rest_ends(self, rules: Rules) -> Moment? {
+  if @stage is :ended(:played(_) | :disputed(_, _), at) { at + rules.rest } else { none }
+}
+
+pub fn Match.call(edit self, call: Call) {
+  require @stage is :waiting
+
+  @stage = :on_board(call, :checking_in(@fixture.home + @fixture.away))
+}
+
+// Play begins when the last player has checked in. Checking in again changes nothing.
+pub fn Match.check_in(edit self, player: Player) {
+  :on_board(call, :checking_in(missing)) = @stage else return
+  others = missing.filter(other => other != player)
+  @stage = :on_board(call, if others.is_empty() { :playing } else { :checking_in(others) })
+}
+
+// Returns false if the match isn't being played. A side may correct its report until the other side
+// has made one, but that gives the other side no more time.
+pub fn Match.report(edit self, report: Report, now: Moment) -> Bool {
+  @stage = match @stage {
+    :on_board(call, :playing) => :on_board(call, :reported(report, now))
+    :on_board(call, :reported(first, since)) if first.by == report.by =>
+      :on_board(call, :reported(report, since))
+    :on_board(_, :reported(first, _)) if first.score == report.score =>
+      :ended(:played(report.score), now)
+    :on_board(_, :reported(first, _)) => :ended(:disputed(first, report), now)
+    :waiting | :on_board(_, :checking_in(_)) | :ended(_, _) => return false
+  }
+
+  true
+}
+
+// Returns the time at which the match ends if nothing more is heard of it.
+pub fn Match.deadline(self, rules: Rules) -> Moment? {
+  match @stage {
+    // It can still be called at the very moment of the last call.
+    :waiting => rules.last_call(@fixture.kind()) + 1us
+    :on_board(call, :checking_in(_)) => call.at + rules.check_in
+    :on_board(_, :playing) => rules.closes
+    :on_board(_, :reported(_, since)) => min(since + rules.confirm, rules.closes)
+    :ended(_, _) => none
+  }
+}
+
+// Ends the match if its deadline has come, and returns true if so.
+pub fn Match.expire(edit self, rules: Rules, now: Moment) -> Bool {
+  deadline = @deadline(rules) else return false
+  if now < deadline { return false }
+
+  match @stage {
+    :waiting => @stage = :ended(:carried_over(:no_time), now)
+    :on_board(_, :checking_in(missing)) => @stage = :ended(missed_call(@fixture, missing), now)
+    :on_board(_, :playing | :reported(_, _)) | :ended(_, _) => @close(now)
+  }
+
+  true
+}
+
+fn missed_call(fixture: Fixture, missing: [Player]) -> Outcome {
+  if not missing.any(player => fixture.home.has(player)) { return :forfeited(:home, missing) }
+  if not missing.any(player => fixture.away.has(player)) { return :forfeited(:away, missing) }
+  :carried_over(:both_absent)
+}
+
+// Ends the match as it stands. Nobody forfeits, since they may still have had time to check in.
+pub fn Match.close(edit self, now: Moment) {
+  outcome: Outcome = match @stage {
+    :waiting | :on_board(_, :checking_in(_)) => :carried_over(:closed_early)
+    :on_board(_, :playing) => :carried_over(:unfinished)
+    :on_board(_, :reported(report, _)) => :disputed(report, none)
+    :ended(_, _) => return
+  }
+
+  @stage = :ended(outcome, now)
+}
