@@ -19,6 +19,11 @@ pub fn Fixture.kind(self) -> Kind {
 }
 
 pub fn Fixture.has(self, player: Player) -> Bool { @home.has(player) or @away.has(player) }
+pub fn Fixture.players(self) -> List<Player> { @home + @away }
+
+pub fn Fixture.any_player(self, test: fn(Player) -> Bool) -> Bool {
+  @home.any(test) or @away.any(test)
+}
 
 // Writes the fixture as a line of a fixture list.
 pub fn Fixture.title(self) -> Text { "{side_name(@home)} vs {side_name(@away)}" }

@@ -68,6 +68,11 @@ pub fn Match.outcome(self) -> Outcome? {
   if @stage is :ended(outcome, _) { outcome } else { none }
 }
 
+// Returns the players who have been called, and haven't checked in.
+pub fn Match.missing(self) -> List<Player> {
+  if @stage is :on_board(_, :checking_in(missing)) { missing } else { [] }
+}
+
 // Says whether this match keeps its players from being called to another, because they're at its
 // board or resting after it. A walkover needs no rest.
 pub fn Match.holds_players(self, rules: Rules, now: Moment) -> Bool {
@@ -85,7 +90,7 @@ pub fn Match.rest_ends(self, rules: Rules) -> Moment? {
 pub fn Match.call(edit self, call: Call) {
   require @stage is :waiting
 
-  @stage = :on_board(call, :checking_in(@fixture.home + @fixture.away))
+  @stage = :on_board(call, :checking_in(@fixture.players()))
 }
 
 // Play begins when the last player has checked in. Checking in again changes nothing.

@@ -1,5 +1,7 @@
 // Values that several modules' tests use.
-import ./matches { Rules }
+import ./fixtures
+import ./matches { Points, Rules }
+import ./night { Night }
 
 // The time that many minutes into the night.
 pub fn minute(count: Int) -> Moment { Moment.epoch() + 1m * count }
@@ -15,4 +17,22 @@ pub fn usual_rules(boards: Int = 1) -> Rules {
     singles: 30m,
     doubles: 40m,
   }
+}
+
+pub fn night_of(list: Str, boards: Int = 1) -> Night {
+  Night.new(usual_rules(boards), fixtures.parse(list).fixtures)
+}
+
+// Checks in the players of a called match, and has each side report with its own points first.
+pub fn play(
+  edit night: Night,
+  index: Size,
+  home_says: (Points, Points),
+  away_says: (Points, Points),
+  now: Moment,
+) {
+  fixture = night.games[index].fixture
+  for player in fixture.players() { expect night.check_in(player) == index }
+  expect night.report(fixture.home[0], home_says.0, home_says.1, now) == index
+  expect night.report(fixture.away[0], away_says.0, away_says.1, now) == index
 }

@@ -1,0 +1,76 @@
+import ./samples { minute, night_of, play, usual_rules }
+
+fn calls_at(edit night: Night, now: Moment) -> List<Text> {
+  var calls = List<Text>()
+  while night.call_next(now) is some(index) {
+    game = night.games[index]
+    calls.push("{game.board() else panic("it was called")}: {game.fixture.title()}")
+  }
+
+  calls
+}
+
+test "boards are filled, but nobody is called to two" {
+  var night = night_of("round robin: A, B, C, D, E", boards: 3)
+  expect calls_at(edit night, minute(0)) == ["1: A vs B", "2: C vs D"]
+}
+
+test "players with the most games left go first" {
+  var night = night_of("A vs B\nC vs D\nE vs F\nE vs G\nE vs H\nH vs C")
+  expect calls_at(edit night, minute(0)) == ["1: E vs H"]
+}
+
+test "doubles don't go ahead of singles just for having more players" {
+  var night = night_of("A vs B\nC & D vs E & F")
+  expect calls_at(edit night, minute(0)) == ["1: A vs B"]
+}
+
+test "a singles match holds up its players' doubles, until they've rested" {
+  var night = night_of("A vs B\nA & C vs D & E", boards: 2)
+  expect calls_at(edit night, minute(0)) == ["1: A vs B"]
+  play(edit night, 0, (25, 3), (3, 25), minute(20))
+  expect night.next_alarm(minute(20)) == minute(30)
+  expect calls_at(edit night, minute(30) - 1us).is_empty()
+  expect calls_at(edit night, minute(30)) == ["1: A & C vs D & E"]
+}
+
+test "a disputed score frees the board at once" {
+  var night = night_of("A vs B\nC vs D")
+  _ = night.call_next(minute(0))
+  play(edit night, 0, (25, 3), (25, 3), minute(20))
+  expect night.games[0].outcome() is some(:disputed(_, _))
+  expect calls_at(edit night, minute(20)) == ["1: C vs D"]
+}
+
+test "late in the night, only the shorter matches are called" {
+  var night = night_of("A & B vs C & D\nE vs F\nG vs H", boards: 3)
+  expect night.expire(minute(145)) == [0]
+  expect night.call_next(minute(145)) == 1
+  expect night.call_next(minute(145) + 1us) is none
+  expect night.expire(minute(145) + 1us) == [2]
+  expect night.games[2].outcome() == :carried_over(:no_time)
+}
+
+test "a player who missed a call goes last, until they turn up" {
+  has_turned_up = each(false, true)
+  var night = night_of("A vs B\nA vs C\nA vs D\nE vs F")
+  _ = night.call_next(minute(0))
+  expect night.check_in("B") == 0 and night.expire(minute(5)) == [0]
+  if has_turned_up { expect night.check_in("A") is none }
+  expect calls_at(edit night, minute(5)) == [if has_turned_up { "1: A vs C" } else { "1: E vs F" }]
+}
+
+test "a check-in before the call doesn't count" {
+  var night = night_of("A vs B")
+  expect night.check_in("A") is none and night.report("A", 25, 0, minute(0)) is none
+  _ = night.call_next(minute(0))
+  expect night.games[0].missing() == ["A", "B"]
+}
+
+test "closing ends every fixture" {
+  var night = night_of("round robin: A, B, C, D")
+  _ = night.call_next(minute(0))
+  expect not night.is_over()
+  night.close(minute(1))
+  expect night.is_over() and night.call_next(minute(1)) is none
+}
