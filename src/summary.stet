@@ -4,11 +4,11 @@ import ./fixtures { Kind, side_name }
 import ./matches { Match, Outcome, Report, Score }
 import ./standings { Standing }
 
-pub table Section | title: Str     | word: Str {
-  played          | "Played"       | "played"
-  forfeited       | "Walkovers"    | "forfeited"
-  disputed        | "Disputed"     | "disputed"
-  carried_over    | "Carried over" | "carried over"
+pub table Section | title: Str {
+  played          | "Played"
+  forfeited       | "Forfeited"
+  disputed        | "Disputed"
+  carried_over    | "Carried over"
 }
 
 pub table section_of(outcome: Outcome) -> Section {
@@ -22,7 +22,7 @@ pub fn of_night(games: [Match]) -> Text {
   var text = standings_tables(games), counts = List<Text>()
   for section in Section.all {
     rows = games.filter_map(game => row_in(section, game))
-    counts.push("{rows.size} {section.word}")
+    counts.push("{rows.size} {section.title.lower_ascii()}")
     if not rows.is_empty() { text.add(titled_table(section.title, rows, [])) }
   }
 

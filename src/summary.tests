@@ -27,7 +27,7 @@ test "the summary accounts for each fixture" {
     Played
     A vs B  12-25
 
-    Walkovers
+    Forfeited
     E vs F  walkover to F, E absent
 
     Disputed

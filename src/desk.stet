@@ -1,0 +1,131 @@
+// The desk applies requests and the passing of time to the night, and words what comes of them.
+import time
+import ./fixtures { FixtureList, Player, Roster, side_name }
+import ./matches { Match, Rules }
+import ./night { Night }
+import ./requests { Refusal, Request }
+import ./summary
+
+pub type Notice =
+  | news(Text)     // one line for the hall
+  | page(Text)     // whole lines, in answer to a question
+  | refusal(Text)  // one line for whoever is typing
+
+pub type Desk { pub readonly night: Night, roster: Roster }
+
+pub fn Desk.new(rules: Rules, list: FixtureList) -> Desk {
+  Desk { night: Night.new(rules, list.fixtures), roster: list.roster }
+}
+
+pub fn Desk.call_matches(edit self, now: Moment) -> List<Notice> {
+  var notices = List<Notice>()
+  limit = duration_text(@night.rules.check_in)
+  while @night.call_next(now) is some(index) {
+    notices.push(:news("{headline(@night.games[index])}. Check in within {limit}."))
+  }
+
+  notices
+}
+
+pub fn Desk.pass_time(edit self, now: Moment) -> List<Notice> {
+  var notices = List<Notice>(), too_long = 0
+  for index in @night.expire(now) {
+    if @night.games[index].outcome() is some(:carried_over(:no_time)) {
+      too_long += 1
+    } else {
+      notices.push(@news_of(index))
+    }
+  }
+
+  // The summary names these, and here they would push the calls off the screen.
+  if too_long > 0 {
+    count = too_long.with_noun("fixture", "fixtures")
+    notices.push(:news("Carried over: {count}, too long for the time left"))
+  }
+
+  notices
+}
+
+// Deadlines come first, so that a line that arrived after one is late.
+pub fn Desk.hear(edit self, line: [u8], arrived: Moment) -> List<Notice> {
+  var notices = @pass_time(arrived)
+  {
+    if requests.parse(line, @roster) is some(request) { notices.push(@answer(request, arrived)) }
+  } catch refusal {
+    notices.push(:refusal(refusal.message))
+  }
+
+  notices
+}
+
+pub fn Desk.close(edit self, now: Moment) -> List<Notice> {
+  notices = @pass_time(now)
+  @night.close(now)
+  notices + [:news("The night is over"), :page(summary.of_night(@night.games))]
+}
+
+fn Desk.answer(edit self, request: Request, now: Moment) -> Notice {
+  match request {
+    :here(player) => @check_in(player)
+    :score(player, own, other) => {
+      index = @night.report(player, own, other, now)
+        else fail Refusal { message: "{player} has no match under way" }
+
+      @news_of(index)
+    }
+    :status => :page(@status())
+    :standings => :page(summary.standings_tables(@night.games) + "\n")
+    :close => {
+      @night.close(now)
+      :news("The desk is closing")
+    }
+  }
+}
+
+fn Desk.check_in(edit self, player: Player) -> Notice {
+  if @night.check_in(player) is some(index) { return @news_of(index) }
+  :news("{player} is in the hall, and should check in again when called")
+}
+
+fn Desk.news_of(self, index: Size) -> Notice { :news(progress(@night.games[index])) }
+
+fn Desk.status(self) -> Text {
+  on_boards = @night.games.filter(game => game.stage is :on_board(_, _))
+  var lines = on_boards.sorted_by(game => game.board() else panic("it's on a board")).map(progress)
+  if not @night.absent.is_empty() {
+    lines.push("Absent: {@night.absent.keys().sorted().join(", ")}")
+  }
+
+  lines.push("Still to call: {@night.games.count(game => game.stage is :waiting)}")
+  "\n{lines.join("\n")}\n\n"
+}
+
+fn headline(game: Match) -> Text {
+  label: Text = match game.stage {
+    :waiting => "Waiting"
+    :on_board(call, _) => "Board {call.board}"
+    :ended(outcome, _) => summary.section_of(outcome).title
+  }
+
+  "{label}: {game.fixture.title()}"
+}
+
+fn progress(game: Match) -> Text {
+  detail: Text = match game.stage {
+    :waiting => "not called yet"
+    :on_board(_, :checking_in(missing)) => "waiting for {side_name(missing)}"
+    :on_board(_, :playing) => "under way"
+    :on_board(_, :reported(report, _)) =>
+      "{summary.report_text(game, report)}, waiting for the other side"
+    :ended(outcome, _) => summary.describe(game, outcome)
+  }
+
+  "{headline(game)}, {detail}"
+}
+
+// Writes 5m, and not 5m0s.
+pub fn duration_text(duration: Duration) -> Text {
+  time.format_duration(duration).replace("m0s", "m").replace("h0m", "h")
+}
+
+expect [3h, 90m, 10m, 90s, 30s].map(duration_text) == ["3h", "1h30m", "10m", "1m30s", "30s"]
