@@ -17,6 +17,13 @@ pub fn Desk.new(rules: Rules, list: FixtureList) -> Desk {
   Desk { night: Night.new(rules, list.fixtures), roster: list.roster }
 }
 
+pub fn Desk.welcome(self, now: Moment) -> List<Notice> {
+  count = @night.games.size.with_noun("fixture", "fixtures")
+  boards = @night.rules.boards.with_noun("board", "boards")
+  left = duration_text(1m * (@night.rules.closes - now).seconds().ceil_div(60))
+  [:news("{count} on {boards}. The hall closes in {left}."), :news("Type {requests.usage}")]
+}
+
 pub fn Desk.call_matches(edit self, now: Moment) -> List<Notice> {
   var notices = List<Notice>()
   limit = duration_text(@night.rules.check_in)

@@ -1,15 +1,30 @@
-// carrom FIXTURES
+// carrom FIXTURES --boards N --closes HH:MM
+//
+// Reads check-ins and scores from standard input, and announces matches on standard output.
 import cli
 import io
 import system
+import time { TimeOfDay }
+import zone { Zone }
+import ./closing
+import ./desk { Desk }
 import ./fixtures { FixtureList }
+import ./hall
+import ./matches { Allowance, Board, Rest, Rules }
 
-// Calls a carrom club's matches to free boards.
+// Calls a carrom club's matches to free boards, until the hall closes.
 data Options {
-  fixtures: cli.File,  // the night's fixture list
+  fixtures: cli.File,        // a line for each fixture, such as Asha vs Ben
+  boards: Board,             // how many boards there are
+  closes: TimeOfDay,         // when the hall closes, by a 24-hour clock
+  rest: Rest = 5m,           // a player's rest after a match
+  check_in: Allowance = 5m,  // the time to check in after a call
+  confirm: Allowance = 5m,   // the time for the second side to report a score
+  singles: Allowance = 30m,  // the time to allow for a singles match
+  doubles: Allowance = 40m,  // the time to allow for a doubles match
 }
 
-Options is cli.Cli { fixtures as "FIXTURES" }
+Options is cli.Cli { fixtures as "FIXTURES", closes as "--closes HH:MM" }
 
 // Why the night can't begin.
 type CannotStart { message: Text }
@@ -24,13 +39,25 @@ fn read_fixtures(file: cli.File) -> FixtureList {
   list
 }
 
+fn open_desk(options: Options, local: Zone) -> Desk {
+  Options { boards, rest, check_in, confirm, singles, doubles, .. } = options
+  list = read_fixtures(options.fixtures)
+  closes = closing.next_time(options.closes, local, Clock.now())
+  Desk.new(Rules { boards, closes, rest, check_in, confirm, singles, doubles }, list)
+}
+
 fn report(exit_code: u8, message: Str) -> u8 {
   io.report(exit_code, "carrom: {system.unquoted_line(message)}")
 }
 
+fn run(options: Options) -> u8 {
+  local = zone.local(system.time_zone()) catch e { return report(2, "{e}") }
+  var front = open_desk(options, local) catch e { return report(2, e.message) }
+  input_failure = hall.run(edit front, local) catch e { return report(3, "output was lost: {e}") }
+  if input_failure is some(e) { report(1, "the night closed early: {e}") } else { 0 }
+}
+
 fn main() -> u8 {
   options = cli.read<Options>("carrom") catch e { return cli.report(e) }
-  list = read_fixtures(options.fixtures) catch e { return report(2, e.message) }
-  for fixture in list.fixtures { Console.print(fixture.title()) }
-  0
+  run(options)
 }

@@ -1,25 +1,95 @@
 // These tests run the real main on a simulated machine.
-import server/scenarios { CommandResult, run_command }
+import tasks
+import server/scenarios { CommandResult, HostProcess, run_command, start_command }
 
+// Runs the scene at 19:00, with this fixture list in the file "night".
 fn with_fixtures(text: Str, scene: fn()) {
-  scenarios.run(main, autostart: false, files: [("night", text.bytes)], scene)
+  scenarios.run(main, autostart: false, files: [("night", text.bytes)], () => {
+    // Each step takes a few simulated milliseconds, which mustn't tip a printed time over a second.
+    seven = time.date(Clock.now()).start_of_day() + 24h + 19h + 500ms
+    scenarios.move_clock(seven - Clock.now())
+    scene()
+  })
 }
+
+const usual = "night --boards 2 --closes 22:00"
 
 fn refusal(message: Str) -> CommandResult {
   CommandResult { exit_code: 2, stderr: "carrom: {message}\n" }
 }
 
-test "the fixtures are listed" with scenarios {
+test "a night runs by itself between the lines that are typed" with scenarios {
   with_fixtures("round robin: A, B, C", () => {
-    expect run_command("night") == CommandResult { stdout: "A vs B\nA vs C\nB vs C\n" }
+    caller = start_command(usual)
+    _ = tasks.sleep(1m)
+    caller.type_text("here A\nhere B\n")
+    _ = tasks.sleep(20m)
+    caller.type_text("score A 25-9\nscore B 9-25\n")
+    _ = tasks.sleep(6m)
+    caller.type_text("here A\nhere Z\n")
+    expect caller.wait_for_exit(1h) == 0
+    expect caller.stderr() == "? Z has no fixtures tonight\n"
+    expect caller.stdout().lines().first_items(14).join("\n") == """
+      19:00:00 3 fixtures on 2 boards. The hall closes in 3h.
+      19:00:00 Type here NAME, score NAME 25-12 (your own points first), status, standings or close
+      19:00:00 Board 1: A vs B. Check in within 5m.
+      19:01:00 Board 1: A vs B, waiting for B
+      19:01:00 Board 1: A vs B, under way
+      19:21:00 Board 1: A vs B, A reported 25-9, waiting for the other side
+      19:21:00 Played: A vs B, 25-9
+      19:26:00 Board 1: A vs C. Check in within 5m.
+      19:27:00 Board 1: A vs C, waiting for C
+      19:31:00 Forfeited: A vs C, walkover to A, C absent
+      19:31:00 Board 1: B vs C. Check in within 5m.
+      19:36:00 Carried over: B vs C, both sides were absent
+      19:36:00 The night is over
+
+      """
+  })
+}
+
+test "the hall closes on matches that are still being played" with scenarios {
+  with_fixtures("A vs B\nC vs D\nE vs F", () => {
+    caller = start_command(usual)
+    caller.type_text("here A\nhere B\nhere C\nhere D\n")
+    _ = tasks.sleep(179m)
+    caller.type_text("score C 25-0\n")
+    expect caller.wait_for_exit(2m) == 0
+    expect caller.stdout().contains("21:25:00 Carried over: 1 fixture, too long for the time left")
+    expect caller.stdout().contains("22:00:00 Carried over: A vs B, no score by closing")
+    expect caller.stdout().contains("22:00:00 Disputed: C vs D, C reported 25-0, unconfirmed")
+  })
+}
+
+test "close, or the end of the input, ends the night" with scenarios {
+  with_fixtures("round robin: A, B, C", () => {
+    ending = each("", "close\nhere A\n")
+    result = run_command(usual, input: "here A\nhere B\nscore A 5-9\nscore B 9-5\n{ending}")
+    expect result.exit_code == 0 and result.stderr == ""
+    expect result.stdout.ends_with("1 played, 0 forfeited, 0 disputed, 2 carried over\n")
   })
 }
 
 test "a night doesn't begin without a good fixture list" with scenarios {
   with_fixtures("# None yet\n", () => {
-    expect run_command("night") == refusal("night has no fixtures")
-    expect run_command("gone") == refusal("\"gone\": no such file or folder")
+    expect run_command(usual) == refusal("night has no fixtures")
     scenarios.write_file("night", "A vs B\nA vs A\n")
-    expect run_command("night") == refusal("night, line 2: a player can only be in a fixture once")
+    expect run_command(usual) == refusal("night, line 2: a player can only be in a fixture once")
+    scenarios.remove_file("night")
+    expect run_command(usual) == refusal("\"night\": no such file or folder")
+  })
+}
+
+test "a night doesn't begin with an option that's out of range" with scenarios {
+  with_fixtures("A vs B", () => {
+    for options in [
+      "--boards 0 --closes 22:00",
+      "--boards 1 --closes 10pm",
+      "--boards 1 --closes 22:00 --check-in 0s",
+      "--boards 1 --closes 22:00 --rest 25h",
+    ] {
+      result = run_command("night {options}")
+      expect result.exit_code == 2 and result.stdout == ""
+    }
   })
 }

@@ -1,6 +1,23 @@
 #!/bin/sh
-# Runs the built program, $PROGRAM, in an empty folder.
+# Runs the built program, $PROGRAM, in an empty folder, on the real clock.
 set -eu
 
-echo 'round robin: Asha, Ben' > night
-test "$("$PROGRAM" night)" = 'Asha vs Ben'
+export TZ=UTC
+closes=$(date -d '+2 hours' +%H:%M)
+echo 'round robin: Asha, Ben, Chitra' > night
+
+expect_text() {
+  grep -qF -- "$1" out || { echo "expected '$1', but got:"; cat out; exit 1; }
+}
+
+printf 'here Asha\nhere Ben\nscore Asha 25-9\nscore Ben 9-25\n' |
+  "$PROGRAM" night --boards 2 --closes "$closes" > out
+expect_text '3 fixtures: 1 played, 0 forfeited, 0 disputed, 2 carried over'
+
+# The input stays open, so deadlines alone have to end this night.
+mkfifo desk
+exec 3<> desk
+echo 'here Asha' >&3
+timeout 60 "$PROGRAM" night --boards 2 --closes "$closes" --check-in 2s < desk > out
+expect_text 'Forfeited: Asha vs Ben, walkover to Asha, Ben absent'
+expect_text '3 fixtures: 0 played, 1 forfeited, 0 disputed, 2 carried over'

@@ -1,0 +1,18 @@
+// Works out when the hall closes.
+import time { TimeOfDay }
+import zone { LocalTime, Zone }
+
+// Returns the next time that the hall's clock shows `closes`, which may be after midnight. If the
+// clocks skip that time, it's the earlier reading, so that nobody is still playing at the real one.
+pub fn next_time(closes: TimeOfDay, local: Zone, now: Moment) -> Moment {
+  var date = local.to_local(now).date
+  loop {
+    candidates: List<Moment> = match local.to_moment(LocalTime { date, time: closes }) {
+      :unique(only) | :skipped(only, _) => [only]
+      :ambiguous(first, second) => [first, second]
+    }
+
+    if candidates.first_where(moment => moment > now) is some(moment) { return moment }
+    date = date.plus_days(1) else panic("the clock is before the year 9999 ends")
+  }
+}

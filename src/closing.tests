@@ -1,0 +1,17 @@
+fn in_london(closes: Str, now: Str) -> Text {
+  london = zone.parse_posix("GMT0BST,M3.5.0/1,M10.5.0") else panic("it's a rule")
+  time_of_day = TimeOfDay.parse(closes) else panic("it's a time of day")
+  time.format(next_time(time_of_day, london, time.parse(now) else panic("it's a time")))
+}
+
+test "the hall closes later today, or else tomorrow" {
+  expect in_london("22:00", "2027-07-01T18:00:00Z") == "2027-07-01T21:00:00.000Z"
+  expect in_london("00:30", "2027-01-07T19:00:00Z") == "2027-01-08T00:30:00.000Z"
+  expect in_london("22:00", "2027-01-07T22:00:00Z") == "2027-01-08T22:00:00.000Z"
+}
+
+test "the clocks may change during the night" {
+  expect in_london("01:30", "2027-03-27T20:00:00Z") == "2027-03-28T00:30:00.000Z"
+  expect in_london("01:30", "2027-10-30T20:00:00Z") == "2027-10-31T00:30:00.000Z"
+  expect in_london("01:30", "2027-10-31T01:00:00Z") == "2027-10-31T01:30:00.000Z"
+}

@@ -1,0 +1,71 @@
+// Runs the night. One task reads what's typed, while another owns the desk, and waits for the next
+// line or the next deadline.
+import clock
+import io
+import queue
+import tasks
+import zone { Zone }
+import ./desk { Desk, Notice }
+
+// A line carries the time that it arrived, so that it isn't late just because output was held up.
+type Input = line(List<u8>, arrived: Moment) | failed(io.Error)
+
+shared port Inbox = queue.Queue<Input> { handle }
+
+fn inbox(take request: queue.Request<Input>) -> queue.Response<Input> { Inbox.handle(request) }
+
+// Runs until every fixture has ended, the input ends or the task is canceled, and then prints the
+// summary. Returns the failure that ended the input, if there was one.
+pub fn run(edit front: Desk, local: Zone) -> io.Error? {
+  publish(front.welcome(Clock.now()), local)
+  with Inbox = queue.Queue<Input>.new(1024) {
+    failure = tasks.cancel_when(() => serve(edit front, local), read_input)
+    publish(front.close(Clock.now()), local)
+    failure
+  }
+}
+
+fn read_input() {
+  io.each_stdin_line(line => {
+    if not queue.put(inbox, :line(line, Clock.now())) { fail io.error("-", :canceled) }
+  }) catch e {
+    if not tasks.is_canceled() { _ = queue.put(inbox, :failed(e)) }
+  }
+
+  queue.close(inbox)
+
+  // Returning would cancel the desk, which may have lines left to answer.
+  _ = tasks.sleep(forever)
+}
+
+fn serve(edit front: Desk, local: Zone) -> io.Error? {
+  while not front.night.is_over() and not tasks.is_canceled() {
+    now = Clock.now()
+    publish(front.call_matches(now), local)
+
+    // The last side starts first, so a line that's waiting is taken before any alarm.
+    alarm = front.night.next_alarm(now)
+    (_, next) = tasks.race(() => clock.sleep_until(alarm), () => queue.pop(inbox))
+    match next {
+      :ok(:line(line, arrived)) => publish(front.hear(line, arrived), local)
+      :ok(:failed(e)) => return e
+      :not_yet => publish(front.pass_time(Clock.now()), local)
+      :done => break
+    }
+  }
+
+  none
+}
+
+fn publish(notices: [Notice], local: Zone) {
+  for notice in notices {
+    match notice {
+      :news(line) => print("{local.format("%H:%M:%S", Clock.now())} {line}\n")
+      :page(text) => print(text)
+      :refusal(message) => io.print_error("? {message}")
+    }
+  }
+}
+
+// A signal mustn't cut an announcement or the summary short.
+fn print(text: Str) { tasks.uncanceled(forever, () => io.write_stdout(text)) }
