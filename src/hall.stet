@@ -39,22 +39,27 @@ fn read_input() {
 }
 
 fn serve(edit front: Desk, local: Zone) -> io.Error? {
-  while not front.night.is_over() and not tasks.is_canceled() {
+  while not front.night.is_over() {
     now = Clock.now()
-    publish(front.call_matches(now), local)
+    if not tasks.is_canceled() { publish(front.call_matches(now), local) }
 
-    // The last side starts first, so a line that's waiting is taken before any alarm.
-    alarm = front.night.next_alarm(now)
-    (_, next) = tasks.race(() => clock.sleep_until(alarm), () => queue.pop(inbox))
-    match next {
+    match next_input(front.night.next_alarm(now)) {
       :ok(:line(line, arrived)) => publish(front.hear(line, arrived), local)
       :ok(:failed(e)) => return e
-      :not_yet => publish(front.pass_time(Clock.now()), local)
-      :done => break
+      :not_yet if not tasks.is_canceled() => publish(front.pass_time(Clock.now()), local)
+      :not_yet | :done => break
     }
   }
 
   none
+}
+
+// A line that has already arrived comes before the alarm, and before a signal.
+fn next_input(alarm: Moment) -> tasks.Next<Input> {
+  waiting = tasks.uncanceled(forever, () => queue.try_pop(inbox))
+  if waiting is not :not_yet { return waiting }
+  (_, next) = tasks.race(() => clock.sleep_until(alarm), () => queue.pop(inbox))
+  next
 }
 
 fn publish(notices: [Notice], local: Zone) {

@@ -3,6 +3,7 @@
 // Reads check-ins and scores from standard input, and announces matches on standard output.
 import cli
 import io
+import sockets
 import system
 import time { TimeOfDay }
 import zone { Zone }
@@ -59,5 +60,9 @@ fn run(options: Options) -> u8 {
 
 fn main() -> u8 {
   options = cli.read<Options>("carrom") catch e { return cli.report(e) }
-  run(options)
+
+  // A signal closes the night, which still has to print its summary.
+  (exit_code, received) = sockets.until_signal([:int, :term, :hup], 10s, () => run(options))
+  if received is some(signal) { Signals.exit_with_signal(signal) }
+  exit_code
 }

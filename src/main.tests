@@ -1,5 +1,6 @@
 // These tests run the real main on a simulated machine.
 import tasks
+import unix
 import server/scenarios { CommandResult, HostProcess, run_command, start_command }
 
 // Runs the scene at 19:00, with this fixture list in the file "night".
@@ -91,5 +92,44 @@ test "a night doesn't begin with an option that's out of range" with scenarios {
       result = run_command("night {options}")
       expect result.exit_code == 2 and result.stdout == ""
     }
+  })
+}
+
+test "a signal closes the night, with its summary" with scenarios {
+  (signal, exit_code) = each<(unix.SignalKind, Int)>((:int, 130), (:term, 143), (:hup, 129))
+  with_fixtures("round robin: A, B, C", () => {
+    caller = start_command(usual)
+    caller.type_text("here A\nhere B\nscore A 5-9\nscore B 9-5\n")
+    _ = tasks.sleep(6m)
+    caller.type_text("here A\n")
+    caller.signal(signal)
+    expect caller.wait_for_exit(1s) == exit_code
+    expect caller.stdout().ends_with("1 played, 0 forfeited, 0 disputed, 2 carried over\n")
+  })
+}
+
+test "the caller stops if nobody can see its calls" with scenarios {
+  with_fixtures("A vs B", () => {
+    caller = start_command(usual)
+    caller.close_output()
+    caller.type_text("here A\n")
+    expect caller.wait_for_exit(1s) == 3
+    expect caller.stderr().starts_with("carrom: output was lost")
+  })
+}
+
+test "players at several boards can type at the same time" with scenarios {
+  with_fixtures("A vs B\nC vs D\nA & C vs B & D", () => {
+    caller = start_command(usual)
+    players: List<(Text, Text)> = [("A", "25-1"), ("B", "1-25"), ("C", "2-25"), ("D", "25-2")]
+    _ = simulate(only: [], () => tasks.map(players, ((name, score)) => {
+      caller.type_text("here {name}\n")
+      _ = tasks.sleep(20m)
+      caller.type_text("score {name} {score}\n")
+    }))
+
+    expect caller.wait_for_exit(1h) == 0
+    expect caller.stdout().contains("\nPlayed\nA vs B  25-1\nC vs D  2-25\n")
+    expect caller.stdout().count("Board 1: A & C vs B & D. Check in") == 1
   })
 }
