@@ -1,3 +1,5 @@
+import ./model { Club, Entry, Status }
+import ./standings
 import ./samples { minute, usual_rules }
 
 fn open_desk(list: Str, boards: Int = 1) -> Desk {
@@ -60,4 +62,127 @@ test "status lists the boards, the absent and what's left" {
 
     """
   expect desk.hear("status", minute(6)) == [:page(expected)]
+}
+
+// The desk and the model, side by side.
+type Trial { desk: Desk, club: Club }
+
+type Name = a | b | c | d | e | f
+type SmallScore = Int where 0 <= it <= 2
+type Minutes = Int where 1 <= it <= 12
+
+type Step =
+  | here(Name)
+  | all_here(but: Name?)
+  | score(Name, SmallScore, SmallScore)
+  | agree(Name, SmallScore, SmallScore)
+  | wait(Minutes)
+
+const mixed_list = """
+  round robin: a, b, c, d, e
+  round robin: a & b, c & d, e & f
+  f vs a
+  """
+
+fn Trial.new(boards: Int, rest: Int, closes: Int) -> Trial {
+  list = fixtures.parse(mixed_list)
+  entries = list.fixtures.map(fixture => Entry { sides: [fixture.home, fixture.away] })
+  rules = Rules { ..usual_rules(boards), rest: 1m * rest, closes: minute(closes) }
+  var trial = Trial { desk: Desk.new(rules, list), club: Club { entries, boards, rest, closes } }
+  trial.call_and_compare()
+  trial
+}
+
+fn Trial.here(edit self, name: Text) {
+  _ = @desk.hear("here {name}", minute(@club.now))
+  @club.here(name)
+  @call_and_compare()
+}
+
+fn Trial.score(edit self, name: Text, own: Int, other: Int) {
+  _ = @desk.hear("score {name} {own}-{other}", minute(@club.now))
+  @club.score(name, own, other)
+  @call_and_compare()
+}
+
+// The desk only wakes for its own alarms, so one that's missing or late shows as a difference.
+fn Trial.wait_a_minute(edit self) {
+  var now = minute(@club.now)
+  @club.next_minute()
+  while not @desk.night.is_over() and @desk.night.next_alarm(now) <= minute(@club.now) {
+    expect @desk.night.next_alarm(now) > now
+    now = @desk.night.next_alarm(now)
+    _ = @desk.pass_time(now)
+    _ = @desk.call_matches(now)
+  }
+
+  @club.fill_boards()
+  @compare()
+}
+
+fn Trial.call_and_compare(edit self) {
+  _ = @desk.call_matches(minute(@club.now))
+  @club.fill_boards()
+  @compare()
+}
+
+fn status_of(game: Match) -> Status {
+  match game.stage {
+    :waiting => :waiting
+    :on_board(_, :checking_in(_)) => :called
+    :on_board(_, :playing | :reported(_, _)) => :playing
+    :ended(:played(_), _) => :played
+    :ended(:forfeited(_, _), _) => :forfeited
+    :ended(:disputed(_, _), _) => :disputed
+    :ended(:carried_over(_), _) => :carried_over
+  }
+}
+
+fn Trial.compare(self) {
+  expect @desk.night.games.map(status_of) == @club.entries.map(entry => entry.status)
+  for index, entry in @club.entries {
+    if entry.is_on_board() { expect @desk.night.games[index].board() == entry.board }
+  }
+}
+
+fn Trial.take_step(edit self, step: Step) {
+  match step {
+    :here(name) => @here(name.name)
+    :all_here(but) => for name in Name.all {
+      if name != but { @here(name.name) }
+    }
+    :score(name, own, other) => @score(name.name, own, other)
+    :agree(name, home, away) => {
+      entry = @club.entries.first_where(
+        each => each.is_on_board() and each.sides.any(side => side.has(name.name))
+      ) else return
+      sides = copy entry.sides
+      @score(sides[0][0], home, away)
+      @score(sides[1][0], away, home)
+    }
+    :wait(minutes) => for _ in 0..minutes { @wait_a_minute() }
+  }
+}
+
+type Boards = Int where 1 <= it <= 3
+type RestMinutes = Int where 0 <= it <= 7
+type NightMinutes = Int where 45 <= it <= 150
+
+// The steps repeat until the hall closes, so that even a few of them make a whole night.
+test "a whole night matches the model" (
+  steps: List<Step>,
+  boards: Boards,
+  rest: RestMinutes,
+  closes: NightMinutes,
+) {
+  var trial = Trial.new(boards, rest, closes)
+  while trial.club.now < closes {
+    for step in steps { trial.take_step(step) }
+    trial.take_step(:wait(4))
+  }
+
+  expect trial.desk.night.is_over()
+  for standing in standings.rank(trial.desk.night.games, :singles) {
+    expect standing.row.points() == (trial.club.people.get(standing.row.side[0])?.points else 0)
+  }
 }
