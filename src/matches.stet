@@ -17,15 +17,19 @@ pub data Rules {
   doubles: Allowance,
 }
 
-pub fn Rules.length(self, kind: Kind) -> Duration {
+fn Rules.length(self, kind: Kind) -> Duration {
   match kind {
     :singles => @singles
     :doubles => @doubles
   }
 }
 
-// A match that's called by this time can finish, even if its players check in at the last moment.
-pub fn Rules.last_call(self, kind: Kind) -> Moment { @closes - @check_in - @length(kind) }
+// A match has to be able to finish even if its players check in at the last moment.
+fn Rules.time_needed(self, kind: Kind) -> Duration { @check_in + @length(kind) }
+
+pub fn Rules.has_time_for(self, kind: Kind, now: Moment) -> Bool {
+  @closes - now >= @time_needed(kind)
+}
 
 // A side of a fixture, by the order in which they're listed.
 pub type End = home | away
@@ -119,8 +123,8 @@ pub fn Match.report(edit self, report: Report, now: Moment) -> Bool {
 // Returns the time at which the match ends if nothing more is heard of it.
 pub fn Match.deadline(self, rules: Rules) -> Moment? {
   match @stage {
-    // It can still be called at the very moment of the last call.
-    :waiting => rules.last_call(@fixture.kind()) + 1us
+    // A match that fits exactly can still be called.
+    :waiting => rules.closes - rules.time_needed(@fixture.kind()) + 1us
     :on_board(call, :checking_in(_)) => call.at + rules.check_in
     :on_board(_, :playing) => rules.closes
     :on_board(_, :reported(_, since)) => min(since + rules.confirm, rules.closes)

@@ -1,6 +1,6 @@
 // The state of the night. Each change is given the time, and returns the positions of the matches
 // that there's news of.
-import ./fixtures { Fixture, Player }
+import ./fixtures { Fixture, Player, share_a_player }
 import ./matches { Board, Call, Match, Points, Report, Rules, Score }
 import ./priority
 
@@ -10,6 +10,30 @@ pub type Night {
   // The players who missed a call, and haven't checked in since.
   pub readonly absent: Set<Player>,
 }
+  claim every game in @games { is_within_limits(game, @rules) }
+  claim every i in 0..@games.size {
+    every j in 0..@games.size { i == j or leaves_room_for(@games[i], @games[j], @rules) }
+  }
+
+// A match that has been called has a real board, and time to finish after the latest check-in.
+spec fn is_within_limits(game: Match, rules: Rules) -> Bool {
+  :on_board(call, _) = game.stage else return true
+  length = if game.fixture.home.size == 1 { rules.singles } else { rules.doubles }
+  call.board <= rules.boards and rules.closes - call.at >= rules.check_in + length
+}
+
+// A match on a board shares neither it nor a player with another, and wasn't called until its
+// players had rested from the other.
+spec fn leaves_room_for(other: Match, game: Match, rules: Rules) -> Bool {
+  :on_board(call, _) = game.stage else return true
+  match other.stage {
+    :on_board(other_call, _) =>
+      other_call.board != call.board and not share_a_player(game.fixture, other.fixture)
+    :ended(:played(_) | :disputed(_, _), finished) =>
+      call.at >= finished + rules.rest or not share_a_player(game.fixture, other.fixture)
+    :waiting | :ended(:forfeited(_, _) | :carried_over(_), _) => true
+  }
+}
 
 pub fn Night.new(rules: Rules, fixtures: [Fixture]) -> Night {
   Night { rules, games: fixtures.map(fixture => Match { fixture }), absent: Set() }
@@ -17,6 +41,20 @@ pub fn Night.new(rules: Rules, fixtures: [Fixture]) -> Night {
 
 // Calls one match, if there's a free board and a match for it.
 pub fn Night.call_next(edit self, now: Moment) -> Size? {
+  claim if result is some(called) {
+    called < @games.size
+      and (old @games)[called].stage is :waiting
+      and @games[called].stage is :on_board(call, _)
+      and call.at == now
+  }
+
+  // No board stands idle while a match could be called.
+  claim if result is none {
+    (every board in 1..=@rules.boards {
+      any game in @games { game.board() == board }
+    }) or every game in @games { not priority.can_call(game, @games, @rules, now) }
+  }
+
   board = try @free_board()
   index = try priority.next_match(@games, @rules, @absent, now)
   @games[index].call(Call { board, at: now })
@@ -24,6 +62,16 @@ pub fn Night.call_next(edit self, now: Moment) -> Size? {
 }
 
 fn Night.free_board(self) -> Board? {
+  claim if result is some(free) {
+    free <= @rules.boards and every game in @games { game.board() != free }
+  }
+
+  claim if result is none {
+    every board in 1..=@rules.boards {
+      any game in @games { game.board() == board }
+    }
+  }
+
   taken = Set.of(@games.filter_map(game => game.board()))
   for board in 1..=@rules.boards {
     if not taken.has(board) { return board }

@@ -1,25 +1,54 @@
 // Chooses the match to call next.
-import ./fixtures { Fixture, Player }
+import ./fixtures { Fixture, Player, share_a_player }
 import ./matches { Match, Rules }
+
+pub spec fn can_call(game: Match, games: [Match], rules: Rules, now: Moment) -> Bool {
+  game.stage is :waiting and rules.has_time_for(game.fixture.kind(), now) and every other in games {
+    not (other.holds_players(rules, now) and share_a_player(game.fixture, other.fixture))
+  }
+}
 
 // Returns the position of the most urgent match that can be called now. Of equals, that's the one
 // that's listed first.
 pub fn next_match(games: [Match], rules: Rules, absent: Set<Player>, now: Moment) -> Size? {
-  held = held_players(games, rules, now)
+  claim if result is some(chosen) {
+    chosen < games.size and can_call(games[chosen], games, rules, now)
+  }
+
+  claim if result is none {
+    every game in games { not can_call(game, games, rules, now) }
+  }
+
   left = games_left(games)
+  ready_matches(games, rules, now).min_by(index => rank(games[index].fixture, left, absent))
+}
+
+fn ready_matches(games: [Match], rules: Rules, now: Moment) -> List<Size> {
+  claim every index in result {
+    index < games.size and can_call(games[index], games, rules, now)
+  }
+
+  claim every index, game in games { result.has(index) or not can_call(game, games, rules, now) }
+
+  held = held_players(games, rules, now)
   var ready = List<Size>()
   for index, game in games {
     if game.stage is :waiting
-        and now <= rules.last_call(game.fixture.kind())
+        and rules.has_time_for(game.fixture.kind(), now)
         and not game.fixture.any_player(player => held.has(player)) {
       ready.push(index)
     }
   }
 
-  ready.min_by(index => rank(games[index].fixture, left, absent))
+  ready
 }
 
 fn held_players(games: [Match], rules: Rules, now: Moment) -> Set<Player> {
+  claim every player: Player {
+    result.has(player)
+      == any game in games { game.holds_players(rules, now) and game.fixture.has(player) }
+  }
+
   var held = Set<Player>()
   for game in games {
     if game.holds_players(rules, now) { held.extend(game.fixture.players()) }
