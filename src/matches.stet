@@ -124,7 +124,7 @@ pub fn Match.report(edit self, report: Report, now: Moment) -> Bool {
 pub fn Match.deadline(self, rules: Rules) -> Moment? {
   match @stage {
     // A match that fits exactly can still be called.
-    :waiting => rules.closes - rules.time_needed(@fixture.kind()) + 1us
+    :waiting => min(rules.closes - rules.time_needed(@fixture.kind()) + 1us, rules.closes)
     :on_board(call, :checking_in(_)) => call.at + rules.check_in
     :on_board(_, :playing) => rules.closes
     :on_board(_, :reported(_, since)) => min(since + rules.confirm, rules.closes)

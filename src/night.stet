@@ -1,7 +1,7 @@
 // The state of the night. Each change is given the time, and returns the positions of the matches
 // that there's news of.
 import ./fixtures { Fixture, Player, share_a_player }
-import ./matches { Board, Call, Match, Points, Report, Rules, Score }
+import ./matches { Board, Call, Match, Points, Report, Rules, Score, Stage }
 import ./priority
 
 pub type Night {
@@ -14,6 +14,31 @@ pub type Night {
   claim every i in 0..@games.size {
     every j in 0..@games.size { i == j or leaves_room_for(@games[i], @games[j], @rules) }
   }
+  // No fixture is lost or swapped, and each only moves on in the ways that are fair.
+  claim every method {
+    @rules == old @rules and @games.size == (old @games).size and every i in 0..@games.size {
+      @games[i].fixture == (old @games)[i].fixture
+        and may_become((old @games)[i], @games[i].stage, @rules)
+    }
+  }
+
+spec fn may_become(game: Match, next: Stage, rules: Rules) -> Bool {
+  // An outcome is final.
+  if game.stage is :ended(_, _) { return next == game.stage }
+  match next {
+    :ended(:forfeited(winner, absent), at) => game.stage is :on_board(call, :checking_in(missing))
+      and at >= call.at + rules.check_in
+      and absent == missing
+      and every player in missing {
+        not (if winner is :home { game.fixture.home } else { game.fixture.away }).has(player)
+      }
+    :ended(:played(score), _) =>
+      game.stage is :on_board(_, :reported(first, _)) and first.score == score
+    :ended(:disputed(_, _), _) => game.stage is :on_board(_, :reported(_, _))
+    :waiting => game.stage is :waiting
+    :on_board(_, _) | :ended(:carried_over(_), _) => true
+  }
+}
 
 // A match that has been called has a real board, and time to finish after the latest check-in.
 spec fn is_within_limits(game: Match, rules: Rules) -> Bool {
@@ -86,6 +111,11 @@ fn Night.find_on_board(self, player: Player) -> Size? {
 
 // Notes that a player is in the hall, and checks them in if they've been called.
 pub fn Night.check_in(edit self, player: Player) -> Size? {
+  // Nobody who has checked in is still awaited, so they can't be named as absent.
+  claim every game in @games {
+    not (game.fixture.has(player) and game.missing().has(player))
+  }
+
   @absent.swap_remove(player)
   index = try @find_on_board(player)
   @games[index].check_in(player)
@@ -94,6 +124,26 @@ pub fn Night.check_in(edit self, player: Player) -> Size? {
 
 // Takes a score from a player's point of view. Returns none if they aren't playing.
 pub fn Night.report(edit self, player: Player, own: Points, other: Points, now: Moment) -> Size? {
+  // When one side has reported, a report from the other ends the match. It's played if the two
+  // agree, and otherwise disputed. Nothing else that's reported ends one.
+  claim every i, before in old @games {
+    if before.stage is :on_board(_, :reported(first, _))
+        and before.fixture.has(player)
+        and before.fixture.home.has(player) == (first.by is :away) {
+      agrees = if first.by is :home {
+        first.score.home == other and first.score.away == own
+      } else {
+        first.score.home == own and first.score.away == other
+      }
+
+      @games[i].stage is :ended(outcome, at)
+        and at == now
+        and if agrees { outcome == :played(first.score) } else { outcome is :disputed(_, _) }
+    } else {
+      @games[i].outcome() == before.outcome()
+    }
+  }
+
   index = try @find_on_board(player)
   report = if @games[index].fixture.home.has(player) {
     Report { by: :home, score: Score { home: own, away: other } }
@@ -106,6 +156,10 @@ pub fn Night.report(edit self, player: Player, own: Points, other: Points, now: 
 
 // Ends the matches whose deadlines have come.
 pub fn Night.expire(edit self, now: Moment) -> List<Size> {
+  claim if now >= @rules.closes {
+    every game in @games { game.stage is :ended(_, _) }
+  }
+
   var ended = List<Size>()
   for index in 0..@games.size {
     missing = @games[index].missing()
@@ -119,6 +173,8 @@ pub fn Night.expire(edit self, now: Moment) -> List<Size> {
 }
 
 pub fn Night.close(edit self, now: Moment) {
+  claim every game in @games { game.stage is :ended(_, _) }
+
   for index in 0..@games.size { @games[index].close(now) }
 }
 

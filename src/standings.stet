@@ -24,10 +24,25 @@ pub data Standing { place: Int, row: Row }
 
 // Returns a row for each side that has a fixture of this kind, best first.
 pub fn rank(games: [Match], kind: Kind) -> List<Standing> {
-  rank_credits(games.filter(game => game.fixture.kind() == kind).flat_map(game => credits(game)))
+  rank_credits(games.map(game => credits(game, kind)))
 }
 
-fn credits(game: Match) -> List<Credit> {
+// Disputed matches leave the tables just as they would be if those hadn't been called.
+pub proof fn disputes_stay_out(games: [Match], others: [Match], kind: Kind) {
+  require games.size == others.size
+  require every i, game in games {
+    others[i] == game
+      or (game.stage is :ended(:disputed(_, _), _) and others[i] == Match { fixture: game.fixture })
+  }
+
+  claim rank(games, kind) == rank(others, kind)
+
+  prove every i, game in games { credits(game, kind) == credits(others[i], kind) }
+  prove games.map(game => credits(game, kind)) == others.map(game => credits(game, kind))
+}
+
+fn credits(game: Match, kind: Kind) -> List<Credit> {
+  if game.fixture.kind() != kind { return [] }
   (home, away) = (game.fixture.home, game.fixture.away)
   match game.outcome() {
     some(:played(score)) => [
@@ -61,9 +76,9 @@ fn for_walkover(side: Side, end: End, winner: End) -> Credit {
   Credit { side, verdict: if end == winner { :won } else { :lost } }
 }
 
-fn rank_credits(all: [Credit]) -> List<Standing> {
+fn rank_credits(by_match: [List<Credit>]) -> List<Standing> {
   var rows = Map<Side, Row>()
-  for credit in all {
+  for credit in by_match.flat_map(earned => earned) {
     rows.get_or_insert(credit.side, Row { side: credit.side }).add(credit)
   }
 
