@@ -22,7 +22,7 @@ pub fn of_night(games: [Match]) -> Text {
   var text = standings_tables(games), counts = List<Text>()
   for section in Section.all {
     rows = games.filter_map(game => row_in(section, game))
-    counts.push("{rows.size} {section.title.lower_ascii()}")
+    counts.push("{rows.size.with_commas()} {section.title.lower_ascii()}")
     if not rows.is_empty() { text.add(titled_table(section.title, rows, [])) }
   }
 
