@@ -21,3 +21,27 @@ SPEC.md is silent on these. Each has the answer that the program gives today.
 6. Every fixture ends as exactly one of played, forfeited, disputed or carried over.
 7. No board stands idle while a match could be called, and players with the most games left go
    first.
+
+## Other rules
+- "Games left" are a player's singles and doubles fixtures that are still to be called. The match
+  with the player who has the most goes first, then the one with the highest average, and then the
+  one that's listed first. It takes the lowest free board.
+- A player who misses a call is absent until they type `here`. Meanwhile their matches are only
+  called to a board that no other match can use.
+- `here` only checks a player in for a call that has been made, and is late at the deadline itself.
+  A line counts from when it arrived, even if it's answered later.
+- A walkover earns no rest, and adds nothing to the points for or against.
+- Either partner reports for a pair. A side can correct its report until the other side makes one,
+  but the time to confirm runs from its first. Any two whole numbers are a score.
+- A match may run over its length. One with no score when the night ends is carried over, and so is
+  one whose check-in time hasn't run out.
+- A fixture is carried over as soon as it's too long for the time left. The night ends by itself
+  when every fixture has ended.
+- Singles players and doubles pairs have separate tables. Ties go by points difference, then by
+  points scored, and otherwise share a place.
+- Names ignore case and spacing, and can't have `#`, `&`, a comma, a colon or the word `vs`. A
+  fixture that's listed twice is played twice.
+- `--closes` is the next time that the local clock shows it, which may be tomorrow. If the clocks
+  skip that time, the hall closes early rather than late. Every deadline follows the computer's
+  clock, so setting that moves them. No option's time can be over 24h.
+- A line that's refused changes nothing, and the reason goes to standard error.
