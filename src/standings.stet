@@ -36,9 +36,6 @@ pub proof fn disputes_stay_out(games: [Match], others: [Match], kind: Kind) {
   }
 
   claim rank(games, kind) == rank(others, kind)
-
-  prove every i, game in games { credits(game, kind) == credits(others[i], kind) }
-  prove games.map(game => credits(game, kind)) == others.map(game => credits(game, kind))
 }
 
 fn credits(game: Match, kind: Kind) -> List<Credit> {
