@@ -42,7 +42,7 @@ into the next night's list. The exit code is 1 if the input broke, 2 if the nigh
 and 3 if output was lost.
 
 ## What's proved
-These hold for the night's state (src/night.stet), whatever is reported and whenever:
+These hold for the night's state (src/night.stet), for any reports and any times that it's given:
 - Nobody is on two boards at once, and no board has two matches.
 - Nobody is called until their rest after a played or disputed match is over.
 - A match is only called if its check-in and its length both fit before closing time.

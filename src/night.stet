@@ -1,7 +1,7 @@
 // The state of the night. Each change is given the time, and returns the positions of the matches
 // that there's news of.
 import ./fixtures { Fixture, Player, share_a_player }
-import ./matches { Board, Call, Match, Points, Report, Rules, Score, Stage }
+import ./matches { Board, Call, Match, Phase, Points, Report, Rules, Score, Stage }
 import ./priority
 
 pub type Night {
@@ -21,6 +21,14 @@ pub type Night {
         and may_become((old @games)[i], @games[i].stage, @rules)
     }
   }
+  // Scores only come from reports, so a deadline can't turn one side's word into a result.
+  claim every method except [report] {
+    every i in 0..@games.size {
+      if @games[i].stage is :on_board(_, :reported(_, _)) | :ended(:played(_), _) {
+        @games[i] == (old @games)[i]
+      }
+    }
+  }
 
 spec fn may_become(game: Match, next: Stage, rules: Rules) -> Bool {
   // An outcome is final.
@@ -36,7 +44,23 @@ spec fn may_become(game: Match, next: Stage, rules: Rules) -> Bool {
       game.stage is :on_board(_, :reported(first, _)) and first.score == score
     :ended(:disputed(_, _), _) => game.stage is :on_board(_, :reported(_, _))
     :waiting => game.stage is :waiting
-    :on_board(_, _) | :ended(:carried_over(_), _) => true
+    :on_board(call, phase) => keeps_call(game.stage, call, phase)
+    :ended(:carried_over(_), _) => true
+  }
+}
+
+// A call stands as it was made, and nobody who has answered it is awaited again.
+spec fn keeps_call(stage: Stage, call: Call, phase: Phase) -> Bool {
+  :on_board(first_call, earlier) = stage else return true
+  if call != first_call { return false }
+  :checking_in(missing) = phase else return true
+  earlier is :checking_in(awaited) and every player in missing { awaited.has(player) }
+}
+
+// Every match that has just ended has the time right, which its players' rest runs from.
+spec fn ended_at(now: Moment, before: [Match], after: [Match]) -> Bool {
+  before.size == after.size and every i, game in after {
+    if game.stage is :ended(_, at) { at == now or game == before[i] }
   }
 }
 
@@ -61,6 +85,9 @@ spec fn leaves_room_for(other: Match, game: Match, rules: Rules) -> Bool {
 }
 
 pub fn Night.new(rules: Rules, fixtures: [Fixture]) -> Night {
+  claim result.rules == rules and result.games.size == fixtures.size
+  claim every i, game in result.games { game.fixture == fixtures[i] and game.stage is :waiting }
+
   Night { rules, games: fixtures.map(fixture => Match { fixture }), absent: Set() }
 }
 
@@ -116,6 +143,8 @@ pub fn Night.check_in(edit self, player: Player) -> Size? {
     not (game.fixture.has(player) and game.missing().has(player))
   }
 
+  claim every i, game in @games { game.outcome() == (old @games)[i].outcome() }
+
   @absent.swap_remove(player)
   index = try @find_on_board(player)
   @games[index].check_in(player)
@@ -144,6 +173,17 @@ pub fn Night.report(edit self, player: Player, own: Points, other: Points, now: 
     }
   }
 
+  // A report that's waiting for the other side is kept as it was made, under its own side's name.
+  claim every i, game in @games {
+    if game.stage is :on_board(_, :reported(kept, _)) and game != (old @games)[i] {
+      if kept.by is :home {
+        game.fixture.home.has(player) and kept.score.home == own and kept.score.away == other
+      } else {
+        game.fixture.away.has(player) and kept.score.away == own and kept.score.home == other
+      }
+    }
+  }
+
   index = try @find_on_board(player)
   report = if @games[index].fixture.home.has(player) {
     Report { by: :home, score: Score { home: own, away: other } }
@@ -156,6 +196,7 @@ pub fn Night.report(edit self, player: Player, own: Points, other: Points, now: 
 
 // Ends the matches whose deadlines have come.
 pub fn Night.expire(edit self, now: Moment) -> List<Size> {
+  claim ended_at(now, old @games, @games)
   claim if now >= @rules.closes {
     every game in @games { game.stage is :ended(_, _) }
   }
@@ -173,6 +214,7 @@ pub fn Night.expire(edit self, now: Moment) -> List<Size> {
 }
 
 pub fn Night.close(edit self, now: Moment) {
+  claim ended_at(now, old @games, @games)
   claim every game in @games { game.stage is :ended(_, _) }
 
   for index in 0..@games.size { @games[index].close(now) }
