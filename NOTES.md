@@ -39,8 +39,8 @@ SPEC.md is silent on these. Each has the answer that the program gives today.
   when every fixture has ended.
 - Singles players and doubles pairs have separate tables. Ties go by points difference, then by
   points scored, and otherwise share a place.
-- Names ignore case and spacing, and can't have `#`, `&`, a comma, a colon or the word `vs`. A
-  fixture that's listed twice is played twice.
+- Names ignore case, spacing and invisible characters, and can't have `#`, `&`, a comma, a colon or
+  the word `vs`. A fixture that's listed twice is played twice.
 - `--closes` is the next time that the local clock shows it, which may be tomorrow. If the clocks
   skip that time, the hall closes early rather than late. Every deadline follows the computer's
   clock, so setting that moves them. No option's time can be over 24h.

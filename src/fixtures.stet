@@ -48,7 +48,16 @@ fn Roster.enroll(edit self, name: Str) -> Player {
 }
 
 fn single_spaced(text: Str) -> Text { unicode.words(text).join(" ") }
-fn key(name: Str) -> Text { unicode.name_key(single_spaced(name)) }
+
+// A pasted name may bring invisible characters, which mustn't make one person into two players.
+fn key(name: Str) -> Text {
+  var visible = ""
+  for c in name.chars {
+    if not unicode.is_default_ignorable(c) { visible.push_char(c) }
+  }
+
+  unicode.name_key(single_spaced(visible))
+}
 
 pub table Problem | message: Str {
   not_a_fixture   | "expected a fixture, such as Asha vs Ben"
@@ -64,7 +73,9 @@ pub data FixtureList { roster: Roster, fixtures: List<Fixture> }
 
 pub fn parse(text: Str) -> FixtureList {
   var list = FixtureList { roster: Roster { by_key: Map() }, fixtures: [] }
-  for index, line in text.trim_prefix("\u{feff}").lines() {
+
+  // Lists that were joined together may each have a byte-order mark.
+  for index, line in text.replace("\u{feff}", "").lines() {
     (content, _comment) = line.cut('#')
     list.add_line(single_spaced(content)) catch problem {
       fail BadLine { number: index + 1, problem }

@@ -23,6 +23,12 @@ test "a name is one player, however it's typed" {
   expect parse(text).roster.find("Zoë") is none
 }
 
+test "invisible characters don't make a name, or change one" {
+  expect titles("A vs B\n\u{feff}A vs B\u{200b}") == ["A vs B", "A vs B"]
+  expect mistake_in("\u{feff}\u{feff}\u{feff} vs a")?.problem == :not_a_fixture
+  expect mistake_in("\u{200b} vs a")?.problem == :blank_name
+}
+
 test "a mistake is reported with its line" {
   (line, problem) = each(
     ("Asha", Problem.not_a_fixture),
