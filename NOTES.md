@@ -28,8 +28,10 @@ SPEC.md is silent on these. Each has the answer that the program gives today.
   one that's listed first. It takes the lowest free board.
 - A player who misses a call is absent until they type `here`. Meanwhile their matches are only
   called to a board that no other match can use.
-- `here` only checks a player in for a call that has been made, and is late at the deadline itself.
-  A line counts from when it arrived, even if it's answered later.
+- The time to check in runs from when the call has been written out, however long the output was
+  held up. If the match no longer fits by then, the next line withdraws it, and it's carried over.
+- `here` only checks a player in for a call that has been made by the time it's answered. It's late
+  at the deadline itself, but a line counts from when it arrived, even if it's answered later.
 - A walkover earns no rest, and adds nothing to the points for or against.
 - Either partner reports for a pair. A side can correct its report until the other side makes one,
   but the time to confirm runs from its first. Any two whole numbers are a score.

@@ -24,14 +24,17 @@ pub fn Desk.welcome(self, now: Moment) -> List<Notice> {
   [:news("{count} on {boards}. The hall closes in {left}."), :news("Type {requests.usage}")]
 }
 
-pub fn Desk.call_matches(edit self, now: Moment) -> List<Notice> {
-  var notices = List<Notice>()
+// Calls one match, and returns its position and its announcement.
+pub fn Desk.call_next(edit self, now: Moment) -> (Size, Notice)? {
+  index = try @night.call_next(now)
   limit = duration_text(@night.rules.check_in)
-  while @night.call_next(now) is some(index) {
-    notices.push(:news("{headline(@night.games[index])}. Check in within {limit}."))
-  }
+  (index, :news("{headline(@night.games[index])}. Check in within {limit}."))
+}
 
-  notices
+// There's only news if the call has to be withdrawn.
+pub fn Desk.mark_shown(edit self, index: Size, now: Moment) -> List<Notice> {
+  @night.mark_shown(index, now)
+  if @night.games[index].stage is :ended(_, _) { [@news_of(index)] } else { [] }
 }
 
 pub fn Desk.pass_time(edit self, now: Moment) -> List<Notice> {
@@ -120,6 +123,7 @@ fn headline(game: Match) -> Text {
 fn progress(game: Match) -> Text {
   detail: Text = match game.stage {
     :waiting => "not called yet"
+    :on_board(_, :announcing) => "being called"
     :on_board(_, :checking_in(missing)) => "waiting for {side_name(missing)}"
     :on_board(_, :playing) => "under way"
     :on_board(_, :reported(report, _)) =>

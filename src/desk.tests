@@ -2,6 +2,16 @@ import ./model { Club, Entry, Status }
 import ./standings
 import ./samples { minute, usual_rules }
 
+// Makes the calls that are due, in a hall that sees each at once.
+fn Desk.call_matches(edit self, now: Moment) -> List<Notice> {
+  var notices = List<Notice>()
+  while @call_next(now) is some((index, announcement)) {
+    notices += [announcement] + @mark_shown(index, now)
+  }
+
+  notices
+}
+
 fn open_desk(list: Str, boards: Int = 1) -> Desk {
   var desk = Desk.new(usual_rules(boards), fixtures.parse(list))
   _ = desk.call_matches(minute(0))
@@ -129,6 +139,7 @@ fn Trial.call_and_compare(edit self) {
 fn status_of(game: Match) -> Status {
   match game.stage {
     :waiting => :waiting
+    :on_board(_, :announcing) => panic("every call has been shown")
     :on_board(_, :checking_in(_)) => :called
     :on_board(_, :playing | :reported(_, _)) => :playing
     :ended(:played(_), _) => :played

@@ -41,7 +41,10 @@ fn read_input() {
 fn serve(edit front: Desk, local: Zone) -> io.Error? {
   while not front.night.is_over() {
     now = Clock.now()
-    if not tasks.is_canceled() { publish(front.call_matches(now), local) }
+    call_matches(edit front, local)
+
+    // Withdrawing a call may have ended the last fixture.
+    if front.night.is_over() { break }
 
     match next_input(front.night.next_alarm(now)) {
       :ok(:line(line, arrived)) => publish(front.hear(line, arrived), local)
@@ -52,6 +55,14 @@ fn serve(edit front: Desk, local: Zone) -> io.Error? {
   }
 
   none
+}
+
+// Output can be held up for any length of time, so a call only counts from when it's been written.
+fn call_matches(edit front: Desk, local: Zone) {
+  while not tasks.is_canceled() and front.call_next(Clock.now()) is some((index, announcement)) {
+    publish([announcement], local)
+    publish(front.mark_shown(index, Clock.now()), local)
+  }
 }
 
 // A line that has already arrived comes before the alarm, and before a signal.

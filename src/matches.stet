@@ -40,6 +40,7 @@ pub data Report { by: End, score: Score }
 
 pub table CarryReason | text: Str {
   no_time             | "no time left"
+  held_up             | "its call was held up until there was no time left"
   both_absent         | "both sides were absent"
   closed_early        | "the night closed early"
   unfinished          | "no score by closing"
@@ -51,8 +52,15 @@ pub type Outcome =
   | disputed(first: Report, second: Report?)
   | carried_over(CarryReason)
 
+// Once the call has been shown, `at` is when that was.
 pub data Call { board: Board, at: Moment }
-pub type Phase = checking_in(missing: List<Player>) | playing | reported(Report, since: Moment)
+
+pub type Phase =
+  | announcing  // The call hasn't been shown yet, so the time to check in isn't running.
+  | checking_in(missing: List<Player>)
+  | playing
+  | reported(Report, since: Moment)
+
 pub type Stage = waiting | on_board(Call, Phase) | ended(Outcome, at: Moment)
 
 pub data Match { fixture: Fixture, stage: Stage = :waiting }
@@ -94,7 +102,20 @@ pub fn Match.rest_ends(self, rules: Rules) -> Moment? {
 pub fn Match.call(edit self, call: Call) {
   require @stage is :waiting
 
-  @stage = :on_board(call, :checking_in(@fixture.players()))
+  @stage = :on_board(call, :announcing)
+}
+
+// Starts the time to check in, or withdraws a call that was shown too late for the match to fit.
+pub fn Match.mark_shown(edit self, rules: Rules, now: Moment) {
+  :on_board(call, :announcing) = @stage else return
+
+  // The clock may have been set back, which mustn't move the call into anyone's rest.
+  at = max(call.at, now)
+  @stage = if rules.has_time_for(@fixture.kind(), now) {
+    :on_board(Call { ..call, at }, :checking_in(@fixture.players()))
+  } else {
+    :ended(:carried_over(:held_up), now)
+  }
 }
 
 // Play begins when the last player has checked in. Checking in again changes nothing.
@@ -114,7 +135,7 @@ pub fn Match.report(edit self, report: Report, now: Moment) -> Bool {
     :on_board(_, :reported(first, _)) if first.score == report.score =>
       :ended(:played(report.score), now)
     :on_board(_, :reported(first, _)) => :ended(:disputed(first, report), now)
-    :waiting | :on_board(_, :checking_in(_)) | :ended(_, _) => return false
+    :waiting | :on_board(_, :announcing | :checking_in(_)) | :ended(_, _) => return false
   }
 
   true
@@ -124,7 +145,8 @@ pub fn Match.report(edit self, report: Report, now: Moment) -> Bool {
 pub fn Match.deadline(self, rules: Rules) -> Moment? {
   match @stage {
     // A match that fits exactly can still be called.
-    :waiting => min(rules.closes - rules.time_needed(@fixture.kind()) + 1us, rules.closes)
+    :waiting | :on_board(_, :announcing) =>
+      min(rules.closes - rules.time_needed(@fixture.kind()) + 1us, rules.closes)
     :on_board(call, :checking_in(_)) => call.at + rules.check_in
     :on_board(_, :playing) => rules.closes
     :on_board(_, :reported(_, since)) => min(since + rules.confirm, rules.closes)
@@ -139,6 +161,7 @@ pub fn Match.expire(edit self, rules: Rules, now: Moment) -> Bool {
 
   match @stage {
     :waiting => @stage = :ended(:carried_over(:no_time), now)
+    :on_board(_, :announcing) => @stage = :ended(:carried_over(:held_up), now)
     :on_board(_, :checking_in(missing)) => @stage = :ended(missed_call(@fixture, missing), now)
     :on_board(_, :playing | :reported(_, _)) | :ended(_, _) => @close(now)
   }
@@ -155,7 +178,7 @@ fn missed_call(fixture: Fixture, missing: [Player]) -> Outcome {
 // Ends the match as it stands. Nobody forfeits, since they may still have had time to check in.
 pub fn Match.close(edit self, now: Moment) {
   outcome: Outcome = match @stage {
-    :waiting | :on_board(_, :checking_in(_)) => :carried_over(:closed_early)
+    :waiting | :on_board(_, :announcing | :checking_in(_)) => :carried_over(:closed_early)
     :on_board(_, :playing) => :carried_over(:unfinished)
     :on_board(_, :reported(report, _)) => :disputed(report, none)
     :ended(_, _) => return

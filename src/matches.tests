@@ -3,6 +3,7 @@ import ./samples { minute, usual_rules }
 fn called() -> Match {
   var game = Match { fixture: Fixture { home: ["A", "B"], away: ["C", "D"] } }
   game.call(Call { board: 1, at: minute(0) })
+  game.mark_shown(usual_rules(), minute(0))
   game
 }
 

@@ -49,10 +49,14 @@ spec fn may_become(game: Match, next: Stage, rules: Rules) -> Bool {
   }
 }
 
-// A call stands as it was made, and nobody who has answered it is awaited again.
+// A call stands as it was shown, and nobody who has answered it is awaited again.
 spec fn keeps_call(stage: Stage, call: Call, phase: Phase) -> Bool {
   :on_board(first_call, earlier) = stage else return true
-  if call != first_call { return false }
+  if earlier is :announcing {
+    return call.board == first_call.board and call.at >= first_call.at
+  }
+
+  if call != first_call or phase is :announcing { return false }
   :checking_in(missing) = phase else return true
   earlier is :checking_in(awaited) and every player in missing { awaited.has(player) }
 }
@@ -91,12 +95,13 @@ pub fn Night.new(rules: Rules, fixtures: [Fixture]) -> Night {
   Night { rules, games: fixtures.map(fixture => Match { fixture }), absent: Set() }
 }
 
-// Calls one match, if there's a free board and a match for it.
+// Calls one match, if there's a free board and a match for it. Its time to check in doesn't run
+// until `mark_shown`.
 pub fn Night.call_next(edit self, now: Moment) -> Size? {
   claim if result is some(called) {
     called < @games.size
       and (old @games)[called].stage is :waiting
-      and @games[called].stage is :on_board(call, _)
+      and @games[called].stage is :on_board(call, :announcing)
       and call.at == now
   }
 
@@ -111,6 +116,13 @@ pub fn Night.call_next(edit self, now: Moment) -> Size? {
   index = try priority.next_match(@games, @rules, @absent, now)
   @games[index].call(Call { board, at: now })
   index
+}
+
+// Notes that the hall could see this match's call by `now`.
+pub fn Night.mark_shown(edit self, index: Size, now: Moment) {
+  claim ended_at(now, old @games, @games)
+
+  @games[index].mark_shown(@rules, now)
 }
 
 fn Night.free_board(self) -> Board? {

@@ -1,8 +1,8 @@
-import ./samples { minute, night_of, play, usual_rules }
+import ./samples { call_and_show, minute, night_of, play, usual_rules }
 
 fn calls_at(edit night: Night, now: Moment) -> List<Text> {
   var calls = List<Text>()
-  while night.call_next(now) is some(index) {
+  while call_and_show(edit night, now) is some(index) {
     game = night.games[index]
     calls.push("{game.board() else panic("it was called")}: {game.fixture.title()}")
   }
@@ -36,7 +36,7 @@ test "a singles match holds up its players' doubles, until they've rested" {
 
 test "a disputed score frees the board at once" {
   var night = night_of("A vs B\nC vs D")
-  _ = night.call_next(minute(0))
+  _ = call_and_show(edit night, minute(0))
   play(edit night, 0, (25, 3), (25, 3), minute(20))
   expect night.games[0].outcome() is some(:disputed(_, _))
   expect calls_at(edit night, minute(20)) == ["1: C vs D"]
@@ -45,8 +45,8 @@ test "a disputed score frees the board at once" {
 test "late in the night, only the shorter matches are called" {
   var night = night_of("A & B vs C & D\nE vs F\nG vs H", boards: 3)
   expect night.expire(minute(145)) == [0]
-  expect night.call_next(minute(145)) == 1
-  expect night.call_next(minute(145) + 1us) is none
+  expect call_and_show(edit night, minute(145)) == 1
+  expect call_and_show(edit night, minute(145) + 1us) is none
   expect night.expire(minute(145) + 1us) == [2]
   expect night.games[2].outcome() == :carried_over(:no_time)
 }
@@ -54,7 +54,7 @@ test "late in the night, only the shorter matches are called" {
 test "a player who missed a call goes last, until they turn up" {
   has_turned_up = each(false, true)
   var night = night_of("A vs B\nA vs C\nA vs D\nE vs F")
-  _ = night.call_next(minute(0))
+  _ = call_and_show(edit night, minute(0))
   expect night.check_in("B") == 0 and night.expire(minute(5)) == [0]
   if has_turned_up { expect night.check_in("A") is none }
   expect calls_at(edit night, minute(5)) == [if has_turned_up { "1: A vs C" } else { "1: E vs F" }]
@@ -63,14 +63,30 @@ test "a player who missed a call goes last, until they turn up" {
 test "a check-in before the call doesn't count" {
   var night = night_of("A vs B")
   expect night.check_in("A") is none and night.report("A", 25, 0, minute(0)) is none
-  _ = night.call_next(minute(0))
+  _ = call_and_show(edit night, minute(0))
   expect night.games[0].missing() == ["A", "B"]
+}
+
+test "a call that hasn't been shown can't be missed" {
+  var night = night_of("A vs B")
+  expect night.call_next(minute(0)) == 0 and night.expire(minute(60)).is_empty()
+  night.mark_shown(0, minute(60))
+  expect night.check_in("A") == 0 and night.expire(minute(65) - 1us).is_empty()
+  expect night.expire(minute(65)) == [0] and night.games[0].outcome() == :forfeited(:home, ["B"])
+}
+
+test "a call that's shown too late for its match to fit is withdrawn" {
+  (shown, is_withdrawn) = each((minute(145), false), (minute(145) + 1us, true))
+  var night = night_of("A vs B")
+  _ = night.call_next(minute(140))
+  night.mark_shown(0, shown)
+  expect night.games[0].outcome() == if is_withdrawn { :carried_over(:held_up) } else { none }
 }
 
 test "closing ends every fixture" {
   var night = night_of("round robin: A, B, C, D")
-  _ = night.call_next(minute(0))
+  _ = call_and_show(edit night, minute(0))
   expect not night.is_over()
   night.close(minute(1))
-  expect night.is_over() and night.call_next(minute(1)) is none
+  expect night.is_over() and call_and_show(edit night, minute(1)) is none
 }

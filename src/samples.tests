@@ -23,6 +23,13 @@ pub fn night_of(list: Str, boards: Int = 1) -> Night {
   Night.new(usual_rules(boards), fixtures.parse(list).fixtures)
 }
 
+// Calls the next match, in a hall that sees the call at once.
+pub fn call_and_show(edit night: Night, now: Moment) -> Size? {
+  index = try night.call_next(now)
+  night.mark_shown(index, now)
+  index
+}
+
 // Checks in the players of a called match, and has each side report with its own points first.
 pub fn play(
   edit night: Night,

@@ -1,9 +1,9 @@
 import ./fixtures
-import ./samples { minute, night_of, play }
+import ./samples { call_and_show, minute, night_of, play }
 
 test "the summary accounts for each fixture" {
   var night = night_of("A vs B\nC vs D\nE vs F\nG & H vs I & J", boards: 4)
-  while night.call_next(minute(0)) is not none {}
+  while call_and_show(edit night, minute(0)) is not none {}
   play(edit night, 0, (12, 25), (25, 12), minute(1))
   play(edit night, 1, (25, 20), (21, 25), minute(1))
   _ = night.check_in("F")

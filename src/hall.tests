@@ -1,0 +1,73 @@
+// These tests run the live loop with a screen that can be held up, as Ctrl-S does to a terminal.
+import sim
+import system { FakeStdin }
+import ./fixtures
+import ./matches { Rules }
+import ./samples { usual_rules }
+
+// A write that begins from `held_from` to `held_until` isn't shown until then. Each line is kept
+// with the minute in which it was shown, in place of its printed time.
+shared type Screen {
+  opened: Moment = Moment.epoch(),
+  held_from: Duration = 0s,
+  held_until: Duration = 0s,
+  lines: List<Text> = [],
+}
+
+Screen is Stdout {
+  fn write(edit self, _data: [u8]) { panic("this would block every task") }
+  fn flush(edit self) -> Stdout.flush { :done }
+
+  fn write_unbuffered(edit self, data: [u8], _more_ms: Int) -> Stdout.write_unbuffered {
+    began = Clock.now() - @opened
+    shown = if @held_from <= began < @held_until { @held_until } else { began }
+    (_, line) = data.utf8_lossy().trim().cut(' ')
+    @lines.push("{shown.seconds() / 60} {line else ""}")
+    Sim.delay((shown - began).ms())
+    :done
+  }
+}
+
+with Stdout = Screen {}, Stdin = FakeStdin.new("")
+
+// Runs a night of three hours on one board, and returns its news, after the welcome. Times are in
+// minutes.
+fn news_of_night(list: Str, held: (Int, Int), typed: [(Int, Str)]) -> List<Text> {
+  Stdout.opened = Clock.now()
+  Stdout.held_from = 1m * held.0
+  Stdout.held_until = 1m * held.1
+  Stdin.stays_open = true
+  for (at, lines) in typed { Stdin.after(1m * at, "{lines}\n") }
+
+  rules = Rules { ..usual_rules(), closes: Clock.now() + 3h }
+  var front = Desk.new(rules, fixtures.parse(list))
+  expect run(edit front, Zone.new_utc()) is none
+  copy Stdout.lines[2..Stdout.lines.size - 1]
+}
+
+// A and B finish at minute 20, so A's next match is called when A has rested, at minute 30.
+const first_match: List<(Int, Str)> = [(1, "here A\nhere B"), (20, "score A 9-0\nscore B 0-9")]
+
+test "the time to check in runs from when a call is shown" {
+  news = news_of_night("A vs B\nA vs C", held: (25, 40), typed: first_match + [(31, "here A")])
+  expect news.last_items(4) == [
+    "40 Board 1: A vs C. Check in within 5m.",
+    "40 Board 1: A vs C, waiting for C",
+    "45 Forfeited: A vs C, walkover to A, C absent",
+    "45 The night is over",
+  ]
+}
+
+test "a player can answer a call that was held up" {
+  typed = first_match + [(31, "here A"), (44, "here C")]
+  expect news_of_night("A vs B\nA vs C", held: (25, 40), typed).has("44 Board 1: A vs C, under way")
+}
+
+test "a call that's held up until its match no longer fits is withdrawn" {
+  news = news_of_night("A vs B\nA vs C", held: (25, 150), typed: first_match + [(31, "here A")])
+  expect news.last_items(3) == [
+    "150 Board 1: A vs C. Check in within 5m.",
+    "150 Carried over: A vs C, its call was held up until there was no time left",
+    "150 The night is over",
+  ]
+}

@@ -1,0 +1,60 @@
+#!/usr/bin/env python3
+"""Runs the built program, $PROGRAM, on a real terminal whose output is held up by Ctrl-S."""
+import contextlib
+import os
+import pty
+import select
+import subprocess
+import time
+
+HOLD, RELEASE = "\x13", "\x11"
+CHECK_IN = 3  # seconds
+
+
+class Terminal:
+    def __init__(self, descriptor):
+        self.descriptor = descriptor
+        self.shown = ""
+
+    def type(self, keys):
+        os.write(self.descriptor, keys.encode())
+
+    def wait_for(self, text):
+        while text not in self.shown:
+            is_ready = select.select([self.descriptor], [], [], 20)[0]
+            assert is_ready, f"expected {text!r}, but got:\n{self.shown}"
+            self.shown += os.read(self.descriptor, 4096).decode()
+
+
+@contextlib.contextmanager
+def night(fixtures):
+    with open("night", "w") as file:
+        file.write(fixtures)
+    closes = time.strftime("%H:%M", time.gmtime(time.time() + 7200))
+    options = f"night --boards 1 --closes {closes} --check-in {CHECK_IN}s --rest 2s".split()
+    ours, theirs = pty.openpty()
+    caller = subprocess.Popen(
+        [os.environ["PROGRAM"], *options],
+        stdin=theirs, stdout=theirs, stderr=theirs, env={**os.environ, "TZ": "UTC"},
+    )
+    try:
+        terminal = Terminal(ours)
+        terminal.wait_for("Board 1: A vs B. Check in")
+        yield terminal
+    finally:
+        caller.kill()
+        caller.wait()
+
+
+# The second call is made while the output is held, when A has rested. C answers once it's shown.
+with night("A vs B\nA vs C\n") as terminal:
+    terminal.type("here A\nhere B\nscore A 9-0\nscore B 0-9\n")
+    terminal.wait_for("Played: A vs B")
+    terminal.type(HOLD)
+    time.sleep(3)
+    terminal.type("here A\n")
+    time.sleep(CHECK_IN)
+    terminal.type(RELEASE)
+    terminal.wait_for("Board 1: A vs C, waiting for C")
+    terminal.type("here C\n")
+    terminal.wait_for("Board 1: A vs C, under way")
