@@ -32,6 +32,8 @@ SPEC.md is silent on these. Each has the answer that the program gives today.
   held up. If the match no longer fits by then, the next line withdraws it, and it's carried over.
 - `here` only checks a player in for a call that has been made by the time it's answered. It's late
   at the deadline itself, but a line counts from when it arrived, even if it's answered later.
+- `close`, the end of the input and a signal also count from when they came.
+- Up to 100,000 lines can wait to be answered. Any more count from when there's room for them.
 - A walkover earns no rest, and adds nothing to the points for or against.
 - Either partner reports for a pair. A side can correct its report until the other side makes one,
   but the time to confirm runs from its first. Any two whole numbers are a score.

@@ -8,37 +8,55 @@ import zone { Zone }
 import ./desk { Desk, Notice }
 
 // A line carries the time that it arrived, so that it isn't late just because output was held up.
-type Input = line(List<u8>, arrived: Moment) | failed(io.Error)
+data Line { text: List<u8>, arrived: Moment }
 
-shared port Inbox = queue.Queue<Input> { handle }
+// When the input ended, broke or was canceled.
+data Stop { at: Moment, failure: io.Error? }
 
-fn inbox(take request: queue.Request<Input>) -> queue.Response<Input> { Inbox.handle(request) }
+// Lines can't be timed while the inbox is full, so it has room for a key that's held down for most
+// of an hour.
+const max_unanswered_lines = 100_000
+
+shared port Inbox = queue.Queue<Line> { handle }
+
+fn inbox(take request: queue.Request<Line>) -> queue.Response<Line> { Inbox.handle(request) }
 
 // Runs until every fixture has ended, the input ends or the task is canceled, and then prints the
-// summary. Returns the failure that ended the input, if there was one.
+// summary. Returns the failure that ended the input, if that ended the night.
 pub fn run(edit front: Desk, local: Zone) -> io.Error? {
   publish(front.welcome(Clock.now()), local)
-  with Inbox = queue.Queue<Input>.new(1024) {
-    failure = tasks.cancel_when(() => serve(edit front, local), read_input)
-    publish(front.close(Clock.now()), local)
+  with Inbox = queue.Queue<Line>.new(max_unanswered_lines) {
+    (lost_output, stop) = tasks.race(() => {
+      serve(edit front, local) catch e { return some(e) }
+      none
+    }, read_input)
+
+    if lost_output is some(e) { fail e }
+    failure = if front.night.is_over() { none } else { stop.failure }
+
+    // The desk may only get here much later, but nobody could check in once the input had stopped.
+    publish(front.close(stop.at), local)
     failure
   }
 }
 
-fn read_input() {
-  io.each_stdin_line(line => {
-    if not queue.put(inbox, :line(line, Clock.now())) { fail io.error("-", :canceled) }
+fn read_input() -> Stop {
+  var failure: io.Error? = none
+  io.each_stdin_line(text => {
+    if not queue.put(inbox, Line { text, arrived: Clock.now() }) { fail io.error("-", :canceled) }
   }) catch e {
-    if not tasks.is_canceled() { _ = queue.put(inbox, :failed(e)) }
+    if not tasks.is_canceled() { failure = e }
   }
 
+  stop = Stop { at: Clock.now(), failure }
   queue.close(inbox)
 
   // Returning would cancel the desk, which may have lines left to answer.
   _ = tasks.sleep(forever)
+  stop
 }
 
-fn serve(edit front: Desk, local: Zone) -> io.Error? {
+fn serve(edit front: Desk, local: Zone) {
   while not front.night.is_over() {
     now = Clock.now()
     call_matches(edit front, local)
@@ -46,15 +64,12 @@ fn serve(edit front: Desk, local: Zone) -> io.Error? {
     // Withdrawing a call may have ended the last fixture.
     if front.night.is_over() { break }
 
-    match next_input(front.night.next_alarm(now)) {
-      :ok(:line(line, arrived)) => publish(front.hear(line, arrived), local)
-      :ok(:failed(e)) => return e
+    match next_line(front.night.next_alarm(now)) {
+      :ok(line) => publish(front.hear(line.text, line.arrived), local)
       :not_yet if not tasks.is_canceled() => publish(front.pass_time(Clock.now()), local)
       :not_yet | :done => break
     }
   }
-
-  none
 }
 
 // Output can be held up for any length of time, so a call only counts from when it's been written.
@@ -66,7 +81,7 @@ fn call_matches(edit front: Desk, local: Zone) {
 }
 
 // A line that has already arrived comes before the alarm, and before a signal.
-fn next_input(alarm: Moment) -> tasks.Next<Input> {
+fn next_line(alarm: Moment) -> tasks.Next<Line> {
   waiting = tasks.uncanceled(forever, () => queue.try_pop(inbox))
   if waiting is not :not_yet { return waiting }
   (_, next) = tasks.race(() => clock.sleep_until(alarm), () => queue.pop(inbox))

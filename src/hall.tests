@@ -31,12 +31,17 @@ Screen is Stdout {
 with Stdout = Screen {}, Stdin = FakeStdin.new("")
 
 // Runs a night of three hours on one board, and returns its news, after the welcome. Times are in
-// minutes.
-fn news_of_night(list: Str, held: (Int, Int), typed: [(Int, Str)]) -> List<Text> {
+// minutes. The input ends after its last line, unless `stays_open`.
+fn news_of_night(
+  list: Str,
+  held: (Int, Int),
+  typed: [(Int, Str)],
+  stays_open: Bool = true,
+) -> List<Text> {
   Stdout.opened = Clock.now()
   Stdout.held_from = 1m * held.0
   Stdout.held_until = 1m * held.1
-  Stdin.stays_open = true
+  Stdin.stays_open = stays_open
   for (at, lines) in typed { Stdin.after(1m * at, "{lines}\n") }
 
   rules = Rules { ..usual_rules(), closes: Clock.now() + 3h }
@@ -70,4 +75,27 @@ test "a call that's held up until its match no longer fits is withdrawn" {
     "150 Carried over: A vs C, its call was held up until there was no time left",
     "150 The night is over",
   ]
+}
+
+test "a check-in is on time however many lines are waiting to be answered" {
+  typed: List<(Int, Str)> = [(2, "here A"), (3, "\n".repeat(each(0, 3000))), (4, "here B")]
+  expect news_of_night("A vs B", held: (1, 10), typed).has("10 Board 1: A vs B, under way")
+}
+
+test "the night closes when the input ended, and not when that's noticed" {
+  (ends, outcome) = each<(Int, Text)>((4, "1 carried over"), (6, "1 forfeited"))
+  _ = news_of_night("A vs B", held: (1, 10), typed: [(2, "here A"), (ends, "")], stays_open: false)
+  expect Stdout.lines.last()?.contains(outcome) == true
+}
+
+test "nobody forfeits for a deadline that came after a signal" {
+  var news = List<Text>()
+  tasks.cancel_when(
+    () => {
+      news = news_of_night("A vs B", held: (1, 10), typed: [(2, "here A"), (4, "here B")])
+    },
+    () => { _ = tasks.sleep(3m) },
+  )
+
+  expect news.last_items(2) == ["10 Board 1: A vs B, waiting for B", "10 The night is over"]
 }
