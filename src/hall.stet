@@ -4,8 +4,8 @@ import clock
 import io
 import queue
 import tasks
-import zone { Zone }
-import ./desk { Desk, Notice }
+import ./desk { Desk }
+import ./screen { Screen }
 
 // A line carries the time that it arrived, so that it isn't late just because output was held up.
 data Line { text: List<u8>, arrived: Moment }
@@ -23,11 +23,11 @@ fn inbox(take request: queue.Request<Line>) -> queue.Response<Line> { Inbox.hand
 
 // Runs until every fixture has ended, the input ends or the task is canceled, and then prints the
 // summary. Returns the failure that ended the input, if that ended the night.
-pub fn run(edit front: Desk, local: Zone) -> io.Error? {
-  publish(front.welcome(Clock.now()), local)
+pub fn run(edit front: Desk, screen: Screen) -> io.Error? {
+  screen.show(front.welcome(Clock.now()))
   with Inbox = queue.Queue<Line>.new(max_unanswered_lines) {
     (lost_output, stop) = tasks.race(() => {
-      serve(edit front, local) catch e { return some(e) }
+      serve(edit front, screen) catch e { return some(e) }
       none
     }, read_input)
 
@@ -35,7 +35,7 @@ pub fn run(edit front: Desk, local: Zone) -> io.Error? {
     failure = if front.night.is_over() { none } else { stop.failure }
 
     // The desk may only get here much later, but nobody could check in once the input had stopped.
-    publish(front.close(stop.at), local)
+    screen.show(front.close(stop.at))
     failure
   }
 }
@@ -56,27 +56,27 @@ fn read_input() -> Stop {
   stop
 }
 
-fn serve(edit front: Desk, local: Zone) {
+fn serve(edit front: Desk, screen: Screen) {
   while not front.night.is_over() {
     now = Clock.now()
-    call_matches(edit front, local)
+    call_matches(edit front, screen)
 
     // Withdrawing a call may have ended the last fixture.
     if front.night.is_over() { break }
 
     match next_line(front.night.next_alarm(now)) {
-      :ok(line) => publish(front.hear(line.text, line.arrived), local)
-      :not_yet if not tasks.is_canceled() => publish(front.pass_time(Clock.now()), local)
+      :ok(line) => screen.show(front.hear(line.text, line.arrived))
+      :not_yet if not tasks.is_canceled() => screen.show(front.pass_time(Clock.now()))
       :not_yet | :done => break
     }
   }
 }
 
 // Output can be held up for any length of time, so a call only counts from when it's been written.
-fn call_matches(edit front: Desk, local: Zone) {
+fn call_matches(edit front: Desk, screen: Screen) {
   while not tasks.is_canceled() and front.call_next(Clock.now()) is some((index, announcement)) {
-    publish([announcement], local)
-    publish(front.mark_shown(index, Clock.now()), local)
+    screen.show([announcement])
+    screen.show(front.mark_shown(index, Clock.now()))
   }
 }
 
@@ -87,16 +87,3 @@ fn next_line(alarm: Moment) -> tasks.Next<Line> {
   (_, next) = tasks.race(() => clock.sleep_until(alarm), () => queue.pop(inbox))
   next
 }
-
-fn publish(notices: [Notice], local: Zone) {
-  for notice in notices {
-    match notice {
-      :news(line) => print("{local.format("%H:%M:%S", Clock.now())} {line}\n")
-      :page(text) => print(text)
-      :refusal(message) => io.print_error("? {message}")
-    }
-  }
-}
-
-// A signal mustn't cut an announcement or the summary short.
-fn print(text: Str) { tasks.uncanceled(forever, () => io.write_stdout(text)) }

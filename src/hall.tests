@@ -1,20 +1,21 @@
 // These tests run the live loop with a screen that can be held up, as Ctrl-S does to a terminal.
 import sim
 import system { FakeStdin }
+import zone { Zone }
 import ./fixtures
 import ./matches { Rules }
 import ./samples { usual_rules }
 
 // A write that begins from `held_from` to `held_until` isn't shown until then. Each line is kept
 // with the minute in which it was shown, in place of its printed time.
-shared type Screen {
+shared type Terminal {
   opened: Moment = Moment.epoch(),
   held_from: Duration = 0s,
   held_until: Duration = 0s,
   lines: List<Text> = [],
 }
 
-Screen is Stdout {
+Terminal is Stdout {
   fn write(edit self, _data: [u8]) { panic("this would block every task") }
   fn flush(edit self) -> Stdout.flush { :done }
 
@@ -28,7 +29,7 @@ Screen is Stdout {
   }
 }
 
-with Stdout = Screen {}, Stdin = FakeStdin.new("")
+with Stdout = Terminal {}, Stdin = FakeStdin.new("")
 
 // Runs a night of three hours on one board, and returns its news, after the welcome. Times are in
 // minutes. The input ends after its last line, unless `stays_open`.
@@ -38,6 +39,7 @@ fn news_of_night(
   typed: [(Int, Str)],
   stays_open: Bool = true,
 ) -> List<Text> {
+  Exec.standard_stream.answer_next(:failed(:other))  // There is no standard error here.
   Stdout.opened = Clock.now()
   Stdout.held_from = 1m * held.0
   Stdout.held_until = 1m * held.1
@@ -46,7 +48,7 @@ fn news_of_night(
 
   rules = Rules { ..usual_rules(), closes: Clock.now() + 3h }
   var front = Desk.new(rules, fixtures.parse(list))
-  expect run(edit front, Zone.new_utc()) is none
+  expect run(edit front, Screen.open(Zone.new_utc())) is none
   copy Stdout.lines[2..Stdout.lines.size - 1]
 }
 

@@ -12,6 +12,7 @@ import ./desk { Desk }
 import ./fixtures { FixtureList }
 import ./hall
 import ./matches { Allowance, Board, Rest, Rules }
+import ./screen { Screen }
 
 // Calls a carrom club's matches to free boards, until the hall closes.
 data Options {
@@ -54,7 +55,10 @@ fn report(exit_code: u8, message: Str) -> u8 {
 fn run(options: Options) -> u8 {
   local = zone.local(system.time_zone()) catch e { return report(2, "{e}") }
   var front = open_desk(options, local) catch e { return report(2, e.message) }
-  input_failure = hall.run(edit front, local) catch e { return report(3, "output was lost: {e}") }
+  input_failure = hall.run(edit front, Screen.open(local)) catch e {
+    return report(3, "output was lost: {e}")
+  }
+
   if input_failure is some(e) { report(1, "the night closed early: {e}") } else { 0 }
 }
 

@@ -133,3 +133,10 @@ test "players at several boards can type at the same time" with scenarios {
     expect caller.stdout().count("Board 1: A & C vs B & D. Check in") == 1
   })
 }
+
+test "a refusal doesn't repeat control characters to the terminal" with scenarios {
+  with_fixtures("A vs B", () => {
+    result = run_command(usual, input: "here \u{1b}[2J\n")
+    expect result.stderr == "? \u{fffd}[2J has no fixtures tonight\n"
+  })
+}

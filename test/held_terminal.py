@@ -58,3 +58,13 @@ with night("A vs B\nA vs C\n") as terminal:
     terminal.wait_for("Board 1: A vs C, waiting for C")
     terminal.type("here C\n")
     terminal.wait_for("Board 1: A vs C, under way")
+
+# B checks in on time, while the desk is stuck on its answer to a line before that.
+for line in ["status", "a typing mistake"]:
+    with night("A vs B\n") as terminal:
+        terminal.type(f"{HOLD}{line}\n")
+        time.sleep(0.5)
+        terminal.type("here A\nhere B\n")
+        time.sleep(CHECK_IN)
+        terminal.type(RELEASE)
+        terminal.wait_for("Board 1: A vs B, under way")
