@@ -19,6 +19,25 @@ fn refusal(message: Str) -> CommandResult {
   CommandResult { exit_code: 2, stderr: "carrom: {message}\n" }
 }
 
+// Plays a night that waits out every kind of time, and returns the lines that end those waits. A's
+// second match is never finished, so A's others wait until they no longer fit.
+fn timeline_with(options: Str) -> Text {
+  var output = ""
+  with_fixtures("A vs B\nC vs D\nA vs E\nA vs F\nA vs G\nA & H vs I & J", () => {
+    caller = start_command("{usual} {options}")
+    caller.type_text("here A\nhere B\nhere C\n")
+    _ = tasks.sleep(10m)
+    caller.type_text("score A 25-9\n")
+    _ = tasks.sleep(690s)
+    caller.type_text("here A\nhere E\n")
+    expect caller.wait_for_exit(3h) == 0
+    output = caller.stdout()
+  })
+
+  marks = ["Forfeited:", "Disputed:", "A vs E. Check in", "too long"]
+  output.lines().filter(line => marks.any(mark => line.contains(mark))).join("\n")
+}
+
 test "a night runs by itself between the lines that are typed" with scenarios {
   with_fixtures("round robin: A, B, C", () => {
     caller = start_command(usual)
@@ -93,6 +112,41 @@ test "a night doesn't begin with an option that's out of range" with scenarios {
       expect result.exit_code == 2 and result.stdout == ""
     }
   })
+}
+
+// Each option has a time of its own, which shows in a different line.
+test "each option sets its own time" with scenarios {
+  times = "--rest 7m --check-in 2m --confirm 3m --singles 11m --doubles 23m"
+  expect timeline_with(times) == """
+    19:02:00 Forfeited: C vs D, walkover to C, D absent
+    19:13:00 Disputed: A vs B, A reported 25-9, unconfirmed
+    19:20:00 Board 1: A vs E. Check in within 2m.
+    21:35:00 Carried over: 1 fixture, too long for the time left
+    21:47:00 Carried over: 2 fixtures, too long for the time left
+    """
+}
+
+test "an option that's left out has its default, whatever the others are" with scenarios {
+  (option, changes) = each<(Text, List<(Text, Text)>)>(
+    ("", []),
+    ("--rest 6m", [("19:20", "19:21")]),
+    ("--confirm 6m", [("19:20", "19:21"), ("19:15", "19:16")]),
+    ("--singles 31m", [("21:25", "21:24")]),
+    ("--doubles 41m", [("21:15", "21:14")]),
+  )
+
+  var expected = """
+    19:05:00 Forfeited: C vs D, walkover to C, D absent
+    19:15:00 Disputed: A vs B, A reported 25-9, unconfirmed
+    19:20:00 Board 1: A vs E. Check in within 5m.
+    21:15:00 Carried over: 1 fixture, too long for the time left
+    21:25:00 Carried over: 2 fixtures, too long for the time left
+    """
+  for (usual_time, changed_time) in changes {
+    expected = expected.replace(usual_time, changed_time)
+  }
+
+  expect timeline_with(option) == expected
 }
 
 test "a signal closes the night, with its summary" with scenarios {
