@@ -12,7 +12,7 @@ pub table Kind | title: Str {
   doubles      | "Doubles"
 }
 
-pub data Fixture { home: Side, away: Side }
+pub data Fixture { home: Side, away: Side } where 1 <= home.size <= 2 and away.size == home.size
 
 pub fn Fixture.kind(self) -> Kind {
   if @home.size == 1 { :singles } else { :doubles }

@@ -11,6 +11,7 @@ pub type Night {
   pub readonly absent: Set<Player>,
 }
   claim every game in @games { is_within_limits(game, @rules) }
+  claim every game in @games { names_real_absentees(game) }
   claim every i in 0..@games.size {
     every j in 0..@games.size { i == j or leaves_room_for(@games[i], @games[j], @rules) }
   }
@@ -19,6 +20,22 @@ pub type Night {
     @rules == old @rules and @games.size == (old @games).size and every i in 0..@games.size {
       @games[i].fixture == (old @games)[i].fixture
         and may_become((old @games)[i], @games[i].stage, @rules)
+    }
+  }
+  // Each step toward play has just one way to be taken.
+  claim every method except [call_next] {
+    every i, before in old @games {
+      if before.stage is :waiting { is_same_or_ended(before, @games[i]) }
+    }
+  }
+  claim every method except [mark_shown] {
+    every i, before in old @games {
+      if before.stage is :on_board(_, :announcing) { is_same_or_ended(before, @games[i]) }
+    }
+  }
+  claim every method except [check_in] {
+    every i, before in old @games {
+      if before.stage is :on_board(_, :checking_in(_)) { is_same_or_ended(before, @games[i]) }
     }
   }
   // Scores only come from reports, so a deadline can't turn one side's word into a result.
@@ -59,6 +76,28 @@ spec fn keeps_call(stage: Stage, call: Call, phase: Phase) -> Bool {
   if call != first_call or phase is :announcing { return false }
   :checking_in(missing) = phase else return true
   earlier is :checking_in(awaited) and every player in missing { awaited.has(player) }
+}
+
+spec fn plays_in(player: Player, game: Match) -> Bool {
+  game.fixture.home.has(player) or game.fixture.away.has(player)
+}
+
+spec fn is_same_or_ended(before: Match, after: Match) -> Bool {
+  after == before or after.stage is :ended(_, _)
+}
+
+// A match only waits for its own players, and a walkover is only given against a side that has one
+// missing, to a side that hasn't.
+spec fn names_real_absentees(game: Match) -> Bool {
+  (home, away) = (game.fixture.home, game.fixture.away)
+  match game.stage {
+    :on_board(_, :checking_in(missing)) => missing.size > 0
+      and every player in missing { home.has(player) or away.has(player) }
+    :ended(:forfeited(winner, absent), _) => absent.size > 0 and every player in absent {
+      home.has(player) == (winner is :away) and away.has(player) == (winner is :home)
+    }
+    else => true
+  }
 }
 
 // Every match that has just ended has the time right, which its players' rest runs from.
@@ -122,6 +161,18 @@ pub fn Night.call_next(edit self, now: Moment) -> Size? {
 pub fn Night.mark_shown(edit self, index: Size, now: Moment) {
   claim ended_at(now, old @games, @games)
 
+  // A call that stands awaits all of its players, who have their whole time from now.
+  claim every i, before in old @games {
+    if i == index and before.stage is :on_board(made, :announcing) {
+      @games[i].stage is :ended(:carried_over(:held_up), _)
+        or (@games[i].stage is :on_board(call, :checking_in(missing))
+          and call.at == max(made.at, now)
+          and missing == before.fixture.home + before.fixture.away)
+    } else {
+      @games[i] == before
+    }
+  }
+
   @games[index].mark_shown(@rules, now)
 }
 
@@ -155,6 +206,19 @@ pub fn Night.check_in(edit self, player: Player) -> Size? {
     not (game.fixture.has(player) and game.missing().has(player))
   }
 
+  // The others are still awaited, so play only begins with the last of them.
+  claim every i, before in old @games {
+    if before.stage is :on_board(_, :checking_in(awaited)) and awaited.has(player) {
+      match @games[i].stage {
+        :on_board(_, :checking_in(missing)) => missing == awaited.filter(other => other != player)
+        :on_board(_, :playing) => every other in awaited { other == player }
+        else => false
+      }
+    } else {
+      @games[i] == before
+    }
+  }
+
   claim every i, game in @games { game.outcome() == (old @games)[i].outcome() }
 
   @absent.swap_remove(player)
@@ -165,6 +229,18 @@ pub fn Night.check_in(edit self, player: Player) -> Size? {
 
 // Takes a score from a player's point of view. Returns none if they aren't playing.
 pub fn Night.report(edit self, player: Player, own: Points, other: Points, now: Moment) -> Size? {
+  // A score is taken if all the players of this player's match have checked in, and otherwise
+  // refused. It changes no other match.
+  claim every i, before in old @games {
+    if before.stage is :on_board(_, :playing | :reported(_, _)) and plays_in(player, before) {
+      result == i and @games[i].stage is not :on_board(_, :playing)
+    } else {
+      result != i and @games[i] == before
+    }
+  }
+
+  claim if result is some(taken) { taken < @games.size }
+
   // When one side has reported, a report from the other ends the match. It's played if the two
   // agree, and otherwise disputed. Nothing else that's reported ends one.
   claim every i, before in old @games {
