@@ -25,10 +25,6 @@ pub fn Fixture.any_player(self, test: fn(Player) -> Bool) -> Bool {
   @home.any(test) or @away.any(test)
 }
 
-pub spec fn share_a_player(a: Fixture, b: Fixture) -> Bool {
-  any player in a.home + a.away { (b.home + b.away).has(player) }
-}
-
 // Writes the fixture as a line of a fixture list.
 pub fn Fixture.title(self) -> Text { "{side_name(@home)} vs {side_name(@away)}" }
 pub fn side_name(side: Side) -> Text { side.join(" & ") }

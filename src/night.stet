@@ -1,7 +1,8 @@
 // The state of the night. Each change is given the time, and returns the positions of the matches
 // that there's news of.
-import ./fixtures { Fixture, Player, share_a_player }
-import ./matches { Board, Call, Match, Phase, Points, Report, Rules, Score, Stage }
+import ./fairness
+import ./fixtures { Fixture, Player }
+import ./matches { Board, Call, Match, Points, Report, Rules, Score }
 import ./priority
 
 pub type Night {
@@ -10,32 +11,36 @@ pub type Night {
   // The players who missed a call, and haven't checked in since.
   pub readonly absent: Set<Player>,
 }
-  claim every game in @games { is_within_limits(game, @rules) }
-  claim every game in @games { names_real_absentees(game) }
+  claim every game in @games { fairness.is_within_limits(game, @rules) }
+  claim every game in @games { fairness.names_real_absentees(game) }
   claim every i in 0..@games.size {
-    every j in 0..@games.size { i == j or leaves_room_for(@games[i], @games[j], @rules) }
+    every j in 0..@games.size {
+      i == j or fairness.leaves_room_for(@games[i], @games[j], @rules)
+    }
   }
   // No fixture is lost or swapped, and each only moves on in the ways that are fair.
   claim every method {
     @rules == old @rules and @games.size == (old @games).size and every i in 0..@games.size {
       @games[i].fixture == (old @games)[i].fixture
-        and may_become((old @games)[i], @games[i].stage, @rules)
+        and fairness.may_become((old @games)[i], @games[i].stage, @rules)
     }
   }
   // Each step toward play has just one way to be taken.
   claim every method except [call_next] {
     every i, before in old @games {
-      if before.stage is :waiting { is_same_or_ended(before, @games[i]) }
+      if before.stage is :waiting { fairness.is_same_or_ended(before, @games[i]) }
     }
   }
   claim every method except [mark_shown] {
     every i, before in old @games {
-      if before.stage is :on_board(_, :announcing) { is_same_or_ended(before, @games[i]) }
+      if before.stage is :on_board(_, :announcing) { fairness.is_same_or_ended(before, @games[i]) }
     }
   }
   claim every method except [check_in] {
     every i, before in old @games {
-      if before.stage is :on_board(_, :checking_in(_)) { is_same_or_ended(before, @games[i]) }
+      if before.stage is :on_board(_, :checking_in(_)) {
+        fairness.is_same_or_ended(before, @games[i])
+      }
     }
   }
   // Scores only come from reports, so a deadline can't turn one side's word into a result.
@@ -46,86 +51,6 @@ pub type Night {
       }
     }
   }
-
-spec fn may_become(game: Match, next: Stage, rules: Rules) -> Bool {
-  // An outcome is final.
-  if game.stage is :ended(_, _) { return next == game.stage }
-  match next {
-    :ended(:forfeited(winner, absent), at) => game.stage is :on_board(call, :checking_in(missing))
-      and at >= call.at + rules.check_in
-      and absent == missing
-      and every player in missing {
-        not (if winner is :home { game.fixture.home } else { game.fixture.away }).has(player)
-      }
-    :ended(:played(score), _) =>
-      game.stage is :on_board(_, :reported(first, _)) and first.score == score
-    :ended(:disputed(_, _), _) => game.stage is :on_board(_, :reported(_, _))
-    :waiting => game.stage is :waiting
-    :on_board(call, phase) => keeps_call(game.stage, call, phase)
-    :ended(:carried_over(_), _) => true
-  }
-}
-
-// A call stands as it was shown, and nobody who has answered it is awaited again.
-spec fn keeps_call(stage: Stage, call: Call, phase: Phase) -> Bool {
-  :on_board(first_call, earlier) = stage else return true
-  if earlier is :announcing {
-    return call.board == first_call.board and call.at >= first_call.at
-  }
-
-  if call != first_call or phase is :announcing { return false }
-  :checking_in(missing) = phase else return true
-  earlier is :checking_in(awaited) and every player in missing { awaited.has(player) }
-}
-
-spec fn plays_in(player: Player, game: Match) -> Bool {
-  game.fixture.home.has(player) or game.fixture.away.has(player)
-}
-
-spec fn is_same_or_ended(before: Match, after: Match) -> Bool {
-  after == before or after.stage is :ended(_, _)
-}
-
-// A match only waits for its own players, and a walkover is only given against a side that has one
-// missing, to a side that hasn't.
-spec fn names_real_absentees(game: Match) -> Bool {
-  (home, away) = (game.fixture.home, game.fixture.away)
-  match game.stage {
-    :on_board(_, :checking_in(missing)) => missing.size > 0
-      and every player in missing { home.has(player) or away.has(player) }
-    :ended(:forfeited(winner, absent), _) => absent.size > 0 and every player in absent {
-      home.has(player) == (winner is :away) and away.has(player) == (winner is :home)
-    }
-    else => true
-  }
-}
-
-// Every match that has just ended has the time right, which its players' rest runs from.
-spec fn ended_at(now: Moment, before: [Match], after: [Match]) -> Bool {
-  before.size == after.size and every i, game in after {
-    if game.stage is :ended(_, at) { at == now or game == before[i] }
-  }
-}
-
-// A match that has been called has a real board, and time to finish after the latest check-in.
-spec fn is_within_limits(game: Match, rules: Rules) -> Bool {
-  :on_board(call, _) = game.stage else return true
-  length = if game.fixture.home.size == 1 { rules.singles } else { rules.doubles }
-  call.board <= rules.boards and rules.closes - call.at >= rules.check_in + length
-}
-
-// A match on a board shares neither it nor a player with another, and wasn't called until its
-// players had rested from the other.
-spec fn leaves_room_for(other: Match, game: Match, rules: Rules) -> Bool {
-  :on_board(call, _) = game.stage else return true
-  match other.stage {
-    :on_board(other_call, _) =>
-      other_call.board != call.board and not share_a_player(game.fixture, other.fixture)
-    :ended(:played(_) | :disputed(_, _), finished) =>
-      call.at >= finished + rules.rest or not share_a_player(game.fixture, other.fixture)
-    :waiting | :ended(:forfeited(_, _) | :carried_over(_), _) => true
-  }
-}
 
 pub fn Night.new(rules: Rules, fixtures: [Fixture]) -> Night {
   claim result.rules == rules and result.games.size == fixtures.size
@@ -159,7 +84,7 @@ pub fn Night.call_next(edit self, now: Moment) -> Size? {
 
 // Notes that the hall could see this match's call by `now`.
 pub fn Night.mark_shown(edit self, index: Size, now: Moment) {
-  claim ended_at(now, old @games, @games)
+  claim fairness.ended_at(now, old @games, @games)
 
   // A call that stands awaits all of its players, who have their whole time from now.
   claim every i, before in old @games {
@@ -232,7 +157,8 @@ pub fn Night.report(edit self, player: Player, own: Points, other: Points, now: 
   // A score is taken if all the players of this player's match have checked in, and otherwise
   // refused. It changes no other match.
   claim every i, before in old @games {
-    if before.stage is :on_board(_, :playing | :reported(_, _)) and plays_in(player, before) {
+    if before.stage is :on_board(_, :playing | :reported(_, _))
+        and fairness.plays_in(player, before) {
       result == i and @games[i].stage is not :on_board(_, :playing)
     } else {
       result != i and @games[i] == before
@@ -284,7 +210,7 @@ pub fn Night.report(edit self, player: Player, own: Points, other: Points, now: 
 
 // Ends the matches whose deadlines have come.
 pub fn Night.expire(edit self, now: Moment) -> List<Size> {
-  claim ended_at(now, old @games, @games)
+  claim fairness.ended_at(now, old @games, @games)
   claim if now >= @rules.closes {
     every game in @games { game.stage is :ended(_, _) }
   }
@@ -302,7 +228,7 @@ pub fn Night.expire(edit self, now: Moment) -> List<Size> {
 }
 
 pub fn Night.close(edit self, now: Moment) {
-  claim ended_at(now, old @games, @games)
+  claim fairness.ended_at(now, old @games, @games)
   claim every game in @games { game.stage is :ended(_, _) }
 
   for index in 0..@games.size { @games[index].close(now) }

@@ -1,5 +1,6 @@
 // Chooses the match to call next.
-import ./fixtures { Fixture, Player, share_a_player }
+import ./fairness { share_a_player }
+import ./fixtures { Fixture, Player }
 import ./matches { Match, Rules }
 
 pub spec fn can_call(game: Match, games: [Match], rules: Rules, now: Moment) -> Bool {
