@@ -1,25 +1,67 @@
 // The terms that the night's claims are stated in. They call none of the code that they judge, so
 // that a slip there can't change them too.
 import ./fixtures { Fixture, Player }
-import ./matches { Call, Match, Phase, Rules, Stage }
+import ./matches { Call, Match, Outcome, Phase, Rules, Stage }
+
+// The match could still finish if it were called at this time, and its players checked in last
+// thing.
+pub spec fn fits(fixture: Fixture, rules: Rules, at: Moment) -> Bool {
+  length = if fixture.home.size == 1 { rules.singles } else { rules.doubles }
+  rules.closes - at >= rules.check_in + length
+}
+
+// Whatever the match is waiting for, its time has run out.
+pub spec fn is_overdue(game: Match, rules: Rules, now: Moment) -> Bool {
+  match game.stage {
+    :waiting | :on_board(_, :announcing) => not fits(game.fixture, rules, now)
+    :on_board(call, :checking_in(_)) => now >= call.at + rules.check_in
+    :on_board(_, :playing) => now >= rules.closes
+    :on_board(_, :reported(_, since)) => now >= since + rules.confirm or now >= rules.closes
+    :ended(_, _) => false
+  }
+}
 
 pub spec fn may_become(game: Match, next: Stage, rules: Rules) -> Bool {
   // An outcome is final.
   if game.stage is :ended(_, _) { return next == game.stage }
   match next {
-    :ended(:forfeited(winner, absent), at) => game.stage is :on_board(call, :checking_in(missing))
-      and at >= call.at + rules.check_in
-      and absent == missing
-      and every player in missing {
-        not (if winner is :home { game.fixture.home } else { game.fixture.away }).has(player)
-      }
-    :ended(:played(score), _) =>
-      game.stage is :on_board(_, :reported(first, _)) and first.score == score
-    :ended(:disputed(_, _), _) => game.stage is :on_board(_, :reported(_, _))
     :waiting => game.stage is :waiting
     :on_board(call, phase) => keeps_call(game.stage, call, phase)
-    :ended(:carried_over(_), _) => true
+    :ended(outcome, at) => is_earned(outcome, game, is_overdue(game, rules, at))
   }
+}
+
+spec fn is_earned(outcome: Outcome, game: Match, is_time_up: Bool) -> Bool {
+  (home, away) = (game.fixture.home, game.fixture.away)
+  match outcome {
+    :played(score) => game.stage is :on_board(_, :reported(first, _)) and first.score == score
+    :disputed(report, answer) => game.stage is :on_board(_, :reported(first, _))
+      and first == report
+      and if answer is some(second) { second.by != first.by and second.score != first.score }
+    :forfeited(winner, absent) => is_time_up
+      and game.stage is :on_board(_, :checking_in(missing))
+      and absent == missing
+      and every player in missing {
+        not (if winner is :home { home } else { away }).has(player)
+      }
+    :carried_over(:both_absent) => is_time_up
+      and game.stage is :on_board(_, :checking_in(missing))
+      and (any player in missing { home.has(player) })
+      and (any player in missing { away.has(player) })
+    :carried_over(:no_time) => is_time_up and game.stage is :waiting
+    :carried_over(:held_up) => is_time_up and game.stage is :on_board(_, :announcing)
+    :carried_over(:unfinished) => game.stage is :on_board(_, :playing)
+    :carried_over(:closed_early) =>
+      not is_time_up and game.stage is :waiting | :on_board(_, :announcing | :checking_in(_))
+  }
+}
+
+// The match has been ended before its time was up, and without a word from both sides.
+pub spec fn is_cut_short(before: Match, after: Match, rules: Rules) -> Bool {
+  :ended(outcome, at) = after.stage else return false
+  before.stage is not :ended(_, _)
+    and outcome is not :played(_) | :disputed(_, some(_))
+    and not is_overdue(before, rules, at)
 }
 
 // A call stands as it was shown, and nobody who has answered it is awaited again.
@@ -66,8 +108,7 @@ pub spec fn ended_at(now: Moment, before: [Match], after: [Match]) -> Bool {
 // A match that has been called has a real board, and time to finish after the latest check-in.
 pub spec fn is_within_limits(game: Match, rules: Rules) -> Bool {
   :on_board(call, _) = game.stage else return true
-  length = if game.fixture.home.size == 1 { rules.singles } else { rules.doubles }
-  call.board <= rules.boards and rules.closes - call.at >= rules.check_in + length
+  call.board <= rules.boards and fits(game.fixture, rules, call.at)
 }
 
 // A match on a board shares neither it nor a player with another, and wasn't called until its

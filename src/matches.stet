@@ -146,7 +146,7 @@ pub fn Match.deadline(self, rules: Rules) -> Moment? {
   match @stage {
     // A match that fits exactly can still be called.
     :waiting | :on_board(_, :announcing) =>
-      min(rules.closes - rules.time_needed(@fixture.kind()) + 1us, rules.closes)
+      rules.closes - (rules.time_needed(@fixture.kind()) - 1us)
     :on_board(call, :checking_in(_)) => call.at + rules.check_in
     :on_board(_, :playing) => rules.closes
     :on_board(_, :reported(_, since)) => min(since + rules.confirm, rules.closes)

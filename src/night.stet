@@ -25,6 +25,10 @@ pub type Night {
         and fairness.may_become((old @games)[i], @games[i].stage, @rules)
     }
   }
+  // Only closing the night can end a match before its time is up, unless both sides have reported.
+  claim every method except [close] {
+    every i, before in old @games { not fairness.is_cut_short(before, @games[i], @rules) }
+  }
   // Each step toward play has just one way to be taken.
   claim every method except [call_next] {
     every i, before in old @games {
@@ -46,7 +50,8 @@ pub type Night {
   // Scores only come from reports, so a deadline can't turn one side's word into a result.
   claim every method except [report] {
     every i in 0..@games.size {
-      if @games[i].stage is :on_board(_, :reported(_, _)) | :ended(:played(_), _) {
+      if @games[i].stage is :on_board(_, :reported(_, _))
+          | :ended(:played(_) | :disputed(_, some(_)), _) {
         @games[i] == (old @games)[i]
       }
     }
@@ -165,6 +170,13 @@ pub fn Night.report(edit self, player: Player, own: Points, other: Points, now: 
     }
   }
 
+  // The time to confirm runs from the first report, and a correction doesn't move it.
+  claim every i, game in @games {
+    if game.stage is :on_board(_, :reported(_, since)) {
+      since == if (old @games)[i].stage is :on_board(_, :reported(_, first)) { first } else { now }
+    }
+  }
+
   claim if result is some(taken) { taken < @games.size }
 
   // When one side has reported, a report from the other ends the match. It's played if the two
@@ -211,12 +223,28 @@ pub fn Night.report(edit self, player: Player, own: Points, other: Points, now: 
 // Ends the matches whose deadlines have come.
 pub fn Night.expire(edit self, now: Moment) -> List<Size> {
   claim fairness.ended_at(now, old @games, @games)
+  claim every i, before in old @games {
+    if fairness.is_overdue(before, @rules, now) {
+      @games[i].stage is :ended(_, _) and result.has(i)
+    } else {
+      @games[i] == before and not result.has(i)
+    }
+  }
+
   claim if now >= @rules.closes {
     every game in @games { game.stage is :ended(_, _) }
   }
 
   var ended = List<Size>()
   for index in 0..@games.size {
+    invariant every i, before in old @games {
+      if i < index and fairness.is_overdue(before, @rules, now) {
+        @games[i].stage is :ended(_, _) and ended.has(i)
+      } else {
+        @games[i] == before and not ended.has(i)
+      }
+    }
+
     missing = @games[index].missing()
     if @games[index].expire(@rules, now) {
       @absent.extend(missing)
@@ -227,14 +255,20 @@ pub fn Night.expire(edit self, now: Moment) -> List<Size> {
   ended
 }
 
+// Deadlines come first, so that closing can't cost anyone a walkover that's due.
 pub fn Night.close(edit self, now: Moment) {
   claim fairness.ended_at(now, old @games, @games)
   claim every game in @games { game.stage is :ended(_, _) }
 
+  _ = @expire(now)
   for index in 0..@games.size { @games[index].close(now) }
 }
 
-pub fn Night.is_over(self) -> Bool { @games.all(game => game.stage is :ended(_, _)) }
+pub fn Night.is_over(self) -> Bool {
+  claim result == every game in @games { game.stage is :ended(_, _) }
+
+  @games.all(game => game.stage is :ended(_, _))
+}
 
 // Returns the next time that a deadline comes or a rest ends, if the calls that were due at `now`
 // have been made.

@@ -90,3 +90,10 @@ test "closing ends every fixture" {
   night.close(minute(1))
   expect night.is_over() and call_and_show(edit night, minute(1)) is none
 }
+
+test "closing gives a walkover that's due" {
+  var night = night_of("A vs B")
+  expect call_and_show(edit night, minute(0)) == 0 and night.check_in("A") == 0
+  night.close(minute(5))
+  expect night.games[0].outcome() == :forfeited(:home, ["B"])
+}
