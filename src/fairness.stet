@@ -127,3 +127,27 @@ pub spec fn leaves_room_for(other: Match, game: Match, rules: Rules) -> Bool {
 pub spec fn share_a_player(a: Fixture, b: Fixture) -> Bool {
   any player in a.home + a.away { (b.home + b.away).has(player) }
 }
+
+// The players of this match are at its board, or resting after it.
+pub spec fn is_occupying(game: Match, rules: Rules, now: Moment) -> Bool {
+  game.stage is :on_board(_, _)
+    or (game.stage is :ended(:played(_) | :disputed(_, _), finished)
+      and now < finished + rules.rest)
+}
+
+// Only a free board is needed for this match to be called.
+pub spec fn can_call(game: Match, games: [Match], rules: Rules, now: Moment) -> Bool {
+  game.stage is :waiting and fits(game.fixture, rules, now) and every other in games {
+    not (is_occupying(other, rules, now) and share_a_player(game.fixture, other.fixture))
+  }
+}
+
+pub spec fn is_taken(board: Int, games: [Match]) -> Bool {
+  any game in games { game.stage is :on_board(call, _) and call.board == board }
+}
+
+// No board stands idle while a match could be called.
+pub spec fn has_nothing_to_call(games: [Match], rules: Rules, now: Moment) -> Bool {
+  (every board in 1..=rules.boards { is_taken(board, games) })
+    or every game in games { not can_call(game, games, rules, now) }
+}

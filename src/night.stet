@@ -74,12 +74,14 @@ pub fn Night.call_next(edit self, now: Moment) -> Size? {
       and call.at == now
   }
 
-  // No board stands idle while a match could be called.
-  claim if result is none {
-    (every board in 1..=@rules.boards {
-      any game in @games { game.board() == board }
-    }) or every game in @games { not priority.can_call(game, @games, @rules, now) }
+  // It's called to the lowest free board.
+  claim if result is some(called) {
+    @games[called].stage is :on_board(call, _)
+      and every lower in 1..call.board { fairness.is_taken(lower, old @games) }
   }
+
+  claim (result is none) == fairness.has_nothing_to_call(old @games, @rules, now)
+  claim every i, before in old @games { result == i or @games[i] == before }
 
   board = try @free_board()
   index = try priority.next_match(@games, @rules, @absent, now)
@@ -108,13 +110,11 @@ pub fn Night.mark_shown(edit self, index: Size, now: Moment) {
 
 fn Night.free_board(self) -> Board? {
   claim if result is some(free) {
-    free <= @rules.boards and every game in @games { game.board() != free }
-  }
-
-  claim if result is none {
-    every board in 1..=@rules.boards {
-      any game in @games { game.board() == board }
-    }
+    free <= @rules.boards
+      and not fairness.is_taken(free, @games)
+      and every lower in 1..free { fairness.is_taken(lower, @games) }
+  } else {
+    every board in 1..=@rules.boards { fairness.is_taken(board, @games) }
   }
 
   taken = Set.of(@games.filter_map(game => game.board()))
@@ -273,6 +273,21 @@ pub fn Night.is_over(self) -> Bool {
 // Returns the next time that a deadline comes or a rest ends, if the calls that were due at `now`
 // have been made.
 pub fn Night.next_alarm(self, now: Moment) -> Moment {
+  // Until then no time runs out, and no rest ends, so sleeping leaves no board idle.
+  claim every later: Moment {
+    if now <= later < result {
+      every game in @games {
+        not fairness.is_overdue(game, @rules, later)
+          and fairness.is_occupying(game, @rules, later) == fairness.is_occupying(game, @rules, now)
+      }
+    }
+  }
+
+  // It's only in the past if something is overdue, so the caller doesn't spin.
+  claim result > now
+    or now >= @rules.closes
+    or any game in @games { fairness.is_overdue(game, @rules, now) }
+
   var alarm = @rules.closes
   for game in @games {
     if game.deadline(@rules) is some(deadline) { alarm = min(alarm, deadline) }

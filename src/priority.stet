@@ -1,13 +1,7 @@
 // Chooses the match to call next.
-import ./fairness { share_a_player }
+import ./fairness { can_call, is_occupying, plays_in }
 import ./fixtures { Fixture, Player }
 import ./matches { Match, Rules }
-
-pub spec fn can_call(game: Match, games: [Match], rules: Rules, now: Moment) -> Bool {
-  game.stage is :waiting and rules.has_time_for(game.fixture.kind(), now) and every other in games {
-    not (other.holds_players(rules, now) and share_a_player(game.fixture, other.fixture))
-  }
-}
 
 // Returns the position of the most urgent match that can be called now. Of equals, that's the one
 // that's listed first.
@@ -47,7 +41,7 @@ fn ready_matches(games: [Match], rules: Rules, now: Moment) -> List<Size> {
 fn held_players(games: [Match], rules: Rules, now: Moment) -> Set<Player> {
   claim every player: Player {
     result.has(player)
-      == any game in games { game.holds_players(rules, now) and game.fixture.has(player) }
+      == any game in games { is_occupying(game, rules, now) and plays_in(player, game) }
   }
 
   var held = Set<Player>()
