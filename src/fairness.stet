@@ -151,3 +151,54 @@ pub spec fn has_nothing_to_call(games: [Match], rules: Rules, now: Moment) -> Bo
   (every board in 1..=rules.boards { is_taken(board, games) })
     or every game in games { not can_call(game, games, rules, now) }
 }
+
+pub spec fn games_left(player: Player, games: [Match]) -> Int {
+  games.count(game => game.stage is :waiting and plays_in(player, game))
+}
+
+// What gives a match its turn: whether any of its players is absent, and the games that they have
+// left. A side's first and last players are all of it, so `sum_of_four` counts a singles player
+// twice, and is four times the average for either kind of match.
+pub spec data Urgency { has_absentee: Bool, most_left: Int, sum_of_four: Int }
+
+pub spec fn urgency(fixture: Fixture, games: [Match], absent: Set<Player>) -> Urgency {
+  (home, away) = (fixture.home, fixture.away)
+  (a, b) = (games_left(home[0], games), games_left(home[home.size - 1], games))
+  (c, d) = (games_left(away[0], games), games_left(away[away.size - 1], games))
+  Urgency {
+    has_absentee: any player in home + away { absent.has(player) },
+    most_left: max(max(a, b), max(c, d)),
+    sum_of_four: a + b + c + d,
+  }
+}
+
+spec fn is_more_urgent(a: Urgency, b: Urgency) -> Bool {
+  if a.has_absentee != b.has_absentee { return b.has_absentee }
+  if a.most_left != b.most_left { return a.most_left > b.most_left }
+  a.sum_of_four > b.sum_of_four
+}
+
+// No other match that can be called is more urgent, or as urgent and listed earlier.
+pub spec fn goes_first(
+  chosen: Int,
+  games: [Match],
+  rules: Rules,
+  absent: Set<Player>,
+  now: Moment,
+) -> Bool {
+  0 <= chosen < games.size and every i, other in games {
+    if can_call(other, games, rules, now) {
+      ours = urgency(games[chosen].fixture, games, absent)
+      theirs = urgency(other.fixture, games, absent)
+      is_more_urgent(ours, theirs) or (ours == theirs and chosen <= i)
+    }
+  }
+}
+
+pub spec fn misses_a_call(player: Player, games: [Match], rules: Rules, now: Moment) -> Bool {
+  any game in games {
+    game.stage is :on_board(_, :checking_in(missing))
+      and missing.has(player)
+      and is_overdue(game, rules, now)
+  }
+}

@@ -12,7 +12,12 @@ pub table Kind | title: Str {
   doubles      | "Doubles"
 }
 
-pub data Fixture { home: Side, away: Side } where 1 <= home.size <= 2 and away.size == home.size
+pub data Fixture { home: Side, away: Side }
+  where 1 <= home.size <= 2 and away.size == home.size and are_distinct(home + away)
+
+fn are_distinct(players: [Player]) -> Bool {
+  players.all(player => players.count(other => other == player) == 1)
+}
 
 pub fn Fixture.kind(self) -> Kind {
   if @home.size == 1 { :singles } else { :doubles }
@@ -113,6 +118,6 @@ fn FixtureList.read_side(edit self, text: Str) -> Side {
 
 fn pair_up(home: Side, away: Side) -> Fixture {
   if home.size != away.size or home.size > 2 { fail Problem.uneven_sides }
-  if Set.of(home + away).size != home.size + away.size { fail Problem.repeated_player }
+  if not are_distinct(home + away) { fail Problem.repeated_player }
   Fixture { home, away }
 }

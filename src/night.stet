@@ -29,6 +29,8 @@ pub type Night {
   claim every method except [close] {
     every i, before in old @games { not fairness.is_cut_short(before, @games[i], @rules) }
   }
+  // Only a missed call makes a player absent, and only they can undo that.
+  claim every method except [expire, close, check_in] { @absent == old @absent }
   // Each step toward play has just one way to be taken.
   claim every method except [call_next] {
     every i, before in old @games {
@@ -72,6 +74,25 @@ pub fn Night.call_next(edit self, now: Moment) -> Size? {
       and (old @games)[called].stage is :waiting
       and @games[called].stage is :on_board(call, :announcing)
       and call.at == now
+  }
+
+  claim if result is some(called) {
+    fairness.goes_first(called, old @games, @rules, @absent, now)
+  }
+
+  // Nobody is passed over for players who all have fewer games left, unless their own match has
+  // someone absent.
+  claim if result is some(called) {
+    every other in old @games {
+      if fairness.can_call(other, old @games, @rules, now)
+          and every player in other.fixture.home + other.fixture.away { not @absent.has(player) } {
+        every passed_over in other.fixture.home + other.fixture.away {
+          any player in @games[called].fixture.home + @games[called].fixture.away {
+            fairness.games_left(player, old @games) >= fairness.games_left(passed_over, old @games)
+          }
+        }
+      }
+    }
   }
 
   // It's called to the lowest free board.
@@ -150,6 +171,9 @@ pub fn Night.check_in(edit self, player: Player) -> Size? {
   }
 
   claim every i, game in @games { game.outcome() == (old @games)[i].outcome() }
+  claim every other: Player {
+    @absent.has(other) == ((old @absent).has(other) and other != player)
+  }
 
   @absent.swap_remove(player)
   index = try @find_on_board(player)
@@ -229,6 +253,11 @@ pub fn Night.expire(edit self, now: Moment) -> List<Size> {
     } else {
       @games[i] == before and not result.has(i)
     }
+  }
+
+  claim every player: Player {
+    @absent.has(player)
+      == ((old @absent).has(player) or fairness.misses_a_call(player, old @games, @rules, now))
   }
 
   claim if now >= @rules.closes {

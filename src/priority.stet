@@ -1,6 +1,6 @@
 // Chooses the match to call next.
 import ./fairness { can_call, is_occupying, plays_in }
-import ./fixtures { Fixture, Player }
+import ./fixtures { Fixture, Player, Side }
 import ./matches { Match, Rules }
 
 // Returns the position of the most urgent match that can be called now. Of equals, that's the one
@@ -10,6 +10,7 @@ pub fn next_match(games: [Match], rules: Rules, absent: Set<Player>, now: Moment
     chosen < games.size and can_call(games[chosen], games, rules, now)
   }
 
+  claim if result is some(chosen) { fairness.goes_first(chosen, games, rules, absent, now) }
   claim if result is none {
     every game in games { not can_call(game, games, rules, now) }
   }
@@ -23,11 +24,14 @@ fn ready_matches(games: [Match], rules: Rules, now: Moment) -> List<Size> {
     index < games.size and can_call(games[index], games, rules, now)
   }
 
+  claim result.is_sorted()
   claim every index, game in games { result.has(index) or not can_call(game, games, rules, now) }
 
   held = held_players(games, rules, now)
   var ready = List<Size>()
   for index, game in games {
+    invariant ready.is_sorted() and every earlier in ready { earlier < index }
+
     if game.stage is :waiting
         and rules.has_time_for(game.fixture.kind(), now)
         and not game.fixture.any_player(player => held.has(player)) {
@@ -54,21 +58,61 @@ fn held_players(games: [Match], rules: Rules, now: Moment) -> Set<Player> {
 
 // Counts each player's fixtures that are still to be called.
 fn games_left(games: [Match]) -> Map<Player, Int> {
+  claim every player: Player {
+    (result.get(player) else 0) == fairness.games_left(player, games)
+  }
+
   var left = Map<Player, Int>()
-  for game in games {
+  for index, game in games {
+    invariant every player: Player {
+      (left.get(player) else 0) == fairness.games_left(player, games[..index])
+    }
+
     if game.stage is not :waiting { continue }
-    for player in game.fixture.home { left.increment(player) }
-    for player in game.fixture.away { left.increment(player) }
+    add_a_game(edit left, game.fixture.home)
+    add_a_game(edit left, game.fixture.away)
   }
 
   left
 }
 
+fn add_a_game(edit left: Map<Player, Int>, side: Side) {
+  claim every player: Player {
+    (left.get(player) else 0)
+      == ((old left).get(player) else 0) + side.count(other => other == player)
+  }
+
+  for index, member in side {
+    invariant every player: Player {
+      (left.get(player) else 0)
+        == ((old left).get(player) else 0) + side[..index].count(other => other == player)
+    }
+
+    left.get_or_insert(member, 0) += 1
+  }
+}
+
 // The lowest rank goes first. Someone who's absent soon has the most games left, and would keep a
 // board empty all night if that counted.
 fn rank(fixture: Fixture, left: Map<Player, Int>, absent: Set<Player>) -> (Bool, Int, Int) {
+  claim every games: List<Match> {
+    if every player: Player {
+      (left.get(player) else 0) == fairness.games_left(player, games)
+    } {
+      urgency = fairness.urgency(fixture, games, absent)
+      result.0 == urgency.has_absentee
+        and result.1 == -urgency.most_left
+        and result.2 == -urgency.sum_of_four
+    }
+  }
+
   var most = 0, total = 0
-  for player in fixture.players() {
+  players = fixture.players()
+  for index, player in players {
+    invariant total == players[..index].sum(done => left.get(done) else 0)
+    invariant every done in players[..index] { (left.get(done) else 0) <= most }
+    invariant most == 0 or any done in players[..index] { left.get(done) == most }
+
     most = max(most, left[player])
     total += left[player]
   }
