@@ -1,5 +1,6 @@
 // The desk applies requests and the passing of time to the night, and words what comes of them.
 import time
+import ./fairness
 import ./fixtures { FixtureList, Player, Roster, side_name }
 import ./matches { Match, Rules }
 import ./night { Night }
@@ -33,6 +34,8 @@ pub fn Desk.call_next(edit self, now: Moment) -> (Size, Notice)? {
 
 // There's only news if the call has to be withdrawn.
 pub fn Desk.mark_shown(edit self, index: Size, now: Moment) -> List<Notice> {
+  claim before Night.mark_shown(_, marked, at) { marked == index and at == now }
+
   @night.mark_shown(index, now)
   if @night.games[index].stage is :ended(_, _) { [@news_of(index)] } else { [] }
 }
@@ -58,6 +61,16 @@ pub fn Desk.pass_time(edit self, now: Moment) -> List<Notice> {
 
 // Deadlines come first, so that a line that arrived after one is late.
 pub fn Desk.hear(edit self, line: [u8], arrived: Moment) -> List<Notice> {
+  // No line saves a match whose time was up when it arrived, or forfeits one whose time wasn't.
+  claim every i, before in (old @night).games {
+    if fairness.is_overdue(before, @night.rules, arrived) {
+      @night.games[i].stage is :ended(outcome, _)
+        and outcome is not :played(_) | :disputed(_, some(_))
+    } else {
+      @night.games[i].stage is not :ended(:forfeited(_, _), _) or @night.games[i] == before
+    }
+  }
+
   var notices = @pass_time(arrived)
   {
     if requests.parse(line, @roster) is some(request) { notices.push(@answer(request, arrived)) }

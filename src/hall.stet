@@ -4,7 +4,8 @@ import clock
 import io
 import queue
 import tasks
-import ./desk { Desk }
+import ./desk { Desk, Notice }
+import ./night { Night }
 import ./screen { Screen }
 
 // A line carries the time that it arrived, so that it isn't late just because output was held up.
@@ -24,6 +25,9 @@ fn inbox(take request: queue.Request<Line>) -> queue.Response<Line> { Inbox.hand
 // Runs until every fixture has ended, the input ends or the task is canceled, and then prints the
 // summary. Returns the failure that ended the input, if that ended the night.
 pub fn run(edit front: Desk, screen: Screen) -> io.Error? {
+  claim never uses Desk.mark_shown except [announce]
+  claim never uses Night.mark_shown except [Desk.mark_shown]
+
   screen.show(front.welcome(Clock.now()))
   with Inbox = queue.Queue<Line>.new(max_unanswered_lines) {
     (lost_output, stop) = tasks.race(() => {
@@ -72,12 +76,22 @@ fn serve(edit front: Desk, screen: Screen) {
   }
 }
 
-// Output can be held up for any length of time, so a call only counts from when it's been written.
 fn call_matches(edit front: Desk, screen: Screen) {
   while not tasks.is_canceled() and front.call_next(Clock.now()) is some((index, announcement)) {
-    screen.show([announcement])
-    screen.show(front.mark_shown(index, Clock.now()))
+    screen.show(announce(edit front, screen, index, announcement))
   }
+}
+
+// Output can be held up for any length of time, so a call only counts from when it's been written.
+fn announce(edit front: Desk, screen: Screen, index: Size, announcement: Notice) -> List<Notice> {
+  claim before Desk.mark_shown(_, _, shown) {
+    Screen.show returned _
+      and (after Screen.show returned _ { Clock.now called })
+      and (last Clock.now returned latest and shown == latest)
+  }
+
+  screen.show([announcement])
+  front.mark_shown(index, Clock.now())
 }
 
 // A line that has already arrived comes before the alarm, and before a signal.

@@ -36,7 +36,7 @@ with Stdout = Terminal {}, Stdin = FakeStdin.new("")
 fn news_of_night(
   list: Str,
   held: (Int, Int),
-  typed: [(Int, Str)],
+  typed: [(Int, Text)],
   stays_open: Bool = true,
 ) -> List<Text> {
   Exec.standard_stream.answer_next(:failed(:other))  // There is no standard error here.
@@ -53,7 +53,7 @@ fn news_of_night(
 }
 
 // A and B finish at minute 20, so A's next match is called when A has rested, at minute 30.
-const first_match: List<(Int, Str)> = [(1, "here A\nhere B"), (20, "score A 9-0\nscore B 0-9")]
+const first_match: List<(Int, Text)> = [(1, "here A\nhere B"), (20, "score A 9-0\nscore B 0-9")]
 
 test "the time to check in runs from when a call is shown" {
   news = news_of_night("A vs B\nA vs C", held: (25, 40), typed: first_match + [(31, "here A")])
@@ -80,7 +80,7 @@ test "a call that's held up until its match no longer fits is withdrawn" {
 }
 
 test "a check-in is on time however many lines are waiting to be answered" {
-  typed: List<(Int, Str)> = [(2, "here A"), (3, "\n".repeat(each(0, 3000))), (4, "here B")]
+  typed: List<(Int, Text)> = [(2, "here A"), (3, "\n".repeat(each(0, 3000))), (4, "here B")]
   expect news_of_night("A vs B", held: (1, 10), typed).has("10 Board 1: A vs B, under way")
 }
 
@@ -100,4 +100,33 @@ test "nobody forfeits for a deadline that came after a signal" {
   )
 
   expect news.last_items(2) == ["10 Board 1: A vs B, waiting for B", "10 The night is over"]
+}
+
+type Name = a | b | c | d
+type Action = here | score
+type Minute = Int where 0 <= it <= 40
+
+test "whenever the output is held, a walkover follows a call that was seen and not answered" (
+  held_from: Minute,
+  held_for: Minute,
+  lines: List<(Minute, Action, Name)>,
+) {
+  typed = lines.sorted_by(line => line.0).map(((at, action, name)) => {
+    (Int(at), if action is :here { "here {name}" } else { "score {name} 0-0" })
+  })
+
+  news = news_of_night("round robin: a, b, c, d", held: (held_from, held_from + held_for), typed)
+  for line in news {
+    [_, "Forfeited:", home, "vs", away, "walkover", "to", _, loser, "absent"] =
+      line.words().list() else continue
+
+    call = news.first_where(other => other.contains("{home} vs {away.trim_suffix(",")}. Check in"))
+    called = minute_of(call else panic("a walkover without a call"))
+    expect minute_of(line) >= called + 5
+    expect not typed.any(((at, text)) => called < at < called + 5 and text == "here {loser}")
+  }
+}
+
+fn minute_of(line: Str) -> Int {
+  line.cut(' ').0.to_int() else panic("it begins with its minute")
 }
