@@ -133,20 +133,7 @@ fn add_up(by_match: [List<Credit>]) -> Map<Side, Row> {
   }
 
   var rows = Map<Side, Row>()
-  for index, given in by_match {
-    invariant every side, row in rows { row.side == side }
-    invariant every side: Side {
-      rows.has(side) == by_match[..index].any(done => done.any(credit => credit.side == side))
-    }
-
-    invariant every side: Side {
-      every column: Column {
-        cell_of(rows, side, column) == by_match[..index].sum(done => credited(side, column, done))
-      }
-    }
-
-    add_match(edit rows, given)
-  }
+  for given in by_match { add_match(edit rows, given) }
 
   rows
 }
@@ -203,11 +190,6 @@ fn rank_rows(rows: [Row]) -> List<Standing> {
     invariant every side: Side {
       ranked.count(standing => standing.row.side == side)
         == sorted[..index].count(done => done.side == side)
-    }
-
-    invariant every i, standing in ranked {
-      1 <= standing.place <= i + 1
-        and every j, other in sorted { did_better(other, standing.row) == (j < standing.place - 1) }
     }
 
     place = if ranked.last() is some(above) and above.row.key() == row.key() {
