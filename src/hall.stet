@@ -61,11 +61,11 @@ fn read_input() -> Stop {
 }
 
 fn serve(edit front: Desk, screen: Screen) {
-  while not front.night.is_over() {
+  loop {
     now = Clock.now()
     call_matches(edit front, screen)
 
-    // Withdrawing a call may have ended the last fixture.
+    // This comes after the calls, since withdrawing one may end the last fixture.
     if front.night.is_over() { break }
 
     match next_line(front.night.next_alarm(now)) {
