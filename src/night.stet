@@ -223,9 +223,10 @@ pub fn Night.report(edit self, player: Player, own: Points, other: Points, now: 
     }
   }
 
-  // A report that's waiting for the other side is kept as it was made, under its own side's name.
+  // A report or a correction that's waiting for the other side is kept as it was made, under its
+  // own side's name.
   claim every i, game in @games {
-    if game.stage is :on_board(_, :reported(kept, _)) and game != (old @games)[i] {
+    if game.stage is :on_board(_, :reported(kept, _)) and result == i {
       if kept.by is :home {
         game.fixture.home.has(player) and kept.score.home == own and kept.score.away == other
       } else {
