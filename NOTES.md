@@ -6,6 +6,8 @@ SPEC.md is silent on these. Each has the answer that the program gives today.
 - **Does one missed call forfeit the rest of a player's night?** No. Each walkover needs a call of
   its own, so an absent player's fixtures that were never called are carried over.
 - **What if both sides miss a call?** Nobody has earned a walkover, so the fixture is carried over.
+- **What if a call's output is held up until the match no longer fits?** The call can't be taken
+  back once it's being written, so the next line withdraws it, and the fixture is carried over.
 - **What if only one side reports a score?** It's disputed once the other side's time to report is
   up, or the hall closes.
 - **Can a dispute be settled on the night?** No. Both reports are printed, for the club to settle.
@@ -17,7 +19,7 @@ SPEC.md is silent on these. Each has the answer that the program gives today.
 3. No match is called that's too long for the time left.
 4. A score only counts if both sides reported it. A disputed one frees the board, and stays out of
    the standings.
-5. Nobody loses by walkover unless they were called, and didn't check in on time.
+5. Nobody loses by walkover unless their call was shown, and they didn't check in on time.
 6. Every fixture ends as exactly one of played, forfeited, disputed or carried over.
 7. No board stands idle while a match could be called, and players with the most games left go
    first.
@@ -29,7 +31,7 @@ SPEC.md is silent on these. Each has the answer that the program gives today.
 - A player who misses a call is absent until they type `here`. Meanwhile their matches are only
   called to a board that no other match can use.
 - The time to check in runs from when the call has been written out, however long the output was
-  held up. If the match no longer fits by then, the next line withdraws it, and it's carried over.
+  held up.
 - `here` only checks a player in for a call that has been made by the time it's answered. It's late
   at the deadline itself, but a line counts from when it arrived, even if it's answered later.
 - `close`, the end of the input and a signal also count from when they came.
@@ -48,4 +50,5 @@ SPEC.md is silent on these. Each has the answer that the program gives today.
 - `--closes` is the next time that the local clock shows it, which may be tomorrow. If the clocks
   skip that time, the hall closes early rather than late. Every deadline follows the computer's
   clock, so setting that moves them. No option's time can be over 24h.
-- A line that's refused changes nothing, and the reason goes to standard error.
+- A line that's refused changes nothing, and the reason goes to standard error, with any control
+  characters replaced.

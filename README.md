@@ -42,21 +42,47 @@ into the next night's list. The exit code is 1 if the input broke, 2 if the nigh
 and 3 if output was lost.
 
 ## What's proved
-These hold for the night's state (src/night.stet), for any reports and any times that it's given:
+These hold for the night's state (src/night.stet), for any reports and any times that it's given.
+Terms such as "fits", "resting" and "games left" are defined in src/fairness.stet, apart from the
+code.
 - Nobody is on two boards at once, and no board has two matches.
 - Nobody is called until their rest after a played or disputed match is over.
-- A match is only called if its check-in and its length both fit before closing time.
-- The search for a match to call only comes up empty if every board is taken, or no match can be
-  called. This one trusts the code's own tests for "busy or resting" and "there's time".
+- A match is only called if its check-in and its length both fit before closing time. If they no
+  longer do when the call has been shown, it's withdrawn.
+- Asking for a call gives one exactly when a board is free and a match can be called. It's the match
+  that goes first by the rule in NOTES.md, on the lowest free board. No deadline comes and no rest
+  ends before the next alarm.
+- The time to check in runs from when the call is shown. All of its players are then awaited, each
+  until they check in. Scores are refused until all have, and then accepted.
+- A walkover is only given once that time has run out, to a side that has all checked in, against
+  one with a player who hasn't. It's given even if the night closes at that moment.
 - A match counts as played only if both sides reported the same score. Different scores make it
-  disputed, which frees its board. Disputed matches make no difference to the standings.
-- A walkover is only given after a call whose check-in time has run out, and only to a side that
-  isn't still awaited. A player who checks in is no longer awaited.
+  disputed, which frees its board. One side's score is only disputed once the time to confirm is up,
+  or the night closes.
+- Until the night closes, a fixture is only carried over if it no longer fits, or both sides missed
+  its call. One with a reported score never is.
 - No fixture is lost, an outcome never changes, and closing leaves every fixture with one.
 
+Outside that state:
+- Each side has one row in its table. Each played or forfeited match counts there once, for the
+  right side, and nothing else counts. The rows' order and places follow the rule in NOTES.md.
+- The live loop starts a call's time from a reading of the clock that follows its announcement.
+- A typed line can't save a match whose time was up when it arrived, or forfeit one whose time
+  wasn't.
+
+The proofs are about calls that return, so they don't rule out a crash. "Shown" means that the system
+has accepted the write. A stopped terminal or a full pipe is allowed for, but the caller can't tell
+if a line is waiting in a pipe that has room, or in a program further along, such as `tee` or `ssh`.
+
+## What's checked as it runs
+- Each fixture has one player on each side or two on each, all different, and each option is in its
+  range. The proofs rely on these.
+
 ## What's only tested
-- Who goes first, the singles points, and waking for each deadline: whole nights are compared with a
-  plain model. The order of the tables and the doubles points have example tests.
-- Reading the fixture list and the typed lines, finding the closing time, and all that's printed.
-- The live loop that gives the state its lines and times, and signals: on a simulated machine, and
-  by the scripts in test/, one of which plays a round robin of 100 players.
+- The rest of the live loop: that it asks for calls until there are none, wakes for each alarm, and
+  times lines, signals and the end of the input by when they came. It's tested on a simulated
+  machine, with the output held up at generated times, and by the scripts in test/. One of those
+  stops a real terminal, and one plays a round robin of 100 players.
+- Reading the options, the fixture list and the typed lines, and finding the closing time.
+- That the desk passes each request on to the night: whole nights are compared with a plain model.
+- All that's printed, including the Points column and the account of every fixture.
