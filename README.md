@@ -70,9 +70,9 @@ Outside that state:
 - A typed line can't save a match whose time was up when it arrived, or forfeit one whose time
   wasn't.
 
-The proofs are about calls that return, so they don't rule out a crash. "Shown" means that the system
-has accepted the write. A stopped terminal or a full pipe is allowed for, but the caller can't tell
-if a line is waiting in a pipe that has room, or in a program further along, such as `tee` or `ssh`.
+The proofs are about calls that return, so they don't rule out a crash. "Shown" means that the
+system has accepted the write. A stopped terminal or a full pipe is allowed for, but the caller
+can't tell if a line is waiting in a pipe that has room, or in a later program, such as `tee`.
 
 ## What's checked as it runs
 - Each fixture has one player on each side or two on each, all different, and each option is in its
