@@ -1,4 +1,5 @@
 // These tests run the live loop with a screen that can be held up, as Ctrl-S does to a terminal.
+import clock { FakeClock }
 import sim
 import system { FakeStdin }
 import zone { Zone }
@@ -7,9 +8,10 @@ import ./matches { Rules }
 import ./samples { usual_rules }
 
 // A write that begins from `held_from` to `held_until` isn't shown until then. Each line is kept
-// with the minute in which it was shown, in place of its printed time.
+// with the minute in which it was shown, in place of its printed time. These times are real ones,
+// whatever the computer's clock says.
 shared type Terminal {
-  opened: Moment = Moment.epoch(),
+  opened: MonotonicTime? = none,
   held_from: Duration = 0s,
   held_until: Duration = 0s,
   lines: List<Text> = [],
@@ -20,7 +22,7 @@ Terminal is Stdout {
   fn flush(edit self) -> Stdout.flush { :done }
 
   fn write_unbuffered(edit self, data: [u8], _more_ms: Int) -> Stdout.write_unbuffered {
-    began = Clock.now() - @opened
+    began = Clock.monotonic() - (@opened else panic("the night has begun"))
     shown = if @held_from <= began < @held_until { @held_until } else { began }
     (_, line) = data.utf8_lossy().trim().cut(' ')
     @lines.push("{shown.seconds() / 60} {line else ""}")
@@ -29,7 +31,7 @@ Terminal is Stdout {
   }
 }
 
-with Stdout = Terminal {}, Stdin = FakeStdin.new("")
+with Clock = FakeClock.new(), Stdout = Terminal {}, Stdin = FakeStdin.new("")
 
 // Runs a night of three hours on one board, and returns its news, after the welcome. Times are in
 // minutes. The input ends after its last line, unless `stays_open`.
@@ -40,7 +42,7 @@ fn news_of_night(
   stays_open: Bool = true,
 ) -> List<Text> {
   Exec.standard_stream.answer_next(:failed(:other))  // There is no standard error here.
-  Stdout.opened = Clock.now()
+  Stdout.opened = Clock.monotonic()
   Stdout.held_from = 1m * held.0
   Stdout.held_until = 1m * held.1
   Stdin.stays_open = stays_open
@@ -100,6 +102,19 @@ test "nobody forfeits for a deadline that came after a signal" {
   )
 
   expect news.last_items(2) == ["10 Board 1: A vs B, waiting for B", "10 The night is over"]
+}
+
+// To the program, a computer that sleeps looks the same as a clock that's set forward.
+test "a jump of the clock costs nobody their time to check in" {
+  Clock.jump_after(2m, 10m)
+  news = news_of_night("A vs B", held: (0, 0), typed: [(1, "here A"), (4, "here B")])
+  expect news.has("4 Board 1: A vs B, under way")
+}
+
+test "a jump of the clock doesn't change a rest" {
+  Clock.jump_after(21m, each(10m, 0s - 10m))
+  news = news_of_night("A vs B\nA vs C", held: (0, 0), typed: first_match)
+  expect news.has("30 Board 1: A vs C. Check in within 5m.")
 }
 
 type Name = a | b | c | d

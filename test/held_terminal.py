@@ -1,9 +1,10 @@
 #!/usr/bin/env python3
-"""Runs the built program, $PROGRAM, on a real terminal whose output is held up by Ctrl-S."""
+"""Runs the built program, $PROGRAM, on a real terminal that's held up by Ctrl-S or a stop."""
 import contextlib
 import os
 import pty
 import select
+import signal
 import subprocess
 import time
 
@@ -12,8 +13,9 @@ CHECK_IN = 3  # seconds
 
 
 class Terminal:
-    def __init__(self, descriptor):
+    def __init__(self, descriptor, caller):
         self.descriptor = descriptor
+        self.caller = caller
         self.shown = ""
 
     def type(self, keys):
@@ -38,7 +40,7 @@ def night(fixtures):
         stdin=theirs, stdout=theirs, stderr=theirs, env={**os.environ, "TZ": "UTC"},
     )
     try:
-        terminal = Terminal(ours)
+        terminal = Terminal(ours, caller)
         terminal.wait_for("Board 1: A vs B. Check in")
         yield terminal
     finally:
@@ -68,3 +70,14 @@ for line in ["status", "a typing mistake"]:
         time.sleep(CHECK_IN)
         terminal.type(RELEASE)
         terminal.wait_for("Board 1: A vs B, under way")
+
+# B checks in on time, while the program is stopped, as it is by Ctrl-Z.
+with night("A vs B\n") as terminal:
+    terminal.type("here A\n")
+    terminal.wait_for("Board 1: A vs B, waiting for B")
+    terminal.caller.send_signal(signal.SIGSTOP)
+    time.sleep(0.5)
+    terminal.type("here B\n")
+    time.sleep(CHECK_IN + 1)
+    terminal.caller.send_signal(signal.SIGCONT)
+    terminal.wait_for("Board 1: A vs B, under way")
