@@ -121,15 +121,18 @@ type Name = a | b | c | d
 type Action = here | score
 type Minute = Int where 0 <= it <= 40
 
+fn in_order(lines: [(Minute, Action, Name)]) -> List<(Int, Text)> {
+  lines.sorted_by(line => line.0).map(((at, action, name)) => {
+    (Int(at), if action is :here { "here {name}" } else { "score {name} 0-0" })
+  })
+}
+
 test "whenever the output is held, a walkover follows a call that was seen and not answered" (
   held_from: Minute,
   held_for: Minute,
   lines: List<(Minute, Action, Name)>,
 ) {
-  typed = lines.sorted_by(line => line.0).map(((at, action, name)) => {
-    (Int(at), if action is :here { "here {name}" } else { "score {name} 0-0" })
-  })
-
+  typed = in_order(lines)
   news = news_of_night("round robin: a, b, c, d", held: (held_from, held_from + held_for), typed)
   for line in news {
     [_, "Forfeited:", home, "vs", away, "walkover", "to", _, loser, "absent"] =
@@ -144,4 +147,24 @@ test "whenever the output is held, a walkover follows a call that was seen and n
 
 fn minute_of(line: Str) -> Int {
   line.cut(' ').0.to_int() else panic("it begins with its minute")
+}
+
+// Two of these can't bring a night of three hours near to closing within its first hour.
+type JumpSeconds = Int where -1800 <= it <= 1800
+
+fn first_hour(typed: [(Int, Text)]) -> List<Text> {
+  with Stdout = Terminal {}, Stdin = FakeStdin.new("") {
+    news_of_night("round robin: a, b, c, d", held: (0, 0), typed + [(60, "")], stays_open: false)
+  }
+}
+
+test "until closing is near, the night is the same whatever the computer's clock does" (
+  jumps: [(Minute, JumpSeconds); 2],
+  lines: List<(Minute, Action, Name)>,
+) {
+  // The first match is begun and reported, so that most nights have a rest in them.
+  typed = in_order([(1, :here, :a), (1, :here, :b), (3, :score, :a)] + lines)
+  expected = first_hour(typed)
+  for (at, seconds) in jumps { Clock.jump_after(1m * at + 30s, 1s * seconds) }
+  expect first_hour(typed) == expected
 }
