@@ -48,7 +48,8 @@ SPEC.md is silent on these. Each has the answer that the program gives today.
 - Names ignore case, spacing and invisible characters, and can't have `#`, `&`, a comma, a colon or
   the word `vs`. A fixture that's listed twice is played twice.
 - `--closes` is the next time that the local clock shows it, which may be tomorrow. If the clocks
-  skip that time, the hall closes early rather than late. Every deadline follows the computer's
-  clock, so setting that moves them. No option's time can be over 24h.
+  skip that time, the hall closes early rather than late. No option's time can be over 24h.
+- Only closing follows the computer's clock. Setting that doesn't change a check-in, a confirmation
+  or a rest, and those stand still while the program is stopped or asleep for over 2 seconds.
 - A line that's refused changes nothing, and the reason goes to standard error, with any control
   characters replaced.

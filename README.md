@@ -66,7 +66,9 @@ code.
 Outside that state:
 - Each side has one row in its table. Each played or forfeited match counts there once, for the
   right side, and nothing else counts. The rows' order and places follow the rule in NOTES.md.
-- The live loop starts a call's time from a reading of the clock that follows its announcement.
+- The live loop starts a call's time from a reading of its stopwatch that follows the announcement.
+- That stopwatch counts the time that really passed between two readings, unless they're over 2
+  seconds apart, whatever the computer's clock says.
 - A typed line can't save a match whose time was up when it arrived, or forfeit one whose time
   wasn't.
 
@@ -79,10 +81,11 @@ can't tell if a line is waiting in a pipe that has room, or in a later program, 
   range. The proofs rely on these.
 
 ## What's only tested
-- The rest of the live loop: that it asks for calls until there are none, wakes for each alarm, and
-  times lines, signals and the end of the input by when they came. It's tested on a simulated
-  machine, with the output held up at generated times, and by the scripts in test/. One of those
-  stops a real terminal, and one plays a round robin of 100 players.
+- The rest of the live loop: that it asks for calls until there are none, wakes for each alarm, reads
+  the stopwatch every second, and times lines, signals and the end of the input by when they came.
+  It's tested on a simulated machine, with the output held up and the clock jumping at generated
+  times, and by the scripts in test/. One of those stops a real terminal and the program itself, and
+  one plays a round robin of 100 players.
 - Reading the options, the fixture list and the typed lines, and finding the closing time.
 - That the desk passes each request on to the night: whole nights are compared with a plain model.
 - All that's printed, including the Points column and the account of every fixture.

@@ -5,6 +5,7 @@ import ./fixtures { FixtureList, Player, Roster, side_name }
 import ./matches { Match, Rules }
 import ./night { Night }
 import ./requests { Refusal, Request }
+import ./stopwatch { Reading }
 import ./summary
 
 pub type Notice =
@@ -18,31 +19,38 @@ pub fn Desk.new(rules: Rules, list: FixtureList) -> Desk {
   Desk { night: Night.new(rules, list.fixtures), roster: list.roster }
 }
 
-pub fn Desk.welcome(self, now: Moment) -> List<Notice> {
+pub fn Desk.welcome(self, at: Reading) -> List<Notice> {
   count = @night.games.size.with_noun("fixture", "fixtures")
   boards = @night.rules.boards.with_noun("board", "boards")
-  left = duration_text(1m * (@night.rules.closes - now).seconds().ceil_div(60))
+  left = duration_text(1m * (at.closes - at.now).seconds().ceil_div(60))
   [:news("{count} on {boards}. The hall closes in {left}."), :news("Type {requests.usage}")]
 }
 
 // Calls one match, and returns its position and its announcement.
-pub fn Desk.call_next(edit self, now: Moment) -> (Size, Notice)? {
-  index = try @night.call_next(now)
+pub fn Desk.call_next(edit self, at: Reading) -> (Size, Notice)? {
+  claim before Night.call_next(state, now) { now == at.now and state.rules.closes == at.closes }
+
+  @night.move_closing(at.closes)
+  index = try @night.call_next(at.now)
   limit = duration_text(@night.rules.check_in)
   (index, :news("{headline(@night.games[index])}. Check in within {limit}."))
 }
 
 // There's only news if the call has to be withdrawn.
-pub fn Desk.mark_shown(edit self, index: Size, now: Moment) -> List<Notice> {
-  claim before Night.mark_shown(_, marked, at) { marked == index and at == now }
+pub fn Desk.mark_shown(edit self, index: Size, at: Reading) -> List<Notice> {
+  claim before Night.mark_shown(state, marked, now) {
+    marked == index and now == at.now and state.rules.closes == at.closes
+  }
 
-  @night.mark_shown(index, now)
+  @night.move_closing(at.closes)
+  @night.mark_shown(index, at.now)
   if @night.games[index].stage is :ended(_, _) { [@news_of(index)] } else { [] }
 }
 
-pub fn Desk.pass_time(edit self, now: Moment) -> List<Notice> {
+pub fn Desk.pass_time(edit self, at: Reading) -> List<Notice> {
+  @night.move_closing(at.closes)
   var notices = List<Notice>(), too_long = 0
-  for index in @night.expire(now) {
+  for index in @night.expire(at.now) {
     if @night.games[index].outcome() is some(:carried_over(:no_time)) {
       too_long += 1
     } else {
@@ -60,10 +68,12 @@ pub fn Desk.pass_time(edit self, now: Moment) -> List<Notice> {
 }
 
 // Deadlines come first, so that a line that arrived after one is late.
-pub fn Desk.hear(edit self, line: [u8], arrived: Moment) -> List<Notice> {
+pub fn Desk.hear(edit self, line: [u8], arrived: Reading) -> List<Notice> {
+  claim @night.rules == Rules { ..(old @night).rules, closes: arrived.closes }
+
   // No line saves a match whose time was up when it arrived, or forfeits one whose time wasn't.
   claim every i, before in (old @night).games {
-    if fairness.is_overdue(before, @night.rules, arrived) {
+    if fairness.is_overdue(before, @night.rules, arrived.now) {
       @night.games[i].stage is :ended(outcome, _)
         and outcome is not :played(_) | :disputed(_, some(_))
     } else {
@@ -73,7 +83,9 @@ pub fn Desk.hear(edit self, line: [u8], arrived: Moment) -> List<Notice> {
 
   var notices = @pass_time(arrived)
   {
-    if requests.parse(line, @roster) is some(request) { notices.push(@answer(request, arrived)) }
+    if requests.parse(line, @roster) is some(request) {
+      notices.push(@answer(request, arrived.now))
+    }
   } catch refusal {
     notices.push(:refusal(refusal.message))
   }
@@ -81,9 +93,9 @@ pub fn Desk.hear(edit self, line: [u8], arrived: Moment) -> List<Notice> {
   notices
 }
 
-pub fn Desk.close(edit self, now: Moment) -> List<Notice> {
-  notices = @pass_time(now)
-  @night.close(now)
+pub fn Desk.close(edit self, at: Reading) -> List<Notice> {
+  notices = @pass_time(at)
+  @night.close(at.now)
   notices + [:news("The night is over"), :page(summary.of_night(@night.games))]
 }
 

@@ -2,11 +2,13 @@ import ./model { Club, Entry, Status }
 import ./standings
 import ./samples { minute, usual_rules }
 
+fn reading(count: Int) -> Reading { Reading { now: minute(count), closes: usual_rules().closes } }
+
 // Makes the calls that are due, in a hall that sees each at once.
-fn Desk.call_matches(edit self, now: Moment) -> List<Notice> {
+fn Desk.call_matches(edit self, at: Reading) -> List<Notice> {
   var notices = List<Notice>()
-  while @call_next(now) is some((index, announcement)) {
-    notices += [announcement] + @mark_shown(index, now)
+  while @call_next(at) is some((index, announcement)) {
+    notices += [announcement] + @mark_shown(index, at)
   }
 
   notices
@@ -14,26 +16,26 @@ fn Desk.call_matches(edit self, now: Moment) -> List<Notice> {
 
 fn open_desk(list: Str, boards: Int = 1) -> Desk {
   var desk = Desk.new(usual_rules(boards), fixtures.parse(list))
-  _ = desk.call_matches(minute(0))
+  _ = desk.call_matches(reading(0))
   desk
 }
 
 test "a match is announced at each step" {
   var desk = Desk.new(usual_rules(), fixtures.parse("A vs B"))
-  expect desk.call_matches(minute(0)) == [:news("Board 1: A vs B. Check in within 5m.")]
-  expect desk.hear("here b", minute(1)) == [:news("Board 1: A vs B, waiting for A")]
-  expect desk.hear("score b 25-4", minute(1)) == [:refusal("B has no match under way")]
-  expect desk.hear("here a", minute(2)) == [:news("Board 1: A vs B, under way")]
-  expect desk.hear("score b 25-4", minute(20))
+  expect desk.call_matches(reading(0)) == [:news("Board 1: A vs B. Check in within 5m.")]
+  expect desk.hear("here b", reading(1)) == [:news("Board 1: A vs B, waiting for A")]
+  expect desk.hear("score b 25-4", reading(1)) == [:refusal("B has no match under way")]
+  expect desk.hear("here a", reading(2)) == [:news("Board 1: A vs B, under way")]
+  expect desk.hear("score b 25-4", reading(20))
     == [:news("Board 1: A vs B, B reported 4-25, waiting for the other side")]
-  expect desk.hear("score a 4-25", minute(21)) == [:news("Played: A vs B, 4-25")]
-  expect desk.hear("score a 25-4", minute(21)) == [:refusal("A has no match under way")]
+  expect desk.hear("score a 4-25", reading(21)) == [:news("Played: A vs B, 4-25")]
+  expect desk.hear("score a 25-4", reading(21)) == [:refusal("A has no match under way")]
 }
 
 test "a check-in at the deadline is too late" {
   var desk = open_desk("A vs B")
-  _ = desk.hear("here A", minute(1))
-  expect desk.hear("here B", minute(5)) == [
+  _ = desk.hear("here A", reading(1))
+  expect desk.hear("here B", reading(5)) == [
     :news("Forfeited: A vs B, walkover to A, B absent"),
     :news("B is in the hall, and should check in again when called"),
   ]
@@ -42,26 +44,26 @@ test "a check-in at the deadline is too late" {
 test "partners can't confirm each other's score" {
   var desk = open_desk("A & B vs C & D")
   for line in ["here A", "here B", "here C", "here D", "score A 25-9", "score B 25-9"] {
-    _ = desk.hear(line, minute(1))
+    _ = desk.hear(line, reading(1))
   }
 
-  expect desk.pass_time(minute(4))
+  expect desk.pass_time(reading(4))
     == [:news("Disputed: A & B vs C & D, A & B reported 25-9, unconfirmed")]
 }
 
 test "fixtures that no longer fit are announced together" {
   var desk = Desk.new(usual_rules(), fixtures.parse("round robin: A, B, C\nA & B vs C & D"))
-  expect desk.pass_time(minute(140))
+  expect desk.pass_time(reading(140))
     == [:news("Carried over: 1 fixture, too long for the time left")]
-  expect desk.pass_time(minute(150))
+  expect desk.pass_time(reading(150))
     == [:news("Carried over: 3 fixtures, too long for the time left")]
 }
 
 test "status lists the boards, the absent and what's left" {
   var desk = open_desk("A vs B\nC vs D\nE vs F\nG vs H", boards: 2)
-  for line in ["here A", "here C", "here D"] { _ = desk.hear(line, minute(1)) }
-  _ = desk.pass_time(minute(5))
-  _ = desk.call_matches(minute(5))
+  for line in ["here A", "here C", "here D"] { _ = desk.hear(line, reading(1)) }
+  _ = desk.pass_time(reading(5))
+  _ = desk.call_matches(reading(5))
   expected = """
 
     Board 1: E vs F, waiting for E & F
@@ -71,7 +73,7 @@ test "status lists the boards, the absent and what's left" {
 
 
     """
-  expect desk.hear("status", minute(6)) == [:page(expected)]
+  expect desk.hear("status", reading(6)) == [:page(expected)]
 }
 
 // The desk and the model, side by side.
@@ -103,14 +105,16 @@ fn Trial.new(boards: Int, rest: Int, closes: Int) -> Trial {
   trial
 }
 
+fn Trial.reading_at(self, now: Moment) -> Reading { Reading { now, closes: minute(@club.closes) } }
+
 fn Trial.here(edit self, name: Text) {
-  _ = @desk.hear("here {name}", minute(@club.now))
+  _ = @desk.hear("here {name}", @reading_at(minute(@club.now)))
   @club.here(name)
   @call_and_compare()
 }
 
 fn Trial.score(edit self, name: Text, own: Int, other: Int) {
-  _ = @desk.hear("score {name} {own}-{other}", minute(@club.now))
+  _ = @desk.hear("score {name} {own}-{other}", @reading_at(minute(@club.now)))
   @club.score(name, own, other)
   @call_and_compare()
 }
@@ -122,8 +126,8 @@ fn Trial.wait_a_minute(edit self) {
   while not @desk.night.is_over() and @desk.night.next_alarm(now) <= minute(@club.now) {
     expect @desk.night.next_alarm(now) > now
     now = @desk.night.next_alarm(now)
-    _ = @desk.pass_time(now)
-    _ = @desk.call_matches(now)
+    _ = @desk.pass_time(@reading_at(now))
+    _ = @desk.call_matches(@reading_at(now))
   }
 
   @club.fill_boards()
@@ -131,7 +135,7 @@ fn Trial.wait_a_minute(edit self) {
 }
 
 fn Trial.call_and_compare(edit self) {
-  _ = @desk.call_matches(minute(@club.now))
+  _ = @desk.call_matches(@reading_at(minute(@club.now)))
   @club.fill_boards()
   @compare()
 }

@@ -14,7 +14,7 @@ pub spec fn fits(fixture: Fixture, rules: Rules, at: Moment) -> Bool {
 pub spec fn is_overdue(game: Match, rules: Rules, now: Moment) -> Bool {
   match game.stage {
     :waiting | :on_board(_, :announcing) => not fits(game.fixture, rules, now)
-    :on_board(call, :checking_in(_)) => now >= call.at + rules.check_in
+    :on_board(call, :checking_in(_)) => now >= call.at + rules.check_in or now >= rules.closes
     :on_board(_, :playing) => now >= rules.closes
     :on_board(_, :reported(_, since)) => now >= since + rules.confirm or now >= rules.closes
     :ended(_, _) => false
@@ -27,33 +27,44 @@ pub spec fn may_become(game: Match, next: Stage, rules: Rules) -> Bool {
   match next {
     :waiting => game.stage is :waiting
     :on_board(call, phase) => keeps_call(game.stage, call, phase)
-    :ended(outcome, at) => is_earned(outcome, game, is_overdue(game, rules, at))
+      and if game.stage is :waiting { fits(game.fixture, rules, call.at) }
+    :ended(outcome, at) => is_earned(outcome, game, rules, at)
   }
 }
 
-spec fn is_earned(outcome: Outcome, game: Match, is_time_up: Bool) -> Bool {
+spec fn is_earned(outcome: Outcome, game: Match, rules: Rules, at: Moment) -> Bool {
   (home, away) = (game.fixture.home, game.fixture.away)
+  is_time_up = is_overdue(game, rules, at)
   match outcome {
     :played(score) => game.stage is :on_board(_, :reported(first, _)) and first.score == score
     :disputed(report, answer) => game.stage is :on_board(_, :reported(first, _))
       and first == report
       and if answer is some(second) { second.by != first.by and second.score != first.score }
-    :forfeited(winner, absent) => is_time_up
+    :forfeited(winner, absent) => has_had_time_to_check_in(game, rules, at)
       and game.stage is :on_board(_, :checking_in(missing))
       and absent == missing
       and every player in missing {
         not (if winner is :home { home } else { away }).has(player)
       }
-    :carried_over(:both_absent) => is_time_up
+    :carried_over(:both_absent) => has_had_time_to_check_in(game, rules, at)
       and game.stage is :on_board(_, :checking_in(missing))
       and (any player in missing { home.has(player) })
       and (any player in missing { away.has(player) })
     :carried_over(:no_time) => is_time_up and game.stage is :waiting
     :carried_over(:held_up) => is_time_up and game.stage is :on_board(_, :announcing)
     :carried_over(:unfinished) => game.stage is :on_board(_, :playing)
+      or (game.stage is :on_board(_, :checking_in(_))
+        and is_time_up
+        and not has_had_time_to_check_in(game, rules, at))
     :carried_over(:closed_early) =>
       not is_time_up and game.stage is :waiting | :on_board(_, :announcing | :checking_in(_))
   }
+}
+
+// All of that time has passed since the call was shown, and the hall was open for it.
+spec fn has_had_time_to_check_in(game: Match, rules: Rules, now: Moment) -> Bool {
+  game.stage is :on_board(call, :checking_in(_))
+    and call.at + rules.check_in <= min(now, rules.closes)
 }
 
 // The match has been ended before its time was up, and without a word from both sides.
@@ -105,10 +116,9 @@ pub spec fn ended_at(now: Moment, before: [Match], after: [Match]) -> Bool {
   }
 }
 
-// A match that has been called has a real board, and time to finish after the latest check-in.
-pub spec fn is_within_limits(game: Match, rules: Rules) -> Bool {
+pub spec fn has_real_board(game: Match, rules: Rules) -> Bool {
   :on_board(call, _) = game.stage else return true
-  call.board <= rules.boards and fits(game.fixture, rules, call.at)
+  call.board <= rules.boards
 }
 
 // A match on a board shares neither it nor a player with another, and wasn't called until its

@@ -1,24 +1,25 @@
 // Runs the night. One task reads what's typed, while another owns the desk, and waits for the next
-// line or the next deadline.
-import clock
+// line or the next deadline. A third keeps the stopwatch going.
 import io
 import queue
 import tasks
 import ./desk { Desk, Notice }
 import ./night { Night }
 import ./screen { Screen }
+import ./stopwatch { Reading, Stopwatch }
 
 // A line carries the time that it arrived, so that it isn't late just because output was held up.
-data Line { text: List<u8>, arrived: Moment }
+data Line { text: List<u8>, arrived: Reading }
 
 // When the input ended, broke or was canceled.
-data Stop { at: Moment, failure: io.Error? }
+data Stop { at: Reading, failure: io.Error? }
 
 // Lines can't be timed while the inbox is full, so it has room for a key that's held down for most
 // of an hour.
 const max_unanswered_lines = 100_000
 
 shared port Inbox = queue.Queue<Line> { handle }
+shared port Watch = Stopwatch { read }
 
 fn inbox(take request: queue.Request<Line>) -> queue.Response<Line> { Inbox.handle(request) }
 
@@ -27,13 +28,15 @@ fn inbox(take request: queue.Request<Line>) -> queue.Response<Line> { Inbox.hand
 pub fn run(edit front: Desk, screen: Screen) -> io.Error? {
   claim never uses Desk.mark_shown except [announce]
   claim never uses Night.mark_shown except [Desk.mark_shown]
+  claim never uses Clock.now except [Stopwatch.start, Stopwatch.read, Screen.show]
 
-  screen.show(front.welcome(Clock.now()))
-  with Inbox = queue.Queue<Line>.new(max_unanswered_lines) {
-    (lost_output, stop) = tasks.race(() => {
+  watch = Stopwatch.start(front.night.rules.closes)
+  with Inbox = queue.Queue<Line>.new(max_unanswered_lines), Watch = take watch {
+    screen.show(front.welcome(Watch.read()))
+    (lost_output, stop, _) = tasks.race(() => {
       serve(edit front, screen) catch e { return some(e) }
       none
-    }, read_input)
+    }, read_input, keep_time)
 
     if lost_output is some(e) { fail e }
     failure = if front.night.is_over() { none } else { stop.failure }
@@ -44,15 +47,20 @@ pub fn run(edit front: Desk, screen: Screen) -> io.Error? {
   }
 }
 
+// The desk may be waiting for its output, which mustn't look as if the program had stopped.
+fn keep_time() {
+  while tasks.sleep(stopwatch.tick) is :woke { _ = Watch.read() }
+}
+
 fn read_input() -> Stop {
   var failure: io.Error? = none
   io.each_stdin_line(text => {
-    if not queue.put(inbox, Line { text, arrived: Clock.now() }) { fail io.error("-", :canceled) }
+    if not queue.put(inbox, Line { text, arrived: Watch.read() }) { fail io.error("-", :canceled) }
   }) catch e {
     if not tasks.is_canceled() { failure = e }
   }
 
-  stop = Stop { at: Clock.now(), failure }
+  stop = Stop { at: Watch.read(), failure }
   queue.close(inbox)
 
   // Returning would cancel the desk, which may have lines left to answer.
@@ -62,7 +70,7 @@ fn read_input() -> Stop {
 
 fn serve(edit front: Desk, screen: Screen) {
   loop {
-    now = Clock.now()
+    now = Watch.read().now
     call_matches(edit front, screen)
 
     // This comes after the calls, since withdrawing one may end the last fixture.
@@ -70,14 +78,14 @@ fn serve(edit front: Desk, screen: Screen) {
 
     match next_line(front.night.next_alarm(now)) {
       :ok(line) => screen.show(front.hear(line.text, line.arrived))
-      :not_yet if not tasks.is_canceled() => screen.show(front.pass_time(Clock.now()))
+      :not_yet if not tasks.is_canceled() => screen.show(front.pass_time(Watch.read()))
       :not_yet | :done => break
     }
   }
 }
 
 fn call_matches(edit front: Desk, screen: Screen) {
-  while not tasks.is_canceled() and front.call_next(Clock.now()) is some((index, announcement)) {
+  while not tasks.is_canceled() and front.call_next(Watch.read()) is some((index, announcement)) {
     screen.show(announce(edit front, screen, index, announcement))
   }
 }
@@ -86,18 +94,21 @@ fn call_matches(edit front: Desk, screen: Screen) {
 fn announce(edit front: Desk, screen: Screen, index: Size, announcement: Notice) -> List<Notice> {
   claim before Desk.mark_shown(_, _, shown) {
     Screen.show returned _
-      and (after Screen.show returned _ { Clock.now called })
-      and (last Clock.now returned latest and shown == latest)
+      and (after Screen.show returned _ { Watch.read called })
+      and (last Watch.read returned latest and shown == latest)
   }
 
   screen.show([announcement])
-  front.mark_shown(index, Clock.now())
+  front.mark_shown(index, Watch.read())
 }
 
 // A line that has already arrived comes before the alarm, and before a signal.
 fn next_line(alarm: Moment) -> tasks.Next<Line> {
   waiting = tasks.uncanceled(forever, () => queue.try_pop(inbox))
   if waiting is not :not_yet { return waiting }
-  (_, next) = tasks.race(() => clock.sleep_until(alarm), () => queue.pop(inbox))
+
+  // A pause or a change of the clock moves the alarm, so it's only trusted for one tick.
+  wait = min(alarm - Watch.read().now, stopwatch.tick)
+  (_, next) = tasks.race(() => tasks.sleep(wait), () => queue.pop(inbox))
   next
 }

@@ -117,6 +117,30 @@ test "a jump of the clock doesn't change a rest" {
   expect news.has("30 Board 1: A vs C. Check in within 5m.")
 }
 
+test "the hall still closes by the computer's clock" {
+  (jump, closes) = each((1h, 120), (0s - 1h, 240))
+  Clock.jump_after(10m, jump)
+  news = news_of_night("A vs B", held: (0, 0), typed: [(1, "here A\nhere B")])
+  expect news.last() == "{closes} The night is over"
+}
+
+test "no match is called that's too long for what the computer's clock has left" {
+  (jump, next) = each<(Duration, Text)>(
+    (115m - 1s, "30 Board 1: A vs C. Check in within 5m."),
+    (116m, "29 Carried over: 1 fixture, too long for the time left"),
+  )
+
+  Clock.jump_after(21m, jump)
+  expect news_of_night("A vs B\nA vs C", held: (0, 0), typed: first_match)[5] == next
+}
+
+test "nobody forfeits because the clock jumped past closing" {
+  Clock.jump_after(2m, 3h)
+  news = news_of_night("A vs B", held: (0, 0), typed: [(1, "here A")])
+  expect news.last_items(2)
+    == ["2 Carried over: A vs B, no score by closing", "2 The night is over"]
+}
+
 type Name = a | b | c | d
 type Action = here | score
 type Minute = Int where 0 <= it <= 40

@@ -178,7 +178,7 @@ test "players at several boards can type at the same time" with scenarios {
     players: List<(Text, Text)> = [("A", "25-1"), ("B", "1-25"), ("C", "2-25"), ("D", "25-2")]
     _ = simulate(only: [], () => tasks.map(players, ((name, score)) => {
       caller.type_text("here {name}\n")
-      _ = tasks.sleep(20m)
+      _ = tasks.sleep(2s)
       caller.type_text("score {name} {score}\n")
     }))
 

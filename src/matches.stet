@@ -109,7 +109,7 @@ pub fn Match.call(edit self, call: Call) {
 pub fn Match.mark_shown(edit self, rules: Rules, now: Moment) {
   :on_board(call, :announcing) = @stage else return
 
-  // The clock may have been set back, which mustn't move the call into anyone's rest.
+  // An earlier time mustn't move the call into anyone's rest.
   at = max(call.at, now)
   @stage = if rules.has_time_for(@fixture.kind(), now) {
     :on_board(Call { ..call, at }, :checking_in(@fixture.players()))
@@ -147,7 +147,7 @@ pub fn Match.deadline(self, rules: Rules) -> Moment? {
     // A match that fits exactly can still be called.
     :waiting | :on_board(_, :announcing) =>
       rules.closes - (rules.time_needed(@fixture.kind()) - 1us)
-    :on_board(call, :checking_in(_)) => call.at + rules.check_in
+    :on_board(call, :checking_in(_)) => min(call.at + rules.check_in, rules.closes)
     :on_board(_, :playing) => rules.closes
     :on_board(_, :reported(_, since)) => min(since + rules.confirm, rules.closes)
     :ended(_, _) => none
@@ -162,6 +162,9 @@ pub fn Match.expire(edit self, rules: Rules, now: Moment) -> Bool {
   match @stage {
     :waiting => @stage = :ended(:carried_over(:no_time), now)
     :on_board(_, :announcing) => @stage = :ended(:carried_over(:held_up), now)
+    // Closing has moved since the call, and came before its players' time was up.
+    :on_board(call, :checking_in(_)) if rules.closes < call.at + rules.check_in =>
+      @stage = :ended(:carried_over(:unfinished), now)
     :on_board(_, :checking_in(missing)) => @stage = :ended(missed_call(@fixture, missing), now)
     :on_board(_, :playing | :reported(_, _)) | :ended(_, _) => @close(now)
   }

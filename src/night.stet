@@ -11,16 +11,17 @@ pub type Night {
   // The players who missed a call, and haven't checked in since.
   pub readonly absent: Set<Player>,
 }
-  claim every game in @games { fairness.is_within_limits(game, @rules) }
+  claim every game in @games { fairness.has_real_board(game, @rules) }
   claim every game in @games { fairness.names_real_absentees(game) }
   claim every i in 0..@games.size {
     every j in 0..@games.size {
       i == j or fairness.leaves_room_for(@games[i], @games[j], @rules)
     }
   }
+  claim every method except [move_closing] { @rules == old @rules }
   // No fixture is lost or swapped, and each only moves on in the ways that are fair.
   claim every method {
-    @rules == old @rules and @games.size == (old @games).size and every i in 0..@games.size {
+    @games.size == (old @games).size and every i in 0..@games.size {
       @games[i].fixture == (old @games)[i].fixture
         and fairness.may_become((old @games)[i], @games[i].stage, @rules)
     }
@@ -64,6 +65,13 @@ pub fn Night.new(rules: Rules, fixtures: [Fixture]) -> Night {
   claim every i, game in result.games { game.fixture == fixtures[i] and game.stage is :waiting }
 
   Night { rules, games: fixtures.map(fixture => Match { fixture }), absent: Set() }
+}
+
+// The computer's clock may be set, or run on while the night's own time stands still.
+pub fn Night.move_closing(edit self, closes: Moment) {
+  claim @rules == Rules { ..old @rules, closes } and @games == old @games
+
+  @rules.closes = closes
 }
 
 // Calls one match, if there's a free board and a match for it. Its time to check in doesn't run
@@ -114,11 +122,13 @@ pub fn Night.call_next(edit self, now: Moment) -> Size? {
 pub fn Night.mark_shown(edit self, index: Size, now: Moment) {
   claim fairness.ended_at(now, old @games, @games)
 
-  // A call that stands awaits all of its players, who have their whole time from now.
+  // A call that stands still fits, and awaits all of its players, who have their whole time from
+  // now.
   claim every i, before in old @games {
     if i == index and before.stage is :on_board(made, :announcing) {
       @games[i].stage is :ended(:carried_over(:held_up), _)
         or (@games[i].stage is :on_board(call, :checking_in(missing))
+          and fairness.fits(before.fixture, @rules, now)
           and call.at == max(made.at, now)
           and missing == before.fixture.home + before.fixture.away)
     } else {
