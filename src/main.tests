@@ -172,6 +172,19 @@ test "the caller stops if nobody can see its calls" with scenarios {
   })
 }
 
+// Ctrl-C does this to `carrom … | tee log`.
+test "the summary survives a signal that also ends the output's reader" with scenarios {
+  with_fixtures("A vs B\nA vs C", () => {
+    caller = start_command(usual)
+    caller.type_text("here A\nhere B\nscore A 5-9\nscore B 9-5\n")
+    _ = tasks.sleep(1m)
+    caller.close_output()
+    caller.signal(:int)
+    expect caller.wait_for_exit(1s) == 130
+    expect caller.stderr().contains("\nPlayed\nA vs B  5-9\n")
+  })
+}
+
 test "players at several boards can type at the same time" with scenarios {
   with_fixtures("A vs B\nC vs D\nA & C vs B & D", () => {
     caller = start_command(usual)
