@@ -94,6 +94,8 @@ pub fn Desk.hear(edit self, line: [u8], arrived: Reading) -> List<Notice> {
 }
 
 pub fn Desk.close(edit self, at: Reading) -> List<Notice> {
+  claim @night.is_over()
+
   notices = @pass_time(at)
   @night.close(at.now)
   notices + [:news("The night is over"), :page(summary.of_night(@night.games))]

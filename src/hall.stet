@@ -26,6 +26,9 @@ fn inbox(take request: queue.Request<Line>) -> queue.Response<Line> { Inbox.hand
 // Runs until every fixture has ended, the input ends or the task is canceled, and then prints the
 // summary. Returns the failure that ended the input, if that ended the night.
 pub fn run(edit front: Desk, screen: Screen) -> io.Error? {
+  // Every fixture has an outcome, even if the output is lost.
+  claim front.night.is_over()
+
   claim never uses Desk.mark_shown except [announce]
   claim never uses Night.mark_shown except [Desk.mark_shown]
   claim never uses Clock.now except [Stopwatch.start, Stopwatch.read, Screen.show]

@@ -185,6 +185,25 @@ test "the summary survives a signal that also ends the output's reader" with sce
   })
 }
 
+fn summary_in(output: Str) -> Text { output.cut_text("\nSingles standings\n").1 else "" }
+
+test "wherever the output is lost, the summary counts every line that was typed" with scenarios {
+  lines: List<Text> = ["here A\n", "here B\n", "score A 5-9\n", "score B 9-5\n"]
+  answered = each(0..5)
+  ending = each("", "close\n")
+  with_fixtures("A vs B\nA vs C", () => {
+    expected = summary_in(run_command(usual, input: lines.join("")).stdout)
+    caller = start_command(usual)
+    caller.type_text(lines[..answered].join(""))
+    _ = tasks.sleep(1s)
+    caller.close_output()
+    caller.type_text(lines[answered..].join("") + ending)
+    caller.close_input()
+    expect caller.wait_for_exit(1s) == 3
+    expect expected.contains("A vs B  5-9") and summary_in(caller.stderr()) == expected
+  })
+}
+
 test "players at several boards can type at the same time" with scenarios {
   with_fixtures("A vs B\nC vs D\nA & C vs B & D", () => {
     caller = start_command(usual)
