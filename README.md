@@ -39,7 +39,8 @@ It announces matches, and players type at its keyboard:
 
 Nothing is saved, so keep the output if you need it. The lines under "Carried over" can be pasted
 into the next night's list. The exit code is 1 if the input broke, 2 if the night couldn't begin,
-and 3 if output was lost.
+and 3 if output was lost. Lost output ends the night, and the summary goes to standard error.
+After Ctrl-C it's also shown on the terminal if the output goes elsewhere.
 
 ## What's proved
 These hold for the night's state (src/night.stet), for any reports and any times that it's given.

@@ -35,13 +35,18 @@ pub fn run(edit front: Desk, screen: Screen) -> io.Error? {
 
   watch = Stopwatch.start(front.night.rules.closes)
   with Inbox = queue.Queue<Line>.new(max_unanswered_lines), Watch = take watch {
-    screen.show(front.welcome(Watch.read()))
     (lost_output, stop, _) = tasks.race(() => {
       serve(edit front, screen) catch e { return some(e) }
       none
     }, read_input, keep_time)
 
-    if lost_output is some(e) { fail e }
+    if lost_output is some(e) {
+      // These lines came in time, though nobody can be answered.
+      while queue.try_pop(inbox) is :ok(line) { _ = front.hear(line.text, line.arrived) }
+      _ = front.close(stop.at)
+      fail e
+    }
+
     failure = if front.night.is_over() { none } else { stop.failure }
 
     // The desk may only get here much later, but nobody could check in once the input had stopped.
@@ -72,6 +77,7 @@ fn read_input() -> Stop {
 }
 
 fn serve(edit front: Desk, screen: Screen) {
+  screen.show(front.welcome(Watch.read()))
   loop {
     now = Watch.read().now
     call_matches(edit front, screen)

@@ -5,6 +5,7 @@ import cli
 import io
 import sockets
 import system
+import tasks
 import time { TimeOfDay }
 import zone { Zone }
 import ./closing
@@ -13,6 +14,7 @@ import ./fixtures { FixtureList }
 import ./hall
 import ./matches { Allowance, Board, Rest, Rules }
 import ./screen { Screen }
+import ./summary
 
 // Calls a carrom club's matches to free boards, until the hall closes.
 data Options {
@@ -52,11 +54,23 @@ fn report(exit_code: u8, message: Str) -> u8 {
   io.report(exit_code, "carrom: {system.unquoted_line(message)}")
 }
 
+// Nothing is saved, so this may be the only record of the night.
+fn rescue_summary(front: Desk) {
+  io.print_error(summary.of_night(front.night.games).trim_end())
+}
+
 fn run(options: Options) -> u8 {
   local = zone.local(system.time_zone()) catch e { return report(2, "{e}") }
   var front = open_desk(options, local) catch e { return report(2, e.message) }
   input_failure = hall.run(edit front, Screen.open(local)) catch e {
-    return report(3, "output was lost: {e}")
+    exit_code = report(3, "output was lost: {e}")
+    rescue_summary(front)
+    return exit_code
+  }
+
+  // Ctrl-C also ends the rest of a pipeline, which may take the summary and never pass it on.
+  if tasks.is_canceled() and not Terminal.is_terminal(:output) and Terminal.is_terminal(:error) {
+    rescue_summary(front)
   }
 
   if input_failure is some(e) { report(1, "the night closed early: {e}") } else { 0 }

@@ -29,7 +29,7 @@ class Terminal:
 
 
 @contextlib.contextmanager
-def night(fixtures):
+def night(fixtures, stdout=None):
     with open("night", "w") as file:
         file.write(fixtures)
     closes = time.strftime("%H:%M", time.gmtime(time.time() + 7200))
@@ -37,11 +37,12 @@ def night(fixtures):
     ours, theirs = pty.openpty()
     caller = subprocess.Popen(
         [os.environ["PROGRAM"], *options],
-        stdin=theirs, stdout=theirs, stderr=theirs, env={**os.environ, "TZ": "UTC"},
+        stdin=theirs, stdout=stdout or theirs, stderr=theirs, env={**os.environ, "TZ": "UTC"},
     )
     try:
         terminal = Terminal(ours, caller)
-        terminal.wait_for("Board 1: A vs B. Check in")
+        if not stdout:
+            terminal.wait_for("Board 1: A vs B. Check in")
         yield terminal
     finally:
         caller.kill()
@@ -81,3 +82,9 @@ with night("A vs B\n") as terminal:
     time.sleep(CHECK_IN + 1)
     terminal.caller.send_signal(signal.SIGCONT)
     terminal.wait_for("Board 1: A vs B, under way")
+
+# The pipe takes the summary, but nobody passes it on, as when Ctrl-C ends `tee` a moment later.
+with night("A vs B\n", stdout=subprocess.PIPE) as terminal:
+    Terminal(terminal.caller.stdout.fileno(), terminal.caller).wait_for("Board 1: A vs B")
+    terminal.caller.send_signal(signal.SIGINT)
+    terminal.wait_for("1 fixture: 0 played, 0 forfeited, 0 disputed, 1 carried over")
