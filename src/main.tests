@@ -206,7 +206,7 @@ test "wherever the output is lost, the summary counts every line that was typed"
 
 test "players at several boards can type at the same time" with scenarios {
   with_fixtures("A vs B\nC vs D\nA & C vs B & D", () => {
-    caller = start_command(usual)
+    caller = start_command("{usual} --check-in 5s --rest 1s")
     players: List<(Text, Text)> = [("A", "25-1"), ("B", "1-25"), ("C", "2-25"), ("D", "25-2")]
     _ = simulate(only: [], () => tasks.map(players, ((name, score)) => {
       caller.type_text("here {name}\n")
