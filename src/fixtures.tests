@@ -29,6 +29,12 @@ test "invisible characters don't make a name, or change one" {
   expect mistake_in("\u{200b} vs a")?.problem == :blank_name
 }
 
+test "a pasted apostrophe is the same as a typed one" {
+  text = "D\u{2019}Souza vs A\nD'Souza vs B"
+  expect titles(text) == ["D\u{2019}Souza vs A", "D\u{2019}Souza vs B"]
+  expect parse("D\u{2019}Souza vs A").roster.find("d'souza") == "D\u{2019}Souza"
+}
+
 test "a mistake is reported with its line" {
   (line, problem) = each(
     ("Asha", Problem.not_a_fixture),
