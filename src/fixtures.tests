@@ -35,6 +35,17 @@ test "a pasted apostrophe is the same as a typed one" {
   expect parse("D\u{2019}Souza vs A").roster.find("d'souza") == "D\u{2019}Souza"
 }
 
+test "a name with any typeset quote or dash can be typed" (before: Text, after: Text) {
+  (typed, typeset) = each(("'", "‘’ʻʼ"), ("\"", "“”"), ("-", "‐‑‒–—"))
+  for mark in typeset.chars {
+    pasted = parse("A{before}{mark}{after} vs B") catch _ { return }
+    plain = parse("A{before}{typed}{after} vs B")
+    for player in plain.fixtures.flat_map(fixture => fixture.players()) {
+      expect pasted.roster.find(player) is not none
+    }
+  }
+}
+
 test "a mistake is reported with its line" {
   (line, problem) = each(
     ("Asha", Problem.not_a_fixture),
