@@ -45,8 +45,9 @@ SPEC.md is silent on these. Each has the answer that the program gives today.
   when every fixture has ended.
 - Singles players and doubles pairs have separate tables. Ties go by points difference, then by
   points scored, and otherwise share a place.
-- Names ignore case, spacing and invisible characters, and can't have `#`, `&`, a comma, a colon or
-  the word `vs`. A fixture that's listed twice is played twice.
+- Names ignore case, extra spaces, invisible characters and the style of a quote or a dash. They
+  can't have `#`, `&`, a comma, a colon, a control character, a mark that changes the direction of
+  text, or the word `vs` in lower case. A fixture that's listed twice is played twice.
 - `--closes` is the next time that the local clock shows it, which may be tomorrow. If the clocks
   skip that time, the hall closes early rather than late. No option's time can be over 24h.
 - Only closing follows the computer's clock. Setting that doesn't change a check-in, a confirmation

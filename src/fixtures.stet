@@ -54,10 +54,20 @@ fn single_spaced(text: Str) -> Text { unicode.words(text).join(" ") }
 fn key(name: Str) -> Text {
   var visible = ""
   for c in name.chars {
-    if not unicode.is_default_ignorable(c) { visible.push_char(c) }
+    if not unicode.is_default_ignorable(c) { visible.push_char(as_typed(c)) }
   }
 
   unicode.name_key(single_spaced(visible))
+}
+
+// Phones and word processors put in these marks, which the desk's keyboard doesn't have.
+fn as_typed(c: Char) -> Char {
+  match c {
+    '‘' | '’' | 'ʻ' | 'ʼ' => '\''
+    '“' | '”' => '"'
+    '\u{2010}'..='\u{2014}' => '-'
+    else => c
+  }
 }
 
 pub table Problem | message: Str {
