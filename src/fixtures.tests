@@ -11,6 +11,10 @@ test "a list has singles, doubles, comments and blank lines" {
   expect parse(text).fixtures.map(fixture => fixture.kind()) == [:singles, :doubles]
 }
 
+test "a comment ends with its line, in a list whose lines end with CR" {
+  expect titles("A vs B  # replay\rC vs D\rE vs F\r") == ["A vs B", "C vs D", "E vs F"]
+}
+
 test "a round robin pairs each side with every other" {
   expect titles("Round robin: A, B, C") == ["A vs B", "A vs C", "B vs C"]
   expect titles("round robin: A & B, C & D") == ["A & B vs C & D"]
