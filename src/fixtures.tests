@@ -15,6 +15,27 @@ test "a comment ends with its line, in a list whose lines end with CR" {
   expect titles("A vs B  # replay\rC vs D\rE vs F\r") == ["A vs B", "C vs D", "E vs F"]
 }
 
+table Ending          | text: Str {
+  lf                  | "\n"
+  cr_lf               | "\r\n"
+  cr                  | "\r"
+  vertical_tab        | "\u{b}"
+  form_feed           | "\u{c}"
+  next_line           | "\u{85}"
+  line_separator      | "\u{2028}"
+  paragraph_separator | "\u{2029}"
+}
+
+test "each line counts once, however it ends" (lines: List<(Bool, Ending)>) {
+  var text = ""
+  for index, (has_comment, ending) in lines {
+    text.add("A vs {index}{if has_comment { " # replay" } else { "" }}{ending.text}")
+  }
+
+  expect titles(text) == List<Text>.filled_by(lines.size, index => "A vs {index}")
+  expect mistake_in("{text}A vs A")?.number == lines.size + 1
+}
+
 test "a round robin pairs each side with every other" {
   expect titles("Round robin: A, B, C") == ["A vs B", "A vs C", "B vs C"]
   expect titles("round robin: A & B, C & D") == ["A & B vs C & D"]
