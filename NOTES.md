@@ -48,6 +48,7 @@ SPEC.md is silent on these. Each has the answer that the program gives today.
 - Names ignore case, extra spaces, invisible characters and the style of a quote or a dash. They
   can't have `#`, `&`, a comma, a colon, a control character, a mark that changes the direction of
   text, or the word `vs` in lower case. A fixture that's listed twice is played twice.
+- A line of the fixture list may end with LF, CR LF, CR or any other of Unicode's line breaks.
 - `--closes` is the next time that the local clock shows it, which may be tomorrow. If the clocks
   skip that time, the hall closes early rather than late. No option's time can be over 24h.
 - Only closing follows the computer's clock. Setting that doesn't change a check-in, a confirmation

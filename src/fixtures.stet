@@ -86,7 +86,7 @@ pub fn parse(text: Str) -> FixtureList {
   var list = FixtureList { roster: Roster { by_key: Map() }, fixtures: [] }
 
   // Lists that were joined together may each have a byte-order mark.
-  for index, line in text.replace("\u{feff}", "").lines() {
+  for index, line in with_lf_endings(text.replace("\u{feff}", "")).lines() {
     (content, _comment) = line.cut('#')
     list.add_line(single_spaced(content)) catch problem {
       fail BadLine { number: index + 1, problem }
@@ -94,6 +94,17 @@ pub fn parse(text: Str) -> FixtureList {
   }
 
   list
+}
+
+// Any other ending would pass for a space, and a comment would run on over the next fixtures.
+fn with_lf_endings(text: Str) -> Text {
+  var plain = ""
+  for c in text.replace("\r\n", "\n").chars {
+    is_ending = c is '\r' | '\u{b}' | '\u{c}' | '\u{85}' | '\u{2028}' | '\u{2029}'
+    plain.push_char(if is_ending { '\n' } else { c })
+  }
+
+  plain
 }
 
 fn FixtureList.add_line(edit self, line: Str) {
