@@ -15,3 +15,8 @@ test "the clocks may change during the night" {
   expect in_london("01:30", "2027-10-30T20:00:00Z") == "2027-10-31T00:30:00.000Z"
   expect in_london("01:30", "2027-10-31T01:00:00Z") == "2027-10-31T01:30:00.000Z"
 }
+
+test "a night that starts just before the clocks skip its closing time ends as they do" {
+  expect in_london("01:55", "2027-03-28T00:56:00Z") == "2027-03-28T01:00:00.000Z"
+  expect in_london("01:10", "2027-03-28T00:15:00Z") == "2027-03-28T01:00:00.000Z"
+}
