@@ -1,7 +1,10 @@
+fn london() -> Zone {
+  zone.parse_posix("GMT0BST,M3.5.0/1,M10.5.0") else panic("it's a rule")
+}
+
 fn in_london(closes: Str, now: Str) -> Text {
-  london = zone.parse_posix("GMT0BST,M3.5.0/1,M10.5.0") else panic("it's a rule")
   time_of_day = TimeOfDay.parse(closes) else panic("it's a time of day")
-  time.format(next_time(time_of_day, london, time.parse(now) else panic("it's a time")))
+  time.format(next_time(time_of_day, london(), time.parse(now) else panic("it's a time")))
 }
 
 test "the hall closes later today, or else tomorrow" {
@@ -19,4 +22,21 @@ test "the clocks may change during the night" {
 test "a night that starts just before the clocks skip its closing time ends as they do" {
   expect in_london("01:55", "2027-03-28T00:56:00Z") == "2027-03-28T01:00:00.000Z"
   expect in_london("01:10", "2027-03-28T00:15:00Z") == "2027-03-28T01:00:00.000Z"
+}
+
+// Tries each start and closing time, ten minutes apart, around both of the year's changes.
+test "closing is never after the clock has reached its time" {
+  local = london()
+  evening = time.parse(each("2027-03-27T23:00:00Z", "2027-10-30T23:00:00Z")) else panic("a time")
+  now = evening + 10m * each(0..24)
+  closes = TimeOfDay.from_ms_since_midnight((10m * each(0..18)).ms())
+  closing = next_time(closes, local, now)
+  expect closing > now
+
+  var at = now + 10m
+  while at < closing {
+    (before, shown) = (local.to_local(at - 10m), local.to_local(at))
+    expect not ((before.date != shown.date or before.time < closes) and closes <= shown.time)
+    at += 10m
+  }
 }
