@@ -4,11 +4,13 @@ import zone { LocalTime, Zone }
 
 // Returns the next time that the hall's clock shows `closes`, which may be after midnight. If the
 // clocks skip that time, it's the earlier reading, so that nobody is still playing at the real one.
+// If that has passed, it's when they change.
 pub fn next_time(closes: TimeOfDay, local: Zone, now: Moment) -> Moment {
   var date = local.to_local(now).date
   loop {
     candidates: List<Moment> = match local.to_moment(LocalTime { date, time: closes }) {
-      :unique(only) | :skipped(only, _) => [only]
+      :unique(only) => [only]
+      :skipped(earlier, _) => [earlier, local.next_change(earlier) else panic("the clocks change")]
       :ambiguous(first, second) => [first, second]
     }
 
