@@ -1,7 +1,7 @@
 // The terms that the night's claims are stated in. They call none of the code that they judge, so
 // that a slip there can't change them too.
 import ./fixtures { Fixture, Player }
-import ./matches { Call, Match, Outcome, Phase, Rules, Stage }
+import ./matches { Call, Match, Outcome, Phase, Report, Rules, Stage }
 
 // The match could still finish if it were called at this time, and its players checked in last
 // thing.
@@ -85,6 +85,12 @@ spec fn keeps_call(stage: Stage, call: Call, phase: Phase) -> Bool {
   if call != first_call or phase is :announcing { return false }
   :checking_in(missing) = phase else return true
   earlier is :checking_in(awaited) and every player in missing { awaited.has(player) }
+}
+
+// The report has the points that its side gave, each for the right side.
+pub spec fn records(report: Report, own: Int, other: Int) -> Bool {
+  (home, away) = (report.score.home, report.score.away)
+  if report.by is :home { home == own and away == other } else { away == own and home == other }
 }
 
 pub spec fn plays_in(player: Player, game: Match) -> Bool {

@@ -101,8 +101,9 @@ fn call_matches(edit front: Desk, screen: Screen) {
 
 // Output can be held up for any length of time, so a call only counts from when it's been written.
 fn announce(edit front: Desk, screen: Screen, index: Size, announcement: Notice) -> List<Notice> {
-  claim before Desk.mark_shown(_, _, shown) {
-    Screen.show returned _
+  claim before Desk.mark_shown(_, marked, shown) {
+    marked == index
+      and (last Screen.show(_, notices) returned _ and notices == [announcement])
       and (after Screen.show returned _ { Watch.read called })
       and (last Watch.read returned latest and shown == latest)
   }

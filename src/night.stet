@@ -214,7 +214,7 @@ pub fn Night.report(edit self, player: Player, own: Points, other: Points, now: 
   claim if result is some(taken) { taken < @games.size }
 
   // When one side has reported, a report from the other ends the match. It's played if the two
-  // agree, and otherwise disputed. Nothing else that's reported ends one.
+  // agree, and otherwise disputed, with both reports kept. Nothing else that's reported ends one.
   claim every i, before in old @games {
     if before.stage is :on_board(_, :reported(first, _))
         and before.fixture.has(player)
@@ -227,7 +227,11 @@ pub fn Night.report(edit self, player: Player, own: Points, other: Points, now: 
 
       @games[i].stage is :ended(outcome, at)
         and at == now
-        and if agrees { outcome == :played(first.score) } else { outcome is :disputed(_, _) }
+        and if agrees {
+          outcome == :played(first.score)
+        } else {
+          outcome is :disputed(_, some(second)) and fairness.records(second, own, other)
+        }
     } else {
       @games[i].outcome() == before.outcome()
     }
@@ -237,11 +241,8 @@ pub fn Night.report(edit self, player: Player, own: Points, other: Points, now: 
   // own side's name.
   claim every i, game in @games {
     if game.stage is :on_board(_, :reported(kept, _)) and result == i {
-      if kept.by is :home {
-        game.fixture.home.has(player) and kept.score.home == own and kept.score.away == other
-      } else {
-        game.fixture.away.has(player) and kept.score.away == own and kept.score.home == other
-      }
+      (if kept.by is :home { game.fixture.home } else { game.fixture.away }).has(player)
+        and fairness.records(kept, own, other)
     }
   }
 

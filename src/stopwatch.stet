@@ -14,7 +14,14 @@ pub fn Stopwatch.start(closes_by_clock: Moment) -> Stopwatch {
   Stopwatch { now: Clock.now(), last_read: Clock.monotonic(), closes_by_clock }
 }
 
-pub fn Stopwatch.read(edit self) -> Reading { @read_at(Clock.monotonic(), Clock.now()) }
+pub fn Stopwatch.read(edit self) -> Reading {
+  claim before Stopwatch.read_at(_, steady, clock) {
+    (last Clock.monotonic returned latest and steady == latest)
+      and (last Clock.now returned shown and clock == shown)
+  }
+
+  @read_at(Clock.monotonic(), Clock.now())
+}
 
 fn Stopwatch.read_at(edit self, steady: MonotonicTime, clock: Moment) -> Reading {
   // No more time is counted than has really passed, and none of a pause.
