@@ -4,7 +4,22 @@
 SPEC.md is silent on these. Each has the answer that the program gives today.
 
 - **Does one missed call forfeit the rest of a player's night?** No. Each walkover needs a call of
-  its own, so an absent player's fixtures that were never called are carried over.
+  its own, so an absent player's fixtures that were never called are carried over. But with a spare
+  board they're called again at once, so a latecomer can lose a match every 5 minutes. Those could
+  be held back until the player arrives.
+- **Should the caller keep a log of its own?** It doesn't. Through a pipe such as `| tee`, it can't
+  tell that the terminal is held, so a player can forfeit a call that nobody saw. A kill, a power
+  cut, or a signal while the output stays held for 10 seconds, leaves no summary.
+- **Should a `here` that was typed while the output was held answer a later call?** It does, so a
+  player who has since left can be checked in, and even win a walkover. Likewise a match may be
+  called just before a `close` that was waiting. Answering all waiting lines first would mend much
+  of this, but a night's lines could then no longer be piped in all at once.
+- **Should an unlikely closing time be refused?** It isn't. At 19:00, `--closes 10:00` means
+  tomorrow morning, and only the first line of output shows it. A clock that's set too far forward
+  carries fixtures over, or ends the night, for good.
+- **Should names be matched more loosely?** `Zoe` isn't `Zoë`, so she has to type the accent. And
+  `Asha and Ben` is one singles player, who can be called while Asha is on another board.
+- **Who may type what?** Anyone can check in or report for any player, or close the night.
 - **What if both sides miss a call?** Nobody has earned a walkover, so the fixture is carried over.
 - **What if a call's output is held up until the match no longer fits?** The call can't be taken
   back once it's being written, so the next line withdraws it, and the fixture is carried over.
@@ -35,7 +50,8 @@ SPEC.md is silent on these. Each has the answer that the program gives today.
 - `here` only checks a player in for a call that has been made by the time it's answered. It's late
   at the deadline itself, but a line counts from when it arrived, even if it's answered later.
 - `close`, the end of the input and a signal also count from when they came.
-- Up to 100,000 lines can wait to be answered. Any more count from when there's room for them.
+- Up to 100,000 lines can wait to be answered. Any more count from when there's room for them, which
+  can make a check-in late.
 - A walkover earns no rest, and adds nothing to the points for or against.
 - Either partner reports for a pair. A side can correct its report until the other side makes one,
   but the time to confirm runs from its first. Any two whole numbers are a score.

@@ -37,10 +37,13 @@ It announces matches, and players type at its keyboard:
 | `--confirm` | 5m | for the second side to report a score |
 | `--singles`, `--doubles` | 30m, 40m | to allow for a match, after its check-in |
 
-Nothing is saved, so keep the output if you need it. The lines under "Carried over" can be pasted
-into the next night's list. The exit code is 1 if the input broke, 2 if the night couldn't begin,
-and 3 if output was lost. Lost output ends the night, and the summary goes to standard error.
-After Ctrl-C it's also shown on the terminal if the output goes elsewhere.
+Nothing is saved, so keep the output if you need it. Run it under `script night.log`, and not
+through `| tee`, which hides a held terminal from the caller. The lines under "Carried over" can be
+pasted into the next night's list.
+
+The exit code is 1 if the input broke, 2 if the night couldn't begin, and 3 if output was lost. Lost
+output ends the night, and the summary goes to standard error. After Ctrl-C, the terminal also gets
+the summary if the output goes elsewhere.
 
 ## What's proved
 These hold for the night's state (src/night.stet), for any reports and any times that it's given.
@@ -58,8 +61,8 @@ code.
 - A walkover is only given once that time has run out, to a side that has all checked in, against
   one with a player who hasn't. It's given even if the night closes at that moment.
 - A match counts as played only if both sides reported the same score. Different scores make it
-  disputed, which frees its board. One side's score is only disputed once the time to confirm is up,
-  or the night closes.
+  disputed, which frees its board and keeps both reports. One side's score is only disputed once the
+  time to confirm is up, or the night closes.
 - Until the night closes, a fixture is only carried over if it no longer fits, or both sides missed
   its call. One with a reported score never is.
 - No fixture is lost, an outcome never changes, and closing leaves every fixture with one.
@@ -72,6 +75,7 @@ Outside that state:
   seconds apart, whatever the computer's clock says.
 - A typed line can't save a match whose time was up when it arrived, or forfeit one whose time
   wasn't.
+- The live loop ends with an outcome for every fixture, even if its output is lost.
 
 The proofs are about calls that return, so they don't rule out a crash. "Shown" means that the
 system has accepted the write. A stopped terminal or a full pipe is allowed for, but the caller
@@ -82,11 +86,12 @@ can't tell if a line is waiting in a pipe that has room, or in a later program, 
   range. The proofs rely on these.
 
 ## What's only tested
-- The rest of the live loop: that it asks for calls until there are none, wakes for each alarm, reads
-  the stopwatch every second, and times lines, signals and the end of the input by when they came.
-  It's tested on a simulated machine, with the output held up and the clock jumping at generated
-  times, and by the scripts in test/. One of those stops a real terminal and the program itself, and
-  one plays a round robin of 100 players.
+- The rest of the live loop: that it asks for calls until there are none, wakes for each alarm,
+  reads the stopwatch every second, and times lines, signals and the end of the input by when they
+  came. It's tested on a simulated machine, with the output held up and the clock jumping at
+  generated times, and by the scripts in test/. One of those stops a real terminal and the program
+  itself, and one plays a round robin of 100 players.
 - Reading the options, the fixture list and the typed lines, and finding the closing time.
-- That the desk passes each request on to the night: whole nights are compared with a plain model.
+- That the desk passes each request on to the night, with the right score and time: whole nights are
+  compared with a plain model.
 - All that's printed, including the Points column and the account of every fixture.
