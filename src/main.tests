@@ -100,6 +100,22 @@ test "a night doesn't begin without a good fixture list" with scenarios {
   })
 }
 
+test "a night doesn't begin with a pair that's written without &" with scenarios {
+  (list, line) = each<(Text, Int)>(
+    ("Asha vs Ben\nAsha and Dev vs Chitra and Esi\n", 2),
+    ("round robin: Asha, Ben, Chitra AND Dev\n", 1),
+    ("round robin: Asha, Ben, and Chitra\n", 1),
+    ("Anand vs Sandra\nAndy K vs Roland\nAsha/Dev vs Chitra/Esi\n", 3),
+    ("A vs B  # singles and doubles, 7/1 + tea\n\nA + D vs B + E\nC and D vs A and B\n", 3),
+  )
+
+  advice = "pairs are written with &, and entrants are separated by commas"
+  with_fixtures(list, () => {
+    expect run_command(usual)
+      == refusal("night, line {line}: a name can't have /, + or \"and\": {advice}")
+  })
+}
+
 test "a night doesn't begin with an option that's out of range" with scenarios {
   with_fixtures("A vs B", () => {
     for options in [
