@@ -71,6 +71,45 @@ test "a name with any typeset quote or dash can be typed" (before: Text, after: 
   }
 }
 
+table Word | text: Str     | joins: Bool {
+  asha     | "Asha"        | false
+  anand    | "Anand"       | false
+  sandra   | "Sandra"      | false
+  andy     | "Andy"        | false
+  andre    | "André"       | false
+  oand     | "Øand"        | false
+  ando     | "Andø"        | false
+  numbered | "and2"        | false
+  lower    | "and"         | true
+  upper    | "AND"         | true
+  mixed    | "aNd"         | true
+  pasted   | "an\u{200b}d" | true
+}
+
+table Gap      | text: Str | joins: Bool {
+  space        | " "       | false
+  tab          | "\t"      | false
+  no_break     | "\u{a0}"  | false
+  hyphen       | "-"       | false
+  bracket      | " ("      | false
+  slash        | "/"       | true
+  spaced_slash | " / "     | true
+  plus         | "+"       | true
+  spaced_plus  | " + "     | true
+}
+
+test "a name is refused just if it joins people, wherever it stands" (
+  first: Word,
+  rest: List<(Gap, Word)>,
+) {
+  var name = "{first.text}"
+  for (gap, word) in rest { name.add("{gap.text}{word.text}") }
+  joins = first.joins or rest.any(((gap, word)) => gap.joins or word.joins)
+
+  line = each("{name} vs X", "X vs {name}", "X & Y vs Z & {name}", "round robin: X, {name}, Y")
+  expect mistake_in("X vs Y  # {name}\n{line}")?.number == if joins { some(2) } else { none }
+}
+
 test "a mistake is reported with its line" {
   (line, problem) = each(
     ("Asha", Problem.not_a_fixture),
