@@ -17,8 +17,7 @@ SPEC.md is silent on these. Each has the answer that the program gives today.
 - **Should an unlikely closing time be refused?** It isn't. At 19:00, `--closes 10:00` means
   tomorrow morning, and only the first line of output shows it. A clock that's set too far forward
   carries fixtures over, or ends the night, for good.
-- **Should names be matched more loosely?** `Zoe` isn't `Zoë`, so she has to type the accent. And
-  `Asha and Ben` is one singles player, who can be called while Asha is on another board.
+- **Should names be matched more loosely?** `Zoe` isn't `Zoë`, so she has to type the accent.
 - **Who may type what?** Anyone can check in or report for any player, or close the night.
 - **What if both sides miss a call?** Nobody has earned a walkover, so the fixture is carried over.
 - **What if a call's output is held up until the match no longer fits?** The call can't be taken
@@ -38,6 +37,7 @@ SPEC.md is silent on these. Each has the answer that the program gives today.
 6. Every fixture ends as exactly one of played, forfeited, disputed or carried over.
 7. No board stands idle while a match could be called, and players with the most games left go
    first.
+8. No night begins with a name that holds `/`, `+` or the whole word `and`.
 
 ## Other rules
 - "Games left" are a player's singles and doubles fixtures that are still to be called. The match
@@ -64,6 +64,7 @@ SPEC.md is silent on these. Each has the answer that the program gives today.
 - Names ignore case, extra spaces, invisible characters and the style of a quote or a dash. They
   can't have `#`, `&`, a comma, a colon, a control character, a mark that changes the direction of
   text, or the word `vs` in lower case. A fixture that's listed twice is played twice.
+- `and` is a whole word unless a letter or a digit touches it, so `Asha-and-Dev` is refused too.
 - A line of the fixture list may end with LF, CR LF, CR or any other of Unicode's line breaks.
 - `--closes` is the next time that the local clock shows it, which may be tomorrow. If the clocks
   skip that time, the hall closes early rather than late. No option's time can be over 24h.

@@ -11,6 +11,11 @@ absences and disputed scores, and ends the night with the standings and an accou
     END
     tmp/main thursday.txt --boards 2 --closes 22:00
 
+Write pairs with `&`, and separate entrants with commas. A list is refused, with the number of its
+first bad line, if a name has `/`, `+` or the whole word `and` in any case. Anand and Sandra are
+still names, and a comment may hold anything. Any other way to join two people, such as
+`Asha with Dev`, makes one new player.
+
 It announces matches, and players type at its keyboard:
 
 | Type | To |

@@ -41,11 +41,25 @@ pub fn Roster.find(self, name: Str) -> Player? { copy try @by_key.get(key(name))
 
 fn Roster.enroll(edit self, name: Str) -> Player {
   if key(name).is_empty() { fail Problem.blank_name }
+  if joins_people(name) { fail Problem.joined_names }
   if name.contains(",") or name.contains(":") or name.char_list().any(c => c.is_unsafe_to_print()) {
     fail Problem.bad_name
   }
 
   copy @by_key.get_or_insert(key(name), single_spaced(name))
+}
+
+// As one player, "Asha and Dev" could be called while Asha is on another board.
+fn joins_people(name: Str) -> Bool {
+  name.contains("/")
+    or name.contains("+")
+    or unicode.split_where(key(name), c => not is_in_word(c)).has("and")
+}
+
+fn is_in_word(c: Char) -> Bool { unicode.is_letter(c) or unicode.is_digit(c) or is_mark(c) }
+
+fn is_mark(c: Char) -> Bool {
+  unicode.category(c) is :nonspacing_mark | :spacing_mark | :enclosing_mark
 }
 
 fn single_spaced(text: Str) -> Text { unicode.words(text).join(" ") }
@@ -70,10 +84,13 @@ fn as_typed(c: Char) -> Char {
   }
 }
 
+const how_to_join = "pairs are written with &, and entrants are separated by commas"
+
 pub table Problem | message: Str {
   not_a_fixture   | "expected a fixture, such as Asha vs Ben"
   blank_name      | "a name is missing"
   bad_name        | "a name can't have a comma, a colon or a control character"
+  joined_names    | "a name can't have /, + or \"and\": {how_to_join}"
   uneven_sides    | "a fixture has one player on each side, or two on each"
   repeated_player | "a player can only be in a fixture once"
   too_few_sides   | "a round robin needs at least two sides"
