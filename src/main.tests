@@ -116,6 +116,36 @@ test "a night doesn't begin with a pair that's written without &" with scenarios
   })
 }
 
+test "a player needn't type the accents in her name" with scenarios {
+  with_fixtures("Zoë vs José", () => {
+    result = run_command(usual, input: "here Zoe\nhere JOSE\nscore zoe 25-9\nscore Jose 9-25\n")
+    expect result.stderr == "" and result.stdout.contains("Played: Zoë vs José, 25-9\n")
+  })
+}
+
+test "a player who's listed with and without an accent is called to one board" with scenarios {
+  with_fixtures("Zoë vs Ben\nZoe vs Dev", () => {
+    output = run_command(usual).stdout
+    expect output.lines().filter(line => line.contains("Check in"))
+      == ["19:00:00 Board 1: Zoë vs Ben. Check in within 5m."]
+
+    (standings, _) = summary_in(output).cut_text("\n\n")
+    expect standings.lines()[1..].map(row => row.words().list()[1]) == ["Ben", "Dev", "Zoë"]
+  })
+}
+
+test "an accent doesn't let a player be in a fixture twice" with scenarios {
+  (list, line) = each<(Text, Int)>(
+    ("Asha vs Ben\nZoë vs ZOE\n", 2),
+    ("सुमन vs समन\nSøren vs Soren\nJosé & Ben vs Jose & Dev\n", 3),
+  )
+
+  with_fixtures(list, () => {
+    expect run_command(usual)
+      == refusal("night, line {line}: a player can only be in a fixture once")
+  })
+}
+
 test "a night doesn't begin with an option that's out of range" with scenarios {
   with_fixtures("A vs B", () => {
     for options in [
