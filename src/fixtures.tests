@@ -1,3 +1,5 @@
+import sim
+
 fn titles(text: Str) -> List<Text> { parse(text).fixtures.map(fixture => fixture.title()) }
 
 fn mistake_in(text: Str) -> BadLine? {
@@ -46,6 +48,56 @@ test "a name is one player, however it's typed" {
   expect titles(text) == ["Zoë Li vs Ben", "Ben vs Zoë Li"]
   expect parse(text).roster.find(" ZOË  LI") == "Zoë Li"
   expect parse(text).roster.find("Zoë") is none
+}
+
+// A row has the spellings of one letter, which is different from every other row's.
+table Letter       | spellings: Str {
+  e                | "e E é Ë e\u{301} Ệ e\u{302}\u{323} e\u{200d}\u{301}"
+  i                | "i I ï İ"
+  l                | "l L ľ"
+  o                | "o O ö ő"
+  double_s         | "ss ß ŠŚ ß\u{301} ſẛ"
+  slashed_l        | "ł Ł"
+  slashed_o        | "ø Ø"
+  acute_slashed_o  | "ǿ Ǿ ø\u{301}"
+  cyrillic_i       | "и И"
+  cyrillic_short_i | "й Й и\u{306}"
+  alpha            | "α Α"
+  alpha_with_tonos | "ά Ά α\u{301}"
+  sa               | "स"
+  su               | "सु"
+  saa              | "सा"
+}
+
+fn any_spelling(name: [Letter]) -> Text {
+  name.map(letter => "{sim.one_of(letter.spellings.words().list())}").join("")
+}
+
+test "two spellings are one player just if they have the same letters" (
+  before: List<Letter>,
+  letter: Letter,
+  after: List<Letter>,
+) {
+  listed = any_spelling(before + [letter] + after)
+  for other in Letter.all {
+    spelled = any_spelling(before + [other] + after)
+    is_same = other == letter
+    expect parse("{listed} vs X").roster.find(spelled) == if is_same { some(listed) } else { none }
+    expect titles("{listed} vs X\n{spelled} vs Y")[1]
+      == "{if is_same { listed } else { spelled }} vs Y"
+  }
+}
+
+test "every combining mark is ignored on A to Z, whether it's apart or not" {
+  letter = Char(each(u8('A')..='Z'))
+  roster = parse("{letter} vs 1").roster
+  ranges = unicode.category_ranges("M") else panic("it's a category")
+  for range in ranges.chunks(2) {
+    for code in range[0]..=range[1] {
+      apart = "{letter}{Char(u32(code))}"
+      expect roster.find(apart) == "{letter}" and roster.find(unicode.nfc(apart)) == "{letter}"
+    }
+  }
 }
 
 test "invisible characters don't make a name, or change one" {
