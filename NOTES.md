@@ -17,7 +17,6 @@ SPEC.md is silent on these. Each has the answer that the program gives today.
 - **Should an unlikely closing time be refused?** It isn't. At 19:00, `--closes 10:00` means
   tomorrow morning, and only the first line of output shows it. A clock that's set too far forward
   carries fixtures over, or ends the night, for good.
-- **Should names be matched more loosely?** `Zoe` isn't `Zoë`, so she has to type the accent.
 - **Who may type what?** Anyone can check in or report for any player, or close the night.
 - **What if both sides miss a call?** Nobody has earned a walkover, so the fixture is carried over.
 - **What if a call's output is held up until the match no longer fits?** The call can't be taken
@@ -38,6 +37,7 @@ SPEC.md is silent on these. Each has the answer that the program gives today.
 7. No board stands idle while a match could be called, and players with the most games left go
    first.
 8. No night begins with a name that holds `/`, `+` or the whole word `and`.
+9. Names that differ only in case, spacing, or accents on A to Z are one player.
 
 ## Other rules
 - "Games left" are a player's singles and doubles fixtures that are still to be called. The match
@@ -65,6 +65,8 @@ SPEC.md is silent on these. Each has the answer that the program gives today.
   can't have `#`, `&`, a comma, a colon, a control character, a mark that changes the direction of
   text, or the word `vs` in lower case. A fixture that's listed twice is played twice.
 - `and` is a whole word unless a letter or a digit touches it, so `Asha-and-Dev` is refused too.
+  It's matched as names are, so `ànd` counts.
+- A pair's names are printed in alphabetical order, ignoring case and accents on A to Z.
 - A line of the fixture list may end with LF, CR LF, CR or any other of Unicode's line breaks.
 - `--closes` is the next time that the local clock shows it, which may be tomorrow. If the clocks
   skip that time, the hall closes early rather than late. No option's time can be over 24h.

@@ -16,7 +16,13 @@ first bad line, if a name has `/`, `+` or the whole word `and` in any case. Anan
 still names, and a comment may hold anything. Any other way to join two people, such as
 `Asha with Dev`, makes one new player.
 
-It announces matches, and players type at its keyboard:
+Names ignore case, extra spaces and accents on the letters A to Z, in the list and at the desk. So
+`here zoe` checks in Zoë, who's printed as the list first spells her. An accent is any combining
+mark, written as one character with its letter or apart. Letters that Unicode doesn't split that
+way, such as ø, ł and ı, stay distinct, and so do marks in other scripts: सुमन and समन are two
+people. Any other misspelling in the list makes a new player.
+
+The caller announces matches, and players type at its keyboard:
 
 | Type | To |
 |-|-|

@@ -34,7 +34,7 @@ pub fn Fixture.any_player(self, test: fn(Player) -> Bool) -> Bool {
 pub fn Fixture.title(self) -> Text { "{side_name(@home)} vs {side_name(@away)}" }
 pub fn side_name(side: Side) -> Text { side.join(" & ") }
 
-// Finds players by name, whatever its case or spacing.
+// Finds players by name, whatever its case, its spacing or its accents on A to Z.
 pub type Roster { by_key: Map<Text, Player> }
 
 pub fn Roster.find(self, name: Str) -> Player? { copy try @by_key.get(key(name)) }
@@ -71,7 +71,21 @@ fn key(name: Str) -> Text {
     if not unicode.is_default_ignorable(c) { visible.push_char(as_typed(c)) }
   }
 
-  unicode.name_key(single_spaced(visible))
+  // Accents go before case does, which turns one mark (U+0345) into a letter. They go again after
+  // it, which turns ß and a few others into A to Z.
+  without_accents(unicode.name_key(without_accents(single_spaced(visible))))
+}
+
+// Marks on anything but A to Z are kept, since in other scripts they make a different name.
+fn without_accents(text: Str) -> Text {
+  var plain = "", is_on_a_to_z = false
+  for c in unicode.nfd(text).chars {
+    if is_on_a_to_z and is_mark(c) { continue }
+    is_on_a_to_z = c is 'A'..='Z' | 'a'..='z'
+    plain.push_char(c)
+  }
+
+  unicode.nfc(plain)
 }
 
 // Phones and word processors put in these marks, which the desk's keyboard doesn't have.

@@ -136,6 +136,7 @@ table Word | text: Str     | joins: Bool {
   upper    | "AND"         | true
   mixed    | "aNd"         | true
   pasted   | "an\u{200b}d" | true
+  accented | "ànd"         | true
 }
 
 table Gap      | text: Str | joins: Bool {
