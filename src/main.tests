@@ -160,6 +160,49 @@ test "a night doesn't begin with an option that's out of range" with scenarios {
   })
 }
 
+// Starts and ends a night, with the clock in UTC moved to that time of day.
+fn start_at(start: Str, arguments: Str) -> CommandResult {
+  time_of_day = TimeOfDay.parse(start) else panic("it's a time of day")
+  midnight = time.date(Clock.now()).start_of_day()
+  scenarios.move_clock(midnight + Duration.from_ms(time_of_day.ms_since_midnight()) - Clock.now())
+  run_command(arguments)
+}
+
+test "a night doesn't begin if it would close tomorrow, over 12 hours away" with scenarios {
+  (start, closes, left) = each<(Text, Text, Text)>(
+    ("19:00", "10:00", "15h"),
+    ("21:59", "10:00", "12h1m"),
+    ("22:05", "22:00", "23h55m"),
+  )
+
+  with_fixtures("A vs B", () => {
+    expect start_at(start, "night --boards 1 --closes {closes}") == refusal(
+      "the hall would close tomorrow, in {left}: --closes takes a 24-hour time, such as 22:00"
+    )
+  })
+}
+
+test "a night may close later today, or within 12 hours" with scenarios {
+  (start, closes, left) = each<(Text, Text, Text)>(
+    ("22:00", "10:00", "12h"),
+    ("09:00", "10:00", "1h"),
+    ("08:00", "22:00", "14h"),
+    ("19:00", "01:00", "6h"),
+  )
+
+  with_fixtures("A vs B", () => {
+    result = start_at(start, "night --boards 1 --closes {closes}")
+    expect result.exit_code == 0 and result.stdout.contains("The hall closes in {left}.")
+  })
+}
+
+test "a bad list is reported ahead of a closing time that's too far away" with scenarios {
+  with_fixtures("A vs A", () => {
+    expect run_command("night --boards 1 --closes 10:00")
+      == refusal("night, line 1: a player can only be in a fixture once")
+  })
+}
+
 // Each option has a time of its own, which shows in a different line.
 test "each option sets its own time" with scenarios {
   times = "--rest 7m --check-in 2m --confirm 3m --singles 11m --doubles 23m"
