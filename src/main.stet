@@ -44,6 +44,13 @@ fn read_fixtures(file: cli.File) -> FixtureList {
 }
 
 fn open_desk(options: Options, local: Zone) -> Desk {
+  // No night begins whose closing is both on a later date and over 12 hours away.
+  claim if succeeds {
+    last Clock.now returned began
+      and (local.to_local(result.night.rules.closes).date <= local.to_local(began).date
+        or result.night.rules.closes - began <= 12h)
+  }
+
   Options { boards, rest, check_in, confirm, singles, doubles, .. } = options
   list = read_fixtures(options.fixtures)
   closes = closing.next_time(options.closes, local, Clock.now())

@@ -196,6 +196,27 @@ test "a night may close later today, or within 12 hours" with scenarios {
   })
 }
 
+type Hour = Int where 0 <= it <= 23
+type HoursEast = Int where -12 <= it <= 14
+
+test "in any zone, a night is refused just if it closes tomorrow and over 12 hours away" (
+  start: Hour,
+  east: HoursEast,
+) with scenarios {
+  with_fixtures("A vs B", () => {
+    for closes in 0..24 {
+      in_utc = (start - east).floor_mod(24)
+      result = start_at(
+        "{in_utc.zero_pad(2)}:00",
+        "TZ=HALL{-east} night --boards 1 --closes {closes.zero_pad(2)}:00",
+      )
+      is_refused = closes <= start and 24 - start + closes > 12
+      expect result.exit_code == if is_refused { 2 } else { 0 }
+      expect result.stdout.is_empty() == is_refused
+    }
+  })
+}
+
 test "a bad list is reported ahead of a closing time that's too far away" with scenarios {
   with_fixtures("A vs A", () => {
     expect run_command("night --boards 1 --closes 10:00")
