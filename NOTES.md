@@ -14,9 +14,8 @@ SPEC.md is silent on these. Each has the answer that the program gives today.
   player who has since left can be checked in, and even win a walkover. Likewise a match may be
   called just before a `close` that was waiting. Answering all waiting lines first would mend much
   of this, but a night's lines could then no longer be piped in all at once.
-- **Should an unlikely closing time be refused?** It isn't. At 19:00, `--closes 10:00` means
-  tomorrow morning, and only the first line of output shows it. A clock that's set too far forward
-  carries fixtures over, or ends the night, for good.
+- **What if the clock is set too far forward?** It carries fixtures over, or ends the night, for
+  good.
 - **Who may type what?** Anyone can check in or report for any player, or close the night.
 - **What if both sides miss a call?** Nobody has earned a walkover, so the fixture is carried over.
 - **What if a call's output is held up until the match no longer fits?** The call can't be taken
@@ -38,6 +37,7 @@ SPEC.md is silent on these. Each has the answer that the program gives today.
    first.
 8. No night begins with a name that holds `/`, `+` or the whole word `and`.
 9. Names that differ only in case, spacing, or accents on A to Z are one player.
+10. No night begins whose closing is both on a later date and over 12 hours away.
 
 ## Other rules
 - "Games left" are a player's singles and doubles fixtures that are still to be called. The match
@@ -68,8 +68,8 @@ SPEC.md is silent on these. Each has the answer that the program gives today.
   It's matched as names are, so `ànd` counts.
 - A pair's names are printed in alphabetical order, ignoring case and accents on A to Z.
 - A line of the fixture list may end with LF, CR LF, CR or any other of Unicode's line breaks.
-- `--closes` is the next time that the local clock shows it, which may be tomorrow. If the clocks
-  skip that time, the hall closes early rather than late. No option's time can be over 24h.
+- If the clocks skip the time in `--closes`, the hall closes early rather than late. Its 12 hours are
+  real ones, even if the clocks change. No option's time can be over 24h.
 - Only closing follows the computer's clock. Setting that doesn't change a check-in, a confirmation
   or a rest, and those stand still while the program is stopped or asleep for over 2 seconds.
 - A line that's refused changes nothing, and the reason goes to standard error, with any control

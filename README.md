@@ -22,6 +22,11 @@ mark, written as one character with its letter or apart. Letters that Unicode do
 way, such as ø, ł and ı, stay distinct, and so do marks in other scripts: सुमन and समन are two
 people. Any other misspelling in the list makes a new player.
 
+`--closes` takes a 24-hour time, and means the next time that the local clock shows it. It's refused
+if that's after today and also over 12 hours away, as `--closes 10:00` is at 19:00. A bad list is
+reported first. Exactly 12 hours is allowed, and so is any time later today, so `--closes 10:00`
+typed at 09:00 means this morning.
+
 The caller announces matches, and players type at its keyboard:
 
 | Type | To |

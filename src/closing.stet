@@ -18,3 +18,8 @@ pub fn next_time(closes: TimeOfDay, local: Zone, now: Moment) -> Moment {
     date = date.plus_days(1) else panic("the clock is before the year 9999 ends")
   }
 }
+
+// Such a closing was probably meant for tonight, as 10:00 is when it's typed at 19:00.
+pub fn is_too_far(closes: Moment, local: Zone, now: Moment) -> Bool {
+  local.to_local(closes).date > local.to_local(now).date and closes - now > 12h
+}

@@ -40,3 +40,22 @@ test "closing is never after the clock has reached its time" {
     at += 10m
   }
 }
+
+fn is_refused_in_london(closes: Str, now: Str) -> Bool {
+  closing = time.parse(in_london(closes, now)) else panic("it's a time")
+  is_too_far(closing, london(), time.parse(now) else panic("it's a time"))
+}
+
+test "exactly 12 hours is allowed, and so is any time later today" {
+  expect not is_refused_in_london("10:00", "2027-01-07T22:00:00Z")
+  expect is_refused_in_london("10:00", "2027-01-07T21:59:59.999Z")
+  expect not is_refused_in_london("23:59", "2027-01-07T00:00:00Z")
+  expect is_refused_in_london("00:00", "2027-01-07T11:59:00Z")
+}
+
+test "the 12 hours are real ones, when the clocks change" {
+  expect not is_refused_in_london("10:00", "2027-03-27T21:00:00Z")
+  expect is_refused_in_london("10:00", "2027-03-27T20:59:00Z")
+  expect not is_refused_in_london("10:00", "2027-10-30T22:00:00Z")
+  expect is_refused_in_london("10:00", "2027-10-30T21:59:00Z")
+}

@@ -22,7 +22,7 @@ pub fn Desk.new(rules: Rules, list: FixtureList) -> Desk {
 pub fn Desk.welcome(self, at: Reading) -> List<Notice> {
   count = @night.games.size.with_noun("fixture", "fixtures")
   boards = @night.rules.boards.with_noun("board", "boards")
-  left = duration_text(1m * (at.closes - at.now).seconds().ceil_div(60))
+  left = time_left_text(at.closes - at.now)
   [:news("{count} on {boards}. The hall closes in {left}."), :news("Type {requests.usage}")]
 }
 
@@ -160,6 +160,9 @@ fn progress(game: Match) -> Text {
 
   "{headline(game)}, {detail}"
 }
+
+// Any whole seconds that are left over count as a minute.
+pub fn time_left_text(left: Duration) -> Text { duration_text(1m * left.seconds().ceil_div(60)) }
 
 // Writes 5m, and not 5m0s.
 pub fn duration_text(duration: Duration) -> Text {

@@ -53,7 +53,15 @@ fn open_desk(options: Options, local: Zone) -> Desk {
 
   Options { boards, rest, check_in, confirm, singles, doubles, .. } = options
   list = read_fixtures(options.fixtures)
-  closes = closing.next_time(options.closes, local, Clock.now())
+  now = Clock.now()
+  closes = closing.next_time(options.closes, local, now)
+  if closing.is_too_far(closes, local, now) {
+    advice = "--closes takes a 24-hour time, such as 22:00"
+    fail CannotStart {
+      message: "the hall would close tomorrow, in {desk.time_left_text(closes - now)}: {advice}",
+    }
+  }
+
   Desk.new(Rules { boards, closes, rest, check_in, confirm, singles, doubles }, list)
 }
 
