@@ -1,30 +1,5 @@
 # Notes
 
-## Open questions
-SPEC.md is silent on these. Each has the answer that the program gives today.
-
-- **Does one missed call forfeit the rest of a player's night?** No. Each walkover needs a call of
-  its own, so an absent player's fixtures that were never called are carried over. But with a spare
-  board they're called again at once, so a latecomer can lose a match every 5 minutes. Those could
-  be held back until the player arrives.
-- **Should the caller keep a log of its own?** It doesn't. Through a pipe such as `| tee`, it can't
-  tell that the terminal is held, so a player can forfeit a call that nobody saw. A kill, a power
-  cut, or a signal while the output stays held for 10 seconds, leaves no summary.
-- **Should a `here` that was typed while the output was held answer a later call?** It does, so a
-  player who has since left can be checked in, and even win a walkover. Likewise a match may be
-  called just before a `close` that was waiting. Answering all waiting lines first would mend much
-  of this, but a night's lines could then no longer be piped in all at once.
-- **What if the clock is set too far forward?** It carries fixtures over, or ends the night, for
-  good.
-- **Who may type what?** Anyone can check in or report for any player, or close the night.
-- **What if both sides miss a call?** Nobody has earned a walkover, so the fixture is carried over.
-- **What if a call's output is held up until the match no longer fits?** The call can't be taken
-  back once it's being written, so the next line withdraws it, and the fixture is carried over.
-- **What if only one side reports a score?** It's disputed once the other side's time to report is
-  up, or the hall closes.
-- **Can a dispute be settled on the night?** No. Both reports are printed, for the club to settle.
-- **How are standings scored?** A win or a walkover earns 2 points, and a draw earns 1.
-
 ## Rules that must always hold
 1. Nobody is called to two boards at once, and no board has two matches.
 2. Nobody is called before their rest is over.
@@ -45,20 +20,32 @@ SPEC.md is silent on these. Each has the answer that the program gives today.
   one that's listed first. It takes the lowest free board.
 - A player who misses a call is absent until they type `here`. Meanwhile their matches are only
   called to a board that no other match can use.
+- Each walkover needs a missed call of its own, even a latecomer's. So an absent player's fixtures
+  that were never called are carried over, but with a spare board they're called again at once, and
+  can lose a match each time that a check-in runs out.
+- If both sides miss a call, nobody has earned a walkover, and the fixture is carried over.
+- Anyone may check in or report for any player, or close the night.
 - The time to check in runs from when the call has been written out, however long the output was
-  held up.
+  held up. If its match no longer fits by then, the call is still printed, the next line withdraws
+  it, and the fixture is carried over.
 - `here` only checks a player in for a call that has been made by the time it's answered. It's late
   at the deadline itself, but a line counts from when it arrived, even if it's answered later.
+- A `here` that waited behind held output may answer a later call, so a player who has since left
+  can be checked in, and even win a walkover. Likewise a match may be called just before a `close`
+  that was waiting.
 - `close`, the end of the input and a signal also count from when they came.
 - Up to 100,000 lines can wait to be answered. Any more count from when there's room for them, which
   can make a check-in late.
 - A walkover earns no rest, and adds nothing to the points for or against.
 - Either partner reports for a pair. A side can correct its report until the other side makes one,
   but the time to confirm runs from its first. Any two whole numbers are a score.
+- A score that only one side reports is disputed once the time to confirm is up, or the hall closes.
+- A dispute isn't settled on the night. Its reports are printed, for the club to settle.
 - A match may run over its length. One with no score when the night ends is carried over, and so is
   one whose check-in time hasn't run out.
 - A fixture is carried over as soon as it's too long for the time left. The night ends by itself
   when every fixture has ended.
+- A win or a walkover earns 2 points in the standings, and a draw earns 1.
 - Singles players and doubles pairs have separate tables. Ties go by points difference, then by
   points scored, and otherwise share a place.
 - Names ignore case, extra spaces, invisible characters and the style of a quote or a dash. They
@@ -71,6 +58,10 @@ SPEC.md is silent on these. Each has the answer that the program gives today.
 - If the clocks skip the time in `--closes`, the hall closes early rather than late. Its 12 hours are
   real ones, even if the clocks change. No option's time can be over 24h.
 - Only closing follows the computer's clock. Setting that doesn't change a check-in, a confirmation
-  or a rest, and those stand still while the program is stopped or asleep for over 2 seconds.
+  or a rest, and those stand still while the program is stopped or asleep for over 2 seconds. A
+  clock that's set too far forward carries fixtures over, or ends the night, for good.
+- The caller keeps no log. A kill, a power cut, or a signal while the output stays held for 10
+  seconds, leaves no summary. Through a pipe such as `| tee`, it can't tell that the terminal is
+  held, so a player can forfeit a call that nobody saw.
 - A line that's refused changes nothing, and the reason goes to standard error, with any control
   characters replaced.
