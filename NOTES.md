@@ -55,8 +55,8 @@
   It's matched as names are, so `ànd` counts.
 - A pair's names are printed in alphabetical order, ignoring case and accents on A to Z.
 - A line of the fixture list may end with LF, CR LF, CR or any other of Unicode's line breaks.
-- If the clocks skip the time in `--closes`, the hall closes early rather than late. Its 12 hours are
-  real ones, even if the clocks change. No option's time can be over 24h.
+- If the clocks skip the time in `--closes`, the hall closes early rather than late. The limit of 12
+  hours counts real ones, even if the clocks change. No option's time can be over 24h.
 - Only closing follows the computer's clock. Setting that doesn't change a check-in, a confirmation
   or a rest, and those stand still while the program is stopped or asleep for over 2 seconds. A
   clock that's set too far forward carries fixtures over, or ends the night, for good.

@@ -20,7 +20,8 @@ Names ignore case, extra spaces and accents on the letters A to Z, in the list a
 `here zoe` checks in Zoë, who's printed as the list first spells her. An accent is any combining
 mark, written as one character with its letter or apart. Letters that Unicode doesn't split that
 way, such as ø, ł and ı, stay distinct, and so do marks in other scripts: सुमन and समन are two
-people. Any other misspelling in the list makes a new player.
+people. Apart from invisible characters and the style of a quote or a dash, any other misspelling in
+the list makes a new player.
 
 `--closes` takes a 24-hour time, and means the next time that the local clock shows it. It's refused
 if that's after today and also over 12 hours away, as `--closes 10:00` is at 19:00. A bad list is
@@ -84,6 +85,8 @@ code.
 - No fixture is lost, an outcome never changes, and closing leaves every fixture with one.
 
 Outside that state:
+- The desk only opens if its closing time is no later than today's date, or at most 12 hours away,
+  by the clock as it's read then. That every other closing time is allowed is only tested.
 - Each side has one row in its table. Each played or forfeited match counts there once, for the
   right side, and nothing else counts. The rows' order and places follow the rule in NOTES.md.
 - The live loop starts a call's time from a reading of its stopwatch that follows the announcement.
@@ -107,7 +110,9 @@ can't tell if a line is waiting in a pipe that has room, or in a later program, 
   came. It's tested on a simulated machine, with the output held up and the clock jumping at
   generated times, and by the scripts in test/. One of those stops a real terminal and the program
   itself, and one plays a round robin of 100 players.
-- Reading the options, the fixture list and the typed lines, and finding the closing time.
+- Reading the options, the fixture list and the typed lines, and finding the closing time. That
+  includes which names are refused, and which spellings are one player. The proofs take the players
+  as the list was read.
 - That the desk passes each request on to the night, with the right score and time: whole nights are
   compared with a plain model.
 - All that's printed, including the Points column and the account of every fixture.
