@@ -40,20 +40,21 @@ pub type Roster { by_key: Map<Text, Player> }
 pub fn Roster.find(self, name: Str) -> Player? { copy try @by_key.get(key(name)) }
 
 fn Roster.enroll(edit self, name: Str) -> Player {
-  if key(name).is_empty() { fail Problem.blank_name }
-  if joins_people(name) { fail Problem.joined_names }
+  name_key = key(name)
+  if name_key.is_empty() { fail Problem.blank_name }
+  if joins_people(name_key) { fail Problem.joined_names }
   if name.contains(",") or name.contains(":") or name.char_list().any(c => c.is_unsafe_to_print()) {
     fail Problem.bad_name
   }
 
-  copy @by_key.get_or_insert(key(name), single_spaced(name))
+  copy @by_key.get_or_insert(name_key, single_spaced(name))
 }
 
 // As one player, "Asha and Dev" could be called while Asha is on another board.
-fn joins_people(name: Str) -> Bool {
-  name.contains("/")
-    or name.contains("+")
-    or unicode.split_where(key(name), c => not is_in_word(c)).has("and")
+fn joins_people(name_key: Str) -> Bool {
+  name_key.contains("/")
+    or name_key.contains("+")
+    or unicode.split_where(name_key, c => not is_in_word(c)).has("and")
 }
 
 fn is_in_word(c: Char) -> Bool { unicode.is_letter(c) or unicode.is_digit(c) or is_mark(c) }
