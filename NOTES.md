@@ -2,10 +2,10 @@
 
 ## Rules that must always hold
 1. Nobody is called to two boards at once, and no board has two matches.
-2. Nobody is called before their rest is over.
+2. Nobody is called before their rest is over. Restarting on a book never shortens a rest.
 3. No match is called that's too long for the time left.
-4. A score only counts if both sides reported it. A disputed one frees the board, and stays out of
-   the standings.
+4. A score only counts if both sides reported it, which a `Played` line in the book stands for. A
+   disputed one frees the board, and stays out of the standings.
 5. Nobody loses by walkover unless their call was shown, and they didn't check in on time.
 6. Every fixture ends as exactly one of played, forfeited, disputed or carried over.
 7. No board stands idle while a match could be called, and players with the most games left go
@@ -13,6 +13,9 @@
 8. No night begins with a name that holds `/`, `+` or the whole word `and`.
 9. Names that differ only in case, spacing, or accents on A to Z are one player.
 10. No night begins whose closing is both on a later date and over 12 hours away.
+11. After a kill or a power cut at any moment, the book opens, with every announced result exactly
+    once, and none half written.
+12. A fixture with a result in the book is never called again.
 
 ## Other rules
 - "Games left" are a player's singles and doubles fixtures that are still to be called. The match
@@ -60,8 +63,23 @@
 - Only closing follows the computer's clock. Setting that doesn't change a check-in, a confirmation
   or a rest, and those stand still while the program is stopped or asleep for over 2 seconds. A
   clock that's set too far forward carries fixtures over, or ends the night, for good.
-- The caller keeps no log. A kill, a power cut, or a signal while the output stays held for 10
-  seconds, leaves no summary. Through a pipe such as `| tee`, it can't tell that the terminal is
-  held, so a player can forfeit a call that nobody saw.
+- A kill, a power cut, or a signal while the output stays held for 10 seconds, leaves no summary,
+  and without `--book` no record. Through a pipe such as `| tee`, the caller can't tell that the
+  terminal is held, so a player can forfeit a call that nobody saw.
 - A line that's refused changes nothing, and the reason goes to standard error, with any control
   characters replaced.
+- A book's time has exactly the form `2026-12-10T19:01:30Z`, and its words have the case that
+  they're announced in. A `Carried over` line is bad, and so is one that isn't UTF-8.
+- A bad line still names its board and its players, if those can be made out. So a mistyped result
+  is the line that's reported, and not the `under way` line before it.
+- Going back on a board isn't a call. It waits for no rest, needn't fit before closing, and adds no
+  line, so the two hours still run from the first. Such matches are announced in order of board.
+- The book has no options in it, so a rest from an earlier run lasts tonight's `--rest`, by the
+  computer's clock.
+- `--report` ignores `--boards` and `--closes`, so no board is beyond the limit there.
+- A night that's refused for its closing time still creates a missing book.
+- If anything else changes, replaces or removes the book during a night, the next write fails, and
+  leaves the book as it finds it.
+- A failed write closes the night as of the line or the deadline that called for it. Lines that were
+  still waiting aren't answered, and nothing more is written or announced but the summary.
+- A failed write exits 4 even if the output was lost too, or a signal closed the night.
