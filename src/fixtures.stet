@@ -25,6 +25,7 @@ pub fn Fixture.kind(self) -> Kind {
 
 pub fn Fixture.has(self, player: Player) -> Bool { @home.has(player) or @away.has(player) }
 pub fn Fixture.players(self) -> List<Player> { @home + @away }
+pub fn Fixture.turned_round(self) -> Fixture { Fixture { home: @away, away: @home } }
 
 pub fn Fixture.any_player(self, test: fn(Player) -> Bool) -> Bool {
   @home.any(test) or @away.any(test)
@@ -38,6 +39,19 @@ pub fn side_name(side: Side) -> Text { side.join(" & ") }
 pub type Roster { by_key: Map<Text, Player> }
 
 pub fn Roster.find(self, name: Str) -> Player? { copy try @by_key.get(key(name)) }
+
+// Reads names with & between them. Returns none if any isn't in the list.
+pub fn Roster.find_side(self, names: Str) -> Side? {
+  var side = List<Player>()
+  for name in names.split('&') { side.push(try @find(name)) }
+  side.sorted_by(player => key(player))
+}
+
+// Reads a fixture's title. Its players are in the list, though the fixture itself may not be.
+pub fn Roster.find_fixture(self, title: Str) -> Fixture? {
+  (home, away) = title.cut_text(" vs ")
+  pair_up(try @find_side(home), try @find_side(try away)) catch _ { return none }
+}
 
 fn Roster.enroll(edit self, name: Str) -> Player {
   name_key = key(name)

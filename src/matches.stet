@@ -34,6 +34,13 @@ pub fn Rules.has_time_for(self, kind: Kind, now: Moment) -> Bool {
 // A side of a fixture, by the order in which they're listed.
 pub type End = home | away
 
+pub fn End.other(self) -> End {
+  match self {
+    :home => :away
+    :away => :home
+  }
+}
+
 pub type Points = Int where it >= 0
 pub data Score { home: Points, away: Points }
 pub data Report { by: End, score: Score }

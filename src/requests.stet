@@ -42,7 +42,7 @@ fn find_player(words: [Str], roster: Roster) -> Player {
   roster.find(name) else fail Refusal { message: "{name} has no fixtures tonight" }
 }
 
-fn parse_score(word: Str) -> (Points, Points)? {
+pub fn parse_score(word: Str) -> (Points, Points)? {
   (own, other) = word.cut('-')
   (try parse_points(own), try parse_points(try other))
 }
