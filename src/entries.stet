@@ -10,9 +10,11 @@ pub type Event = under_way(Board) | ended(Outcome)
 pub data Entry { at: Moment, fixture: Fixture, event: Event }
 
 pub table Problem | message: Str {
+  not_utf8        | "the line isn't UTF-8"
   bad_time        | "expected a time, such as 2026-12-10T19:24:20Z"
   not_an_entry    | "expected a result or a match under way, such as Played: Asha vs Ben, 25-12"
   no_such_fixture | "the list has no such fixture"
+  no_fixture_left | "that fixture already has a result"
   bad_score       | "a score is two numbers, such as 25-12"
   bad_walkover    | "a walkover goes to one side, and names who was absent from the other"
   bad_dispute     | "a dispute has a different score from each side, or one that's unconfirmed"
@@ -38,7 +40,7 @@ fn Parts.board(self) -> Board? {
   Board.of(try Int.of(try digits.to_u64()))
 }
 
-// Takes a line with no comment, and one space between its words.
+// Takes a line from `fixtures.plain_lines`.
 pub fn parse(line: Str, roster: Roster) -> Entry {
   parts = split(line)
   at = parse_time(parts.time) else fail Problem.bad_time

@@ -130,16 +130,17 @@ pub data FixtureList { roster: Roster, fixtures: List<Fixture> }
 
 pub fn parse(text: Str) -> FixtureList {
   var list = FixtureList { roster: Roster { by_key: Map() }, fixtures: [] }
-
-  // Lists that were joined together may each have a byte-order mark.
-  for index, line in with_lf_endings(text.replace("\u{feff}", "")).lines() {
-    (content, _comment) = line.cut('#')
-    list.add_line(single_spaced(content)) catch problem {
-      fail BadLine { number: index + 1, problem }
-    }
+  for index, line in plain_lines(text) {
+    list.add_line(line) catch problem { fail BadLine { number: index + 1, problem } }
   }
 
   list
+}
+
+// Returns each line of a list or a book, without its comment or its extra spaces.
+pub fn plain_lines(text: Str) -> List<Text> {
+  // Files that were joined together may each have a byte-order mark.
+  with_lf_endings(text.replace("\u{feff}", "")).lines().map(line => single_spaced(line.cut('#').0))
 }
 
 // Any other ending would pass for a space, and a comment would run on over the next fixtures.

@@ -1,0 +1,65 @@
+import time
+import ./matches { Outcome, Score, Stage }
+
+fn clock(time_of_day: Str) -> Moment {
+  time.parse("2026-12-10T{time_of_day}Z") else panic("it's a time of day")
+}
+
+// Reads the book at 20:00.
+fn stages_of(list: Str, book: [u8]) -> List<Stage> {
+  listed = fixtures.parse(list) catch _ { panic("the list is good") }
+  read(book, listed, clock("20:00:00")).map(game => game.stage)
+}
+
+// Puts the date before each line.
+fn book_of(lines: [Str]) -> Text { lines.map(line => "2026-12-10T{line}\n").join("") }
+
+fn played(home: Int, away: Int, at: Str) -> Stage {
+  :ended(:played(Score { home, away }), clock(at))
+}
+
+test "a line is about the first fixture that's left, and failing that the other way round" {
+  book = book_of(["19:10:00Z Played: B vs A, 25-10", "19:20:00Z Played: B vs A, 7-25"])
+  expect stages_of("A vs B\nB vs A\nA vs B", book)
+    == [played(25, 7, "19:20:00"), played(25, 10, "19:10:00"), :waiting]
+}
+
+test "a time in the future counts as now" {
+  expect stages_of("A vs B", "9999-12-31T23:59:59Z Played: A vs B, 1-2")
+    == [played(1, 2, "20:00:00")]
+}
+
+test "a line is bad if no fixture is left for it" {
+  (words, problem) = each<(Text, Problem)>(
+    ("Played: A vs B, 1-2", :no_fixture_left),
+    ("Played: B vs A, 1-2", :no_fixture_left),
+    ("Board 1: A vs B, under way", :no_fixture_left),
+    ("Played: B vs C, 1-2", :no_such_fixture),
+  )
+
+  book = book_of(["19:10:00Z Played: A vs B, 25-10", "19:20:00Z {words}", "nonsense"])
+  expect stages_of("A vs B\nA vs C", book) fails BadLine(bad)
+    and bad == BadLine { number: 2, problem }
+}
+
+test "comments, spaces and line endings are as in the list" {
+  ending = each("\n", "\r\n", "\r", "\u{2028}")
+  book =
+    "\u{feff}# night 1{ending}{ending}\t2026-12-10T19:10:00Z  Played:  a vs B,\u{a0}1-2 # mended"
+  expect stages_of("A vs B", book) == [played(1, 2, "19:10:00")]
+  expect stages_of("A vs B", "{book}{ending}oops") fails BadLine { number: 4, .. }
+}
+
+test "a line that isn't UTF-8 is bad, even in its comment" {
+  before = each("\n", "\r# Zo")
+  expect stages_of("A vs B", concat([before, [0xeb], "\noops"])) fails BadLine {
+    number: 2,
+    problem: :not_utf8,
+  }
+
+  expect stages_of("A vs B", concat(["oops", before, [0xeb]])) fails BadLine { number: 1, .. }
+}
+
+test "any bytes are read or refused" (book: List<u8>) {
+  _ = stages_of("A vs B", concat(["2026-12-10T19:10:00Z ", book])) catch _ { return }
+}
