@@ -58,6 +58,7 @@ spec fn is_earned(outcome: Outcome, game: Match, rules: Rules, at: Moment) -> Bo
         and not has_had_time_to_check_in(game, rules, at))
     :carried_over(:closed_early) =>
       not is_time_up and game.stage is :waiting | :on_board(_, :announcing | :checking_in(_))
+    :carried_over(:not_played) => false  // Only `--report` gives this reason.
   }
 }
 

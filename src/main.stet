@@ -1,4 +1,5 @@
 // carrom FIXTURES --boards N --closes HH:MM
+// carrom FIXTURES --book FILE --report
 //
 // Reads check-ins and scores from standard input, and announces matches on standard output.
 import cli
@@ -12,15 +13,18 @@ import ./closing
 import ./desk { Desk }
 import ./fixtures { FixtureList }
 import ./hall
-import ./matches { Allowance, Board, Rest, Rules }
+import ./history
+import ./matches { Allowance, Board, Match, Rest, Rules }
 import ./screen { Screen }
 import ./summary
 
 // Calls a carrom club's matches to free boards, until the hall closes.
 data Options {
   fixtures: cli.File,        // a line for each fixture, such as Asha vs Ben
-  boards: Board,             // how many boards there are
-  closes: TimeOfDay,         // when the hall closes, by a 24-hour clock
+  boards: Board?,            // how many boards there are, needed for a night
+  closes: TimeOfDay?,        // when the hall closes, by a 24-hour clock, needed for a night
+  book: cli.File?,           // the results book
+  report: Bool,              // just print the summary of the book
   rest: Rest = 5m,           // a player's rest after a match
   check_in: Allowance = 5m,  // the time to check in after a call
   confirm: Allowance = 5m,   // the time for the second side to report a score
@@ -43,7 +47,13 @@ fn read_fixtures(file: cli.File) -> FixtureList {
   list
 }
 
-fn open_desk(options: Options, local: Zone) -> Desk {
+fn read_history(file: cli.File, contents: [u8], list: FixtureList, now: Moment) -> List<Match> {
+  history.read(contents, list, now) catch e {
+    fail CannotStart { message: "{file}, line {e.number}: {e.problem.message}" }
+  }
+}
+
+fn open_desk(options: Options, boards: Board, closing_time: TimeOfDay, local: Zone) -> Desk {
   // No night begins whose closing is both on a later date and over 12 hours away.
   claim if succeeds {
     last Clock.now returned began
@@ -51,10 +61,10 @@ fn open_desk(options: Options, local: Zone) -> Desk {
         or result.night.rules.closes - began <= 12h)
   }
 
-  Options { boards, rest, check_in, confirm, singles, doubles, .. } = options
+  Options { rest, check_in, confirm, singles, doubles, .. } = options
   list = read_fixtures(options.fixtures)
   now = Clock.now()
-  closes = closing.next_time(options.closes, local, now)
+  closes = closing.next_time(closing_time, local, now)
   if closing.is_too_far(closes, local, now) {
     advice = "--closes takes a 24-hour time, such as 22:00"
     fail CannotStart {
@@ -74,9 +84,9 @@ fn rescue_summary(front: Desk) {
   io.print_error(summary.of_night(front.night.games).trim_end())
 }
 
-fn run(options: Options) -> u8 {
+fn run(options: Options, boards: Board, closes: TimeOfDay) -> u8 {
   local = zone.local(system.time_zone()) catch e { return report(2, "{e}") }
-  var front = open_desk(options, local) catch e { return report(2, e.message) }
+  var front = open_desk(options, boards, closes, local) catch e { return report(2, e.message) }
   input_failure = hall.run(edit front, Screen.open(local)) catch e {
     exit_code = report(3, "output was lost: {e}")
     rescue_summary(front)
@@ -91,11 +101,36 @@ fn run(options: Options) -> u8 {
   if input_failure is some(e) { report(1, "the night closed early: {e}") } else { 0 }
 }
 
+fn summary_of_book(list_file: cli.File, file: cli.File) -> Text {
+  list = read_fixtures(list_file)
+  contents = io.read(file.path()) catch e { fail CannotStart { message: "{e}" } }
+  now = Clock.now()
+  var games = read_history(file, contents, list, now)
+  for edit game in games {
+    if game.outcome() is none { game.stage = :ended(:carried_over(:not_played), now) }
+  }
+
+  summary.of_night(games)
+}
+
+fn print_report(options: Options) -> u8 {
+  file = options.book else return report_missing("--book")
+  text = summary_of_book(options.fixtures, file) catch e { return report(2, e.message) }
+  io.write_stdout(text) catch e { return report(3, "output was lost: {e}") }
+  0
+}
+
+fn report_missing(option: Str) -> u8 { report(2, "{option} is needed (see --help)") }
+
 fn main() -> u8 {
   options = cli.read<Options>("carrom") catch e { return cli.report(e) }
+  if options.report { return print_report(options) }
+  boards = options.boards else return report_missing("--boards")
+  closes = options.closes else return report_missing("--closes")
 
   // A signal closes the night, which still has to print its summary.
-  (exit_code, received) = sockets.until_signal([:int, :term, :hup], 10s, () => run(options))
+  (exit_code, received) =
+    sockets.until_signal([:int, :term, :hup], 10s, () => run(options, boards, closes))
   if received is some(signal) { Signals.exit_with_signal(signal) }
   exit_code
 }

@@ -51,6 +51,7 @@ pub table CarryReason | text: Str {
   both_absent         | "both sides were absent"
   closed_early        | "the night closed early"
   unfinished          | "no score by closing"
+  not_played          | "not played yet"
 }
 
 pub type Outcome =
