@@ -13,17 +13,31 @@ pub type Notice =
   | page(Text)     // whole lines, in answer to a question
   | refusal(Text)  // one line for whoever is typing
 
-pub type Desk { pub readonly night: Night, roster: Roster }
+pub type Desk { pub readonly night: Night, roster: Roster, has_book: Bool = false }
 
 pub fn Desk.new(rules: Rules, list: FixtureList) -> Desk {
   Desk { night: Night.new(rules, list.fixtures), roster: list.roster }
+}
+
+pub fn Desk.resume(rules: Rules, roster: Roster, games: [Match]) -> Desk {
+  Desk { night: Night.resume(rules, games), roster, has_book: true }
 }
 
 pub fn Desk.welcome(self, at: Reading) -> List<Notice> {
   count = @night.games.size.with_noun("fixture", "fixtures")
   boards = @night.rules.boards.with_noun("board", "boards")
   left = time_left_text(at.closes - at.now)
-  [:news("{count} on {boards}. The hall closes in {left}."), :news("Type {requests.usage}")]
+  var notices: List<Notice> = [
+    :news("{count} on {boards}. The hall closes in {left}."),
+    :news("Type {requests.usage}"),
+  ]
+  if @has_book { notices += @recap() }
+  notices
+}
+
+fn Desk.recap(self) -> List<Notice> {
+  results = @night.games.count(game => game.outcome() is not none)
+  [:news("{results.with_noun("result", "results")} in the book")]
 }
 
 // Calls one match, and returns its position and its announcement.

@@ -63,7 +63,9 @@ fn keep_time() {
 fn read_input() -> Stop {
   var failure: io.Error? = none
   io.each_stdin_line(text => {
-    if not queue.put(inbox, Line { text, arrived: Watch.read() }) { fail io.error("-", :canceled) }
+    if not queue.put(inbox, Line { text, arrived: Watch.read() }) {
+      fail io.Error { path: "-", reason: :canceled }
+    }
   }) catch e {
     if not tasks.is_canceled() { failure = e }
   }

@@ -1,4 +1,4 @@
-// carrom FIXTURES --boards N --closes HH:MM
+// carrom FIXTURES --boards N --closes HH:MM [--book FILE]
 // carrom FIXTURES --book FILE --report
 //
 // Reads check-ins and scores from standard input, and announces matches on standard output.
@@ -9,6 +9,7 @@ import system
 import tasks
 import time { TimeOfDay }
 import zone { Zone }
+import ./book_file { BookFile }
 import ./closing
 import ./desk { Desk }
 import ./fixtures { FixtureList }
@@ -23,7 +24,7 @@ data Options {
   fixtures: cli.File,        // a line for each fixture, such as Asha vs Ben
   boards: Board?,            // how many boards there are, needed for a night
   closes: TimeOfDay?,        // when the hall closes, by a 24-hour clock, needed for a night
-  book: cli.File?,           // the results book
+  book: cli.File?,           // the results book, which a night reads and adds to
   report: Bool,              // just print the summary of the book
   rest: Rest = 5m,           // a player's rest after a match
   check_in: Allowance = 5m,  // the time to check in after a call
@@ -53,16 +54,35 @@ fn read_history(file: cli.File, contents: [u8], list: FixtureList, now: Moment) 
   }
 }
 
-fn open_desk(options: Options, boards: Board, closing_time: TimeOfDay, local: Zone) -> Desk {
+fn open_book(file: cli.File, list: FixtureList) -> (BookFile, List<Match>) {
+  var book = BookFile.open(file.path()) catch e {
+    message = if e.reason is :busy { "another night is running on {file}" } else { "{e}" }
+    fail CannotStart { message }
+  }
+
+  games = read_history(file, book.contents, list, Clock.now())
+
+  // This shows that it can be written, and makes sure of any line that a killed night didn't sync.
+  book.add([]) catch e { fail CannotStart { message: "{e}" } }
+  (book, games)
+}
+
+fn open_desk(
+  options: Options,
+  boards: Board,
+  closing_time: TimeOfDay,
+  local: Zone,
+) -> (Desk, BookFile?) {
   // No night begins whose closing is both on a later date and over 12 hours away.
   claim if succeeds {
     last Clock.now returned began
-      and (local.to_local(result.night.rules.closes).date <= local.to_local(began).date
-        or result.night.rules.closes - began <= 12h)
+      and (local.to_local(result.0.night.rules.closes).date <= local.to_local(began).date
+        or result.0.night.rules.closes - began <= 12h)
   }
 
   Options { rest, check_in, confirm, singles, doubles, .. } = options
   list = read_fixtures(options.fixtures)
+  opened = options.book.map(file => open_book(file, list))
   now = Clock.now()
   closes = closing.next_time(closing_time, local, now)
   if closing.is_too_far(closes, local, now) {
@@ -72,21 +92,26 @@ fn open_desk(options: Options, boards: Board, closing_time: TimeOfDay, local: Zo
     }
   }
 
-  Desk.new(Rules { boards, closes, rest, check_in, confirm, singles, doubles }, list)
+  rules = Rules { boards, closes, rest, check_in, confirm, singles, doubles }
+  some((book, games)) = take opened else return (Desk.new(rules, list), none)
+  (Desk.resume(rules, list.roster, games), book)
 }
 
 fn report(exit_code: u8, message: Str) -> u8 {
   io.report(exit_code, "carrom: {system.unquoted_line(message)}")
 }
 
-// Nothing is saved, so this may be the only record of the night.
+// Without a book, this may be the only record of the night.
 fn rescue_summary(front: Desk) {
   io.print_error(summary.of_night(front.night.games).trim_end())
 }
 
 fn run(options: Options, boards: Board, closes: TimeOfDay) -> u8 {
   local = zone.local(system.time_zone()) catch e { return report(2, "{e}") }
-  var front = open_desk(options, boards, closes, local) catch e { return report(2, e.message) }
+  var (front, _book) = open_desk(options, boards, closes, local) catch e {
+    return report(2, e.message)
+  }
+
   input_failure = hall.run(edit front, Screen.open(local)) catch e {
     exit_code = report(3, "output was lost: {e}")
     rescue_summary(front)

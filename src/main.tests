@@ -496,3 +496,112 @@ test "a report doesn't create a book" with scenarios {
     expect scenarios.read_file("book") is none
   })
 }
+
+const with_book = "{usual} --book book"
+
+// Writes a book whose lines begin with a time of day, and are dated today.
+fn write_book(lines: [Str]) {
+  today = time.date(Clock.now())
+  scenarios.write_file("book", lines.map(line => "{today}T{line}\n").join(""))
+}
+
+// Returns the lines that come between the welcome and any summary.
+fn news_in(output: Str) -> List<Text> {
+  output.cut_text("\n\n").0.lines()[2..].map(line => "{line}")
+}
+
+test "a night goes on from the results in the book" with scenarios {
+  with_fixtures("round robin: A, B, C\nD vs E\nD vs F", () => {
+    write_book([
+      "10:00:00Z Played: B vs A, 25-12",
+      "10:30:00Z Disputed: A vs C, A reported 1-0, unconfirmed",
+    ])
+
+    // B and C have one game left each, so D's two go first.
+    output = run_command(with_book).stdout
+    expect news_in(output) == [
+      "19:00:00 2 results in the book",
+      "19:00:00 Board 1: D vs E. Check in within 5m.",
+      "19:00:00 Board 2: B vs C. Check in within 5m.",
+      "19:00:00 The night is over",
+    ]
+
+    expect output.contains("\nPlayed\nA vs B  12-25\n") and output.contains("\n1  B ")
+    expect output.ends_with("5 fixtures: 1 played, 0 forfeited, 1 disputed, 3 carried over\n")
+  })
+}
+
+test "a night ends at once if every fixture has a result" with scenarios {
+  with_fixtures("A vs B", () => {
+    write_book(["18:59:00Z Played: A vs B, 25-12"])
+    caller = start_command(with_book)
+    expect caller.wait_for_exit(1s) == 0
+    expect news_in(caller.stdout())
+      == ["19:00:00 1 result in the book", "19:00:00 The night is over"]
+  })
+}
+
+test "rest runs from a played or disputed line's time, or from now if that's sooner"
+    with scenarios {
+  (line, called) = each<(Text, Text)>(
+    ("18:58:00Z Played: A vs B, 25-12", "19:03:00"),
+    ("18:58:00Z Disputed: A vs B, A reported 25-12, unconfirmed", "19:03:00"),
+    ("18:58:00Z Forfeited: A vs B, walkover to A, B absent", "19:00:00"),
+    ("23:00:00Z Played: A vs B, 25-12", "19:05:00"),
+  )
+
+  with_fixtures("A vs B\nB vs C", () => {
+    write_book([line])
+    caller = start_command(with_book)
+    expect caller.wait_for_exit(1h) == 0
+    expect news_in(caller.stdout())[1] == "{called} Board 1: B vs C. Check in within 5m."
+  })
+}
+
+test "a bad list is reported first, then a bad book, and a bad closing time last" with scenarios {
+  book = """
+    2026-12-10T19:24:20Z Played: Asha vs Ben, 25-12
+    # second night
+    2026-12-17T19:24:20Z Played: Ben vs Asha, 12-25
+    2026-12-17T19:25:00Z Played: Asha vs Esi, 25-0
+    """
+  too_far = "night --book book --boards 2 --closes 10:00"
+  with_fixtures("A vs A", () => {
+    expect run_command(too_far) == refusal("night, line 1: a player can only be in a fixture once")
+    expect scenarios.read_file("book") is none
+
+    scenarios.write_file("night", four_players)
+    scenarios.write_file("book", book)
+    for command in [too_far, with_book] {
+      expect run_command(command) == refusal("book, line 3: that fixture already has a result")
+    }
+
+    expect scenarios.read_file("book") == book
+    scenarios.remove_file("book")
+    expect run_command(too_far).stderr.contains("the hall would close tomorrow")
+  })
+}
+
+test "a night doesn't begin with a book that can't be read or written" with scenarios {
+  with_fixtures("A vs B", () => {
+    expect run_command("{usual} --book gone/book")
+      == refusal("\"gone/book\": no such file or folder")
+    write_book(["10:00:00Z Played: A vs B, 25-12"])
+    scenarios.set_disk_fault(each(:full, :error))
+    result = run_command(with_book)
+    expect result.exit_code == 2
+      and result.stdout == ""
+      and result.stderr.contains("carrom: \"book\"")
+  })
+}
+
+test "a night keeps a second one off its book, until it's killed" with scenarios {
+  with_fixtures("A vs B", () => {
+    caller = start_command(with_book)
+    _ = tasks.sleep(1s)
+    expect run_command(with_book) == refusal("another night is running on book")
+    expect run_command("{usual} --book other").exit_code == 0
+    caller.signal(:kill)
+    expect news_in(run_command(with_book).stdout)[0] == "19:00:01 0 results in the book"
+  })
+}

@@ -67,6 +67,9 @@ pub fn Night.new(rules: Rules, fixtures: [Fixture]) -> Night {
   Night { rules, games: fixtures.map(fixture => Match { fixture }), absent: Set() }
 }
 
+// Begins a night whose fixtures have got as far as the book says.
+pub fn Night.resume(rules: Rules, games: [Match]) -> Night { Night { rules, games, absent: Set() } }
+
 // The computer's clock may be set, or run on while the night's own time stands still.
 pub fn Night.move_closing(edit self, closes: Moment) {
   claim @rules == Rules { ..old @rules, closes } and @games == old @games
