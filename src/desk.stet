@@ -37,7 +37,8 @@ pub fn Desk.welcome(self, at: Reading) -> List<Notice> {
 
 fn Desk.recap(self) -> List<Notice> {
   results = @night.games.count(game => game.outcome() is not none)
-  [:news("{results.with_noun("result", "results")} in the book")]
+  lines = ["{results.with_noun("result", "results")} in the book"] + @board_lines()
+  lines.map(line => Notice.news(line))
 }
 
 // Calls one match, and returns its position and its announcement.
@@ -140,9 +141,13 @@ fn Desk.check_in(edit self, player: Player) -> Notice {
 
 fn Desk.news_of(self, index: Size) -> Notice { :news(progress(@night.games[index])) }
 
-fn Desk.status(self) -> Text {
+fn Desk.board_lines(self) -> List<Text> {
   on_boards = @night.games.filter(game => game.stage is :on_board(_, _))
-  var lines = on_boards.sorted_by(game => game.board() else panic("it's on a board")).map(progress)
+  on_boards.sorted_by(game => game.board() else panic("it's on a board")).map(progress)
+}
+
+fn Desk.status(self) -> Text {
+  var lines = @board_lines()
   if not @night.absent.is_empty() {
     lines.push("Absent: {@night.absent.keys().sorted().join(", ")}")
   }

@@ -1,6 +1,6 @@
 // Reads one line of the results book, which is a time and the words of an announcement.
 import time { Timestamp }
-import ./fixtures { Fixture, Roster }
+import ./fixtures { Fixture, Player, Roster }
 import ./matches { Board, End, Outcome, Report, Score }
 import ./requests
 
@@ -14,6 +14,7 @@ pub table Problem | message: Str {
   bad_time        | "expected a time, such as 2026-12-10T19:24:20Z"
   not_an_entry    | "expected a result or a match under way, such as Played: Asha vs Ben, 25-12"
   no_such_fixture | "the list has no such fixture"
+  no_such_board   | "that match is under way on a board beyond --boards"
   no_fixture_left | "that fixture already has a result"
   bad_score       | "a score is two numbers, such as 25-12"
   bad_walkover    | "a walkover goes to one side, and names who was absent from the other"
@@ -59,6 +60,17 @@ pub fn parse(line: Str, roster: Roster) -> Entry {
   }
 
   Entry { at, fixture, event }
+}
+
+// Returns the board and the players that a line names, as far as those can be made out of a bad
+// one.
+pub fn names_in(line: Str, roster: Roster) -> (Board?, List<Player>) {
+  parts = split(line)
+  (parts.board(), parts.title.replace(" vs ", "&").split('&').filter_map(name => roster.find(name)))
+}
+
+pub fn Entry.board(self) -> Board? {
+  if @event is :under_way(board) { board } else { none }
 }
 
 fn time_text(at: Moment) -> Text { Timestamp.of(at).format_fixed(0) }

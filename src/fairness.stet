@@ -27,7 +27,7 @@ pub spec fn may_become(game: Match, next: Stage, rules: Rules) -> Bool {
   match next {
     :waiting => game.stage is :waiting
     :on_board(call, phase) => keeps_call(game.stage, call, phase)
-      and if game.stage is :waiting { fits(game.fixture, rules, call.at) }
+      and if game.stage is :waiting { fits(game.fixture, rules, call.at) and not call.is_from_book }
     :ended(outcome, at) => is_earned(outcome, game, rules, at)
   }
 }
@@ -80,7 +80,7 @@ pub spec fn is_cut_short(before: Match, after: Match, rules: Rules) -> Bool {
 spec fn keeps_call(stage: Stage, call: Call, phase: Phase) -> Bool {
   :on_board(first_call, earlier) = stage else return true
   if earlier is :announcing {
-    return call.board == first_call.board and call.at >= first_call.at
+    return call == Call { ..first_call, at: call.at } and call.at >= first_call.at
   }
 
   if call != first_call or phase is :announcing { return false }
@@ -128,15 +128,16 @@ pub spec fn has_real_board(game: Match, rules: Rules) -> Bool {
   call.board <= rules.boards
 }
 
-// A match on a board shares neither it nor a player with another, and wasn't called until its
-// players had rested from the other.
+// A match on a board shares neither it nor a player with another. If this run called it, that
+// wasn't until its players had rested from the other.
 pub spec fn leaves_room_for(other: Match, game: Match, rules: Rules) -> Bool {
   :on_board(call, _) = game.stage else return true
   match other.stage {
     :on_board(other_call, _) =>
       other_call.board != call.board and not share_a_player(game.fixture, other.fixture)
-    :ended(:played(_) | :disputed(_, _), finished) =>
-      call.at >= finished + rules.rest or not share_a_player(game.fixture, other.fixture)
+    :ended(:played(_) | :disputed(_, _), finished) => call.is_from_book
+      or call.at >= finished + rules.rest
+      or not share_a_player(game.fixture, other.fixture)
     :waiting | :ended(:forfeited(_, _) | :carried_over(_), _) => true
   }
 }

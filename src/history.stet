@@ -1,31 +1,70 @@
 // Works out from the results book how far each fixture has got.
 import ./entries { Entry, Problem }
-import ./fixtures { Fixture, FixtureList }
-import ./matches { Match }
+import ./fixtures { Fixture, FixtureList, Player }
+import ./matches { Board, Call, Match }
 
 pub data BadLine { number: Int, problem: Problem }
 
 // The positions of each fixture's listings that have no result yet, with the first at the end.
 type Unplayed = Map<Fixture, List<Size>>
 
-// Returns a match for each fixture in the list.
-pub fn read(book: [u8], list: FixtureList, now: Moment) -> List<Match> {
+// An `under way` line whose match goes back on its board, unless a later line shows that it's over.
+data Start { line_number: Int, index: Size, fixture: Fixture, board: Board, at: Moment }
+
+// Returns a match for each fixture in the list. A report has no boards, so none goes back on one.
+pub fn read(book: [u8], list: FixtureList, boards: Board?, now: Moment) -> List<Match> {
   var games = list.fixtures.map(fixture => Match { fixture }), unplayed = Unplayed()
   for index, fixture in reverse list.fixtures { unplayed.get_or_insert(fixture, []).push(index) }
 
+  lines = fixtures.plain_lines(book.utf8_lossy())
   garbled = first_garbled_line(book)
-  for position, line in fixtures.plain_lines(book.utf8_lossy()) {
-    number = position + 1
-    if number == garbled { fail BadLine { number, problem: :not_utf8 } }
-    if line.is_empty() { continue }
-    (index, entry) = assign(edit unplayed, entries.parse(line, list.roster)) catch problem {
-      fail BadLine { number, problem }
+  var starts = List<Start>()
+  for position, line in lines {
+    line_number = position + 1
+    (index, entry) = {
+      if line_number == garbled { fail Problem.not_utf8 }
+      if line.is_empty() { continue }
+      assign(edit unplayed, entries.parse(line, list.roster))
+    } catch problem {
+      // Whether an earlier line is bad depends on what all the rest name.
+      for later in lines[position..] {
+        (board, players) = entries.names_in(later, list.roster)
+        forget_named(edit starts, board, players)
+      }
+
+      check_boards(starts, boards)
+      fail BadLine { number: line_number, problem }
     }
 
-    if entry.event is :ended(outcome) { games[index].stage = :ended(outcome, min(entry.at, now)) }
+    forget_named(edit starts, entry.board(), entry.fixture.players())
+    at = min(entry.at, now)
+    match entry.event {
+      :ended(outcome) => games[index].stage = :ended(outcome, at)
+      :under_way(board) => if boards is not none and now - at < 2h {
+        starts.push(Start { line_number, index, fixture: entry.fixture, board, at })
+      }
+    }
+  }
+
+  check_boards(starts, boards)
+  for Start { index, board, at, .. } in starts {
+    games[index].stage = :on_board(Call { board, at, is_from_book: true }, :playing)
   }
 
   games
+}
+
+fn forget_named(edit starts: List<Start>, board: Board?, players: [Player]) {
+  starts.retain(
+    start => start.board != board and not players.any(player => start.fixture.has(player))
+  )
+}
+
+fn check_boards(starts: [Start], boards: Board?) {
+  last = boards else return
+  if starts.first_where(start => start.board > last) is some(beyond) {
+    fail BadLine { number: beyond.line_number, problem: :no_such_board }
+  }
 }
 
 fn first_garbled_line(book: [u8]) -> Int? {

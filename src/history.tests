@@ -5,10 +5,10 @@ fn clock(time_of_day: Str) -> Moment {
   time.parse("2026-12-10T{time_of_day}Z") else panic("it's a time of day")
 }
 
-// Reads the book at 20:00.
+// Reads the book at 20:00, in a hall with two boards.
 fn stages_of(list: Str, book: [u8]) -> List<Stage> {
   listed = fixtures.parse(list) catch _ { panic("the list is good") }
-  read(book, listed, clock("20:00:00")).map(game => game.stage)
+  read(book, listed, 2, clock("20:00:00")).map(game => game.stage)
 }
 
 // Puts the date before each line.
@@ -62,4 +62,40 @@ test "a line that isn't UTF-8 is bad, even in its comment" {
 
 test "any bytes are read or refused" (book: List<u8>) {
   _ = stages_of("A vs B", concat(["2026-12-10T19:10:00Z ", book])) catch _ { return }
+}
+
+fn board_of_first(lines: [Str]) -> Board? {
+  stage = stages_of("round robin: A, B, C, D", book_of(lines))[0]
+  if stage is :on_board(call, :playing) { call.board } else { none }
+}
+
+test "a match goes back on its board if its line is under two hours old" {
+  (at, board) = each<(Text, Board?)>(("18:00:00", none), ("18:00:01", 2), ("23:00:00", 2))
+  expect board_of_first(["{at}Z Board 2: B vs A, under way"]) == board
+}
+
+test "a match doesn't go back if a later line names its board or a player, whatever its time" {
+  (later, board) = each<(Text, Board?)>(
+    ("Board 2: C vs D, under way", none),
+    ("Board 1: C vs B, under way", none),
+    ("Forfeited: A vs C, walkover to C, A absent", none),
+    ("Board 1: C vs D, under way", 2),
+    ("Played: C vs D, 1-2", 2),
+  )
+
+  expect board_of_first(["19:30:00Z Board 2: A vs B, under way", "10:00:00Z {later}"]) == board
+}
+
+test "a board beyond the last is only bad if its match would go back there" {
+  first = "19:30:00Z Board 3: A vs B, under way"
+  expect board_of_first([first]) fails BadLine { number: 1, problem: :no_such_board }
+  expect board_of_first([first, "oops"]) fails BadLine { number: 1, problem: :no_such_board }
+  expect board_of_first([first, "19:40:00Z Played: A vs B, 1-"]) fails BadLine { number: 2, .. }
+  expect board_of_first([first, "oops", "19:40:00Z Played: A vs B, 1-2"]) fails BadLine {
+    number: 2,
+    ..,
+  }
+
+  expect board_of_first([first, "19:40:00Z Board 1: A vs B, under way"]) == 1
+  expect board_of_first(["17:00:00Z Board 3: A vs B, under way"]) is none
 }

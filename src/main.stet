@@ -48,19 +48,19 @@ fn read_fixtures(file: cli.File) -> FixtureList {
   list
 }
 
-fn read_history(file: cli.File, contents: [u8], list: FixtureList, now: Moment) -> List<Match> {
-  history.read(contents, list, now) catch e {
+fn read_history(file: cli.File, contents: [u8], list: FixtureList, boards: Board?) -> List<Match> {
+  history.read(contents, list, boards, Clock.now()) catch e {
     fail CannotStart { message: "{file}, line {e.number}: {e.problem.message}" }
   }
 }
 
-fn open_book(file: cli.File, list: FixtureList) -> (BookFile, List<Match>) {
+fn open_book(file: cli.File, list: FixtureList, boards: Board) -> (BookFile, List<Match>) {
   var book = BookFile.open(file.path()) catch e {
     message = if e.reason is :busy { "another night is running on {file}" } else { "{e}" }
     fail CannotStart { message }
   }
 
-  games = read_history(file, book.contents, list, Clock.now())
+  games = read_history(file, book.contents, list, boards)
 
   // This shows that it can be written, and makes sure of any line that a killed night didn't sync.
   book.add([]) catch e { fail CannotStart { message: "{e}" } }
@@ -82,7 +82,7 @@ fn open_desk(
 
   Options { rest, check_in, confirm, singles, doubles, .. } = options
   list = read_fixtures(options.fixtures)
-  opened = options.book.map(file => open_book(file, list))
+  opened = options.book.map(file => open_book(file, list, boards))
   now = Clock.now()
   closes = closing.next_time(closing_time, local, now)
   if closing.is_too_far(closes, local, now) {
@@ -129,8 +129,8 @@ fn run(options: Options, boards: Board, closes: TimeOfDay) -> u8 {
 fn summary_of_book(list_file: cli.File, file: cli.File) -> Text {
   list = read_fixtures(list_file)
   contents = io.read(file.path()) catch e { fail CannotStart { message: "{e}" } }
+  var games = read_history(file, contents, list, boards: none)
   now = Clock.now()
-  var games = read_history(file, contents, list, now)
   for edit game in games {
     if game.outcome() is none { game.stage = :ended(:carried_over(:not_played), now) }
   }

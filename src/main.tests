@@ -605,3 +605,25 @@ test "a night keeps a second one off its book, until it's killed" with scenarios
     expect news_in(run_command(with_book).stdout)[0] == "19:00:01 0 results in the book"
   })
 }
+
+test "a match goes back on its board, though its players are resting and it doesn't fit"
+    with scenarios {
+  with_fixtures("A vs B\nA vs C\nD vs E", () => {
+    write_book([
+      "18:50:00Z Played: A vs B, 25-12",
+      "18:56:00Z Board 2: A vs C, under way",
+      "18:57:00Z Board 1: D vs E, under way",
+    ])
+
+    input = "score A 5-9\nscore C 9-5\n"
+    result = run_command("night --book book --boards 2 --closes 19:10 --rest 1h", input)
+    expect news_in(result.stdout) == [
+      "19:00:00 1 result in the book",
+      "19:00:00 Board 1: D vs E, under way",
+      "19:00:00 Board 2: A vs C, under way",
+      "19:00:00 Board 2: A vs C, A reported 5-9, waiting for the other side",
+      "19:00:00 Played: A vs C, 5-9",
+      "19:00:00 The night is over",
+    ]
+  })
+}

@@ -60,8 +60,9 @@ pub type Outcome =
   | disputed(first: Report, second: Report?)
   | carried_over(CarryReason)
 
-// Once the call has been shown, `at` is when that was.
-pub data Call { board: Board, at: Moment }
+// Once the call has been shown, `at` is when that was. A match that the book puts back on its board
+// was called in an earlier run, and `at` is when it got under way.
+pub data Call { board: Board, at: Moment, is_from_book: Bool = false }
 
 pub type Phase =
   | announcing  // The call hasn't been shown yet, so the time to check in isn't running.
