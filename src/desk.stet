@@ -113,7 +113,11 @@ pub fn Desk.close(edit self, at: Reading) -> List<Notice> {
 
   notices = @pass_time(at)
   @night.close(at.now)
-  notices + [:news("The night is over"), :page(summary.of_night(@night.games))]
+  notices + @farewell()
+}
+
+pub fn Desk.farewell(self) -> List<Notice> {
+  [:news("The night is over"), :page(summary.of_night(@night.games))]
 }
 
 fn Desk.answer(edit self, request: Request, now: Moment) -> Notice {
@@ -166,7 +170,7 @@ fn headline(game: Match) -> Text {
   "{label}: {game.fixture.title()}"
 }
 
-fn progress(game: Match) -> Text {
+pub fn progress(game: Match) -> Text {
   detail: Text = match game.stage {
     :waiting => "not called yet"
     :on_board(_, :announcing) => "being called"

@@ -1,4 +1,4 @@
-// Reads one line of the results book, which is a time and the words of an announcement.
+// Reads and writes one line of the results book, which is a time and the words of an announcement.
 import time { Timestamp }
 import ./fixtures { Fixture, Player, Roster }
 import ./matches { Board, End, Outcome, Report, Score }
@@ -72,6 +72,11 @@ pub fn names_in(line: Str, roster: Roster) -> (Board?, List<Player>) {
 pub fn Entry.board(self) -> Board? {
   if @event is :under_way(board) { board } else { none }
 }
+
+pub fn format(at: Moment, announcement: Str) -> Text { "{time_text(stamp(at))} {announcement}" }
+
+// A rest runs from its line's time, so rounding down would shorten it.
+fn stamp(at: Moment) -> Moment { at.round_up(1s) }
 
 fn time_text(at: Moment) -> Text { Timestamp.of(at).format_fixed(0) }
 

@@ -3,6 +3,7 @@
 import io
 import queue
 import tasks
+import ./book { Book }
 import ./desk { Desk, Notice }
 import ./night { Night }
 import ./screen { Screen }
@@ -23,36 +24,48 @@ shared port Watch = Stopwatch { read }
 
 fn inbox(take request: queue.Request<Line>) -> queue.Response<Line> { Inbox.handle(request) }
 
-// Runs until every fixture has ended, the input ends or the task is canceled, and then prints the
-// summary. Returns the failure that ended the input, if that ended the night.
-pub fn run(edit front: Desk, screen: Screen) -> io.Error? {
+// Runs until every fixture has ended, the input ends, the book can't be written or the task is
+// canceled, and then prints the summary. Returns the failure that ended the input, if that ended
+// the night.
+pub fn run(edit front: Desk, edit results: Book?, screen: Screen) -> io.Error? {
   // Every fixture has an outcome, even if the output is lost.
   claim front.night.is_over()
 
   claim never uses Desk.mark_shown except [announce]
   claim never uses Night.mark_shown except [Desk.mark_shown]
-  claim never uses Clock.now except [Stopwatch.start, Stopwatch.read, Screen.show]
+  claim never uses Clock.now except [Stopwatch.start, Stopwatch.read, Screen.show, Book.record]
 
   watch = Stopwatch.start(front.night.rules.closes)
   with Inbox = queue.Queue<Line>.new(max_unanswered_lines), Watch = take watch {
     (lost_output, stop, _) = tasks.race(() => {
-      serve(edit front, screen) catch e { return some(e) }
+      serve(edit front, edit results, screen) catch e { return some(e) }
       none
     }, read_input, keep_time)
 
     if lost_output is some(e) {
       // These lines came in time, though nobody can be answered.
-      while queue.try_pop(inbox) is :ok(line) { _ = front.hear(line.text, line.arrived) }
+      while queue.try_pop(inbox) is :ok(line) {
+        _ = front.hear(line.text, line.arrived)
+        _ = record(edit results, front)
+      }
+
       _ = front.close(stop.at)
+      _ = record(edit results, front)
       fail e
     }
 
     failure = if front.night.is_over() { none } else { stop.failure }
 
     // The desk may only get here much later, but nobody could check in once the input had stopped.
-    screen.show(front.close(stop.at))
+    notices = front.close(stop.at)
+    screen.show(if record(edit results, front) { notices } else { front.farewell() })
     failure
   }
+}
+
+// Returns false if there's a book and it's behind the night, whose news then mustn't be announced.
+fn record(edit results: Book?, front: Desk) -> Bool {
+  if edit results is some(kept) { kept.record(front.night.games) } else { true }
 }
 
 // The desk may be waiting for its output, which mustn't look as if the program had stopped.
@@ -78,7 +91,7 @@ fn read_input() -> Stop {
   stop
 }
 
-fn serve(edit front: Desk, screen: Screen) {
+fn serve(edit front: Desk, edit results: Book?, screen: Screen) {
   screen.show(front.welcome(Watch.read()))
   loop {
     now = Watch.read().now
@@ -87,11 +100,22 @@ fn serve(edit front: Desk, screen: Screen) {
     // This comes after the calls, since withdrawing one may end the last fixture.
     if front.night.is_over() { break }
 
-    match next_line(front.night.next_alarm(now)) {
-      :ok(line) => screen.show(front.hear(line.text, line.arrived))
-      :not_yet if not tasks.is_canceled() => screen.show(front.pass_time(Watch.read()))
+    (at, notices) = match next_line(front.night.next_alarm(now)) {
+      :ok(line) => (line.arrived, front.hear(line.text, line.arrived))
+      :not_yet if not tasks.is_canceled() => {
+        woke = Watch.read()
+        (woke, front.pass_time(woke))
+      }
       :not_yet | :done => break
     }
+
+    if not record(edit results, front) {
+      // A later time could forfeit a player whose check-in came while the write was failing.
+      _ = front.close(at)
+      break
+    }
+
+    screen.show(notices)
   }
 }
 

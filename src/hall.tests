@@ -50,7 +50,8 @@ fn news_of_night(
 
   rules = Rules { ..usual_rules(), closes: Clock.now() + 3h }
   var front = Desk.new(rules, fixtures.parse(list))
-  expect run(edit front, Screen.open(Zone.new_utc())) is none
+  var results: Book? = none
+  expect run(edit front, edit results, Screen.open(Zone.new_utc())) is none
   copy Stdout.lines[2..Stdout.lines.size - 1]
 }
 

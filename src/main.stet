@@ -9,6 +9,7 @@ import system
 import tasks
 import time { TimeOfDay }
 import zone { Zone }
+import ./book { Book }
 import ./book_file { BookFile }
 import ./closing
 import ./desk { Desk }
@@ -35,6 +36,8 @@ data Options {
 
 Options is cli.Cli { fixtures as "FIXTURES", closes as "--closes HH:MM" }
 
+const write_failed: u8 = 4
+
 // Why the night can't begin.
 type CannotStart { message: Text }
 
@@ -54,17 +57,17 @@ fn read_history(file: cli.File, contents: [u8], list: FixtureList, boards: Board
   }
 }
 
-fn open_book(file: cli.File, list: FixtureList, boards: Board) -> (BookFile, List<Match>) {
-  var book = BookFile.open(file.path()) catch e {
+fn open_book(file: cli.File, list: FixtureList, boards: Board) -> (Book, List<Match>) {
+  var opened = BookFile.open(file.path()) catch e {
     message = if e.reason is :busy { "another night is running on {file}" } else { "{e}" }
     fail CannotStart { message }
   }
 
-  games = read_history(file, book.contents, list, boards)
+  games = read_history(file, opened.contents, list, boards)
 
   // This shows that it can be written, and makes sure of any line that a killed night didn't sync.
-  book.add([]) catch e { fail CannotStart { message: "{e}" } }
-  (book, games)
+  opened.add([]) catch e { fail CannotStart { message: "{e}" } }
+  (Book.new(opened, games), games)
 }
 
 fn open_desk(
@@ -72,7 +75,7 @@ fn open_desk(
   boards: Board,
   closing_time: TimeOfDay,
   local: Zone,
-) -> (Desk, BookFile?) {
+) -> (Desk, Book?) {
   // No night begins whose closing is both on a later date and over 12 hours away.
   claim if succeeds {
     last Clock.now returned began
@@ -93,8 +96,8 @@ fn open_desk(
   }
 
   rules = Rules { boards, closes, rest, check_in, confirm, singles, doubles }
-  some((book, games)) = take opened else return (Desk.new(rules, list), none)
-  (Desk.resume(rules, list.roster, games), book)
+  some((results, games)) = take opened else return (Desk.new(rules, list), none)
+  (Desk.resume(rules, list.roster, games), results)
 }
 
 fn report(exit_code: u8, message: Str) -> u8 {
@@ -108,11 +111,19 @@ fn rescue_summary(front: Desk) {
 
 fn run(options: Options, boards: Board, closes: TimeOfDay) -> u8 {
   local = zone.local(system.time_zone()) catch e { return report(2, "{e}") }
-  var (front, _book) = open_desk(options, boards, closes, local) catch e {
+  var (front, results) = open_desk(options, boards, closes, local) catch e {
     return report(2, e.message)
   }
 
-  input_failure = hall.run(edit front, Screen.open(local)) catch e {
+  exit_code = hold_night(edit front, edit results, local)
+  failure = results?.failure else return exit_code
+  heading = "carrom: the book couldn't be written: {failure.error}. It may lack these lines:"
+  io.print_error(([heading] + failure.lines).join("\n"))
+  write_failed
+}
+
+fn hold_night(edit front: Desk, edit results: Book?, local: Zone) -> u8 {
+  input_failure = hall.run(edit front, edit results, Screen.open(local)) catch e {
     exit_code = report(3, "output was lost: {e}")
     rescue_summary(front)
     return exit_code
@@ -156,6 +167,6 @@ fn main() -> u8 {
   // A signal closes the night, which still has to print its summary.
   (exit_code, received) =
     sockets.until_signal([:int, :term, :hup], 10s, () => run(options, boards, closes))
-  if received is some(signal) { Signals.exit_with_signal(signal) }
+  if received is some(signal) and exit_code != write_failed { Signals.exit_with_signal(signal) }
   exit_code
 }

@@ -627,3 +627,150 @@ test "a match goes back on its board, though its players are resting and it does
     ]
   })
 }
+
+// Returns the book's lines, with today's date left out.
+fn book_lines() -> List<Text> {
+  text = scenarios.read_file("book") else panic("there's no book")
+  text.lines().map(line => "{line.trim_prefix("{time.date(Clock.now())}T")}")
+}
+
+const all_four_here = "here Asha\nhere Ben\nhere Chitra\nhere Dev\n"
+
+// Leaves a book of three lines, a minute after the kill.
+fn kill_after_one_result() {
+  caller = start_command(with_book)
+  caller.type_text(all_four_here)
+  _ = tasks.sleep(20m)
+  caller.type_text("score Asha 25-12\nscore Ben 12-25\n")
+  expect scenarios.becomes_true(1s, () => caller.stdout().contains("Played: Asha vs Ben, 25-12"))
+  caller.signal(:kill)
+  _ = tasks.sleep(1m)
+}
+
+test "a killed night is taken up where it stopped, and rests run on" with scenarios {
+  with_fixtures(four_players, () => {
+    kill_after_one_result()
+    three_lines: List<Text> = [
+      "19:00:01Z Board 1: Asha vs Ben, under way",
+      "19:00:01Z Board 2: Chitra vs Dev, under way",
+      "19:20:01Z Played: Asha vs Ben, 25-12",
+    ]
+
+    expect book_lines() == three_lines
+    output = run_command(with_book, input: "score Chitra 25-3\nscore Dev 3-25\nclose\n").stdout
+    expect news_in(output) == [
+      "19:21:00 1 result in the book",
+      "19:21:00 Board 2: Chitra vs Dev, under way",
+      "19:21:00 Board 2: Chitra vs Dev, Chitra reported 25-3, waiting for the other side",
+      "19:21:00 Played: Chitra vs Dev, 25-3",
+      "19:21:00 The desk is closing",
+      "19:21:00 The night is over",
+    ]
+
+    expect output.ends_with("6 fixtures: 2 played, 0 forfeited, 0 disputed, 4 carried over\n")
+    expect book_lines() == three_lines + ["19:21:01Z Played: Chitra vs Dev, 25-3"]
+
+    _ = tasks.sleep(2m)
+    caller = start_command(with_book)
+    _ = tasks.sleep(4m)
+    expect news_in(caller.stdout()) == [
+      "19:23:00 2 results in the book",
+      "19:26:01 Board 1: Asha vs Chitra. Check in within 5m.",
+      "19:26:01 Board 2: Ben vs Dev. Check in within 5m.",
+    ]
+  })
+}
+
+test "a match that was under way needs its board a minute later, but not in a week" with scenarios {
+  with_fixtures(four_players, () => {
+    kill_after_one_result()
+    one_board = "night --book book --boards 1 --closes 22:00"
+    expect run_command(one_board)
+      == refusal("book, line 2: that match is under way on a board beyond --boards")
+    scenarios.move_clock(24h * 7)
+    expect news_in(run_command(one_board).stdout)[1]
+      == "19:21:00 Board 1: Chitra vs Dev. Check in within 5m."
+  })
+}
+
+type Ending = typed | end_of_input | signal | lost_output | closing_time
+
+test "however the night closes, one side's score is a dispute in the book" with scenarios {
+  with_fixtures("Asha vs Ben\nChitra vs Dev", () => {
+    caller = start_command("{with_book} --confirm 4h")
+    caller.type_text("{all_four_here}here Asha\nscore Asha 25-12\n")
+    _ = tasks.sleep(1m)
+    match each(Ending.all) {
+      :typed => caller.type_text("close\n")
+      :end_of_input => caller.close_input()
+      :signal => caller.signal(:int)
+      :lost_output => {
+        caller.close_output()
+        caller.type_text("status\n")
+      }
+      :closing_time => {}
+    }
+
+    expect caller.wait_for_exit(3h) is not none
+    expect book_lines().map(line => "{line[10..]}") == [
+      "Board 1: Asha vs Ben, under way",
+      "Board 2: Chitra vs Dev, under way",
+      "Disputed: Asha vs Ben, Asha reported 25-12, unconfirmed",
+    ]
+
+    scenarios.move_clock(24h * 7 - 2h)
+    expect news_in(run_command("night --book book --boards 2 --closes 23:00").stdout)
+        .map(line => "{line[9..]}")
+      == [
+        "1 result in the book",
+        "Board 1: Chitra vs Dev. Check in within 5m.",
+        "The night is over",
+      ]
+  })
+}
+
+test "a report shows what a running night has announced" with scenarios {
+  with_fixtures("A vs B\nC vs D\nE vs F", () => {
+    caller = start_command(with_book)
+    caller.type_text("here A\nhere B\nhere C\nscore A 5-9\nscore B 9-5\nhere E\nhere F\n")
+    _ = tasks.sleep(301s)
+    expect run_command(with_book) == refusal("another night is running on book")
+    expect run_command("night --book book --report").stdout
+      .contains("\nPlayed\nA vs B  5-9\n\nForfeited\nC vs D  walkover to C, D absent\n")
+    expect caller.wait_for_exit(3h) == 0 and book_lines().size == 4
+  })
+}
+
+test "a write that fails closes the night, with its summary and no announcement" with scenarios {
+  with_fixtures("A vs B\nC vs D\nE vs F", () => {
+    caller = start_command(with_book)
+    caller.type_text("here A\nhere B\nhere C\nhere D\nscore A 5-9\nscore C 1-2\n")
+    _ = tasks.sleep(1m)
+    before = book_lines()
+    scenarios.set_disk_fault(each(:full, :error))
+    is_signal = each(false, true)
+    if is_signal { caller.signal(:term) } else { caller.type_text("score B 9-5\n") }
+    expect caller.wait_for_exit(1s) == 4 and book_lines() == before
+
+    (output, errors) = (caller.stdout(), caller.stderr().lines().map(line => "{line}"))
+    expect not output.contains("Played:") and not output.contains("Disputed:")
+    counts = if is_signal { "0 played, 0 forfeited, 2" } else { "1 played, 0 forfeited, 1" }
+    expect output.ends_with("3 fixtures: {counts} disputed, 1 carried over\n")
+    expect errors.last_items(3)[0].starts_with("carrom: the book couldn't be written: \"book\"")
+    expect errors.last_items(2)[0].contains("T19:01:01Z")
+      and errors.last_items(2)[1].ends_with("Z Disputed: C vs D, C reported 1-2, unconfirmed")
+  })
+}
+
+test "a slow disk costs nobody their check-in" with scenarios {
+  with_fixtures("A vs B\nC vs D", () => {
+    caller = start_command("{with_book} --check-in 5s")
+    _ = tasks.sleep(1s)
+    scenarios.set_disk_fault(:slow(10s))
+    caller.type_text("here A\nhere B\nhere C\n")
+    _ = tasks.sleep(2s)
+    caller.type_text("here D\n")
+    _ = tasks.sleep(1m)
+    expect caller.stdout().contains("Board 2: C vs D, under way")
+  })
+}
