@@ -774,3 +774,89 @@ test "a slow disk costs nobody their check-in" with scenarios {
     expect caller.stdout().contains("Board 2: C vs D, under way")
   })
 }
+
+fn results_in(lines: [Text]) -> List<Text> {
+  labels = ["Played:", "Forfeited:", "Disputed:"]
+  words = lines.map(line => "{line.cut(' ').1 else ""}")
+  words.filter(line => labels.any(label => line.starts_with(label)))
+}
+
+// `simulate` tries a kill, a power cut and a failing disk at each file operation.
+test "whatever fails, the book opens with each announced result once, and whole" with scenarios {
+  with_fixtures("A vs B\nC vs D\nE vs F\nG vs H", () => {
+    scenarios.write_file("book", "2026-12-10T19:24:20Z Played: G vs H, 25-12")
+    input = "here A\nhere B\nhere C\nhere D\nscore A 25-13\nscore B 13-25\nscore C 25-14\n"
+    output = simulate(() => run_command(with_book, input)).stdout
+    scenarios.power_loss()
+    scenarios.main_host().start()
+
+    whole: List<Text> = [
+      "Played: G vs H, 25-12",
+      "Played: A vs B, 25-13",
+      "Disputed: C vs D, C reported 25-14, unconfirmed",
+    ]
+
+    kept = results_in(book_lines())
+    expect kept.size >= 1 and kept == whole.first_items(kept.size)
+    expect results_in(output.lines().map(line => "{line}")).all(line => kept.has(line))
+
+    next = run_command("night --book book --boards 4 --closes 22:00")
+    expect next.exit_code == 0 and next.stdout.contains("{kept.size} result")
+    for title in ["G vs H", "A vs B", "C vs D"].first_items(kept.size) {
+      expect not next.stdout.lines().any(line => line.contains("Board") and line.contains(title))
+    }
+  })
+}
+
+test "however nights and a report overlap, each announced result is in the book" with scenarios {
+  with_fixtures("A vs B\nC vs D\nE vs F", () => {
+    commands: List<(Text, Text)> = [
+      ("--boards 3 --closes 22:00", "here A\nhere B\nscore A 1-2\nscore B 2-1\n"),
+      ("--boards 3 --closes 22:00", "here C\nhere D\nscore C 3-4\nscore D 4-3\n"),
+      ("--report", ""),
+    ]
+
+    scenarios.write_file("book", "")
+    runs = simulate(
+      only: [],
+      () => tasks.map(
+        commands,
+        ((options, input)) => run_command("night --book book {options}", input),
+      ),
+    )
+
+    expect runs[2].exit_code == 0 and runs[..2].any(night => night.exit_code == 0)
+    var announced = List<Text>()
+    for night in runs[..2] {
+      expect night.exit_code == 0 or night == refusal("another night is running on book")
+      announced += results_in(night.stdout.lines().map(line => "{line}"))
+    }
+
+    expect results_in(book_lines()).sorted() == announced
+  })
+}
+
+type Millis = Int where 0 <= it <= 400_000
+
+test "whenever a night is killed and begun again, nobody's rest is shorter" (
+  finished: Millis,
+  killed: Millis,
+  restarted: Millis,
+) with scenarios {
+  with_fixtures("A vs B\nA vs C", () => {
+    first = start_command(with_book)
+    first.type_text("here A\nhere B\nscore A 5-9\n")
+    _ = tasks.sleep(1ms * (finished / 2))
+    rested = Clock.now() + 5m
+    first.type_text("score B 9-5\n")
+    _ = tasks.sleep(1s + 1ms * (killed / 4))
+    first.signal(:kill)
+    _ = tasks.sleep(1ms * (restarted / 4))
+
+    second = start_command(with_book)
+    _ = tasks.sleep(rested - Clock.now() - 50ms)
+    expect not second.stdout().contains("Check in")
+    _ = tasks.sleep(1200ms)
+    expect second.stdout().contains("A vs C. Check in")
+  })
+}
