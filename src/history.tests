@@ -7,8 +7,8 @@ fn clock(time_of_day: Str) -> Moment {
 
 // Reads the book at 20:00, in a hall with two boards.
 fn stages_of(list: Str, book: [u8]) -> List<Stage> {
-  listed = fixtures.parse(list) catch _ { panic("the list is good") }
-  read(book, listed, 2, clock("20:00:00")).map(game => game.stage)
+  parsed = fixtures.parse(list) catch _ { panic("the list is good") }
+  read(book, parsed, 2, clock("20:00:00")).map(game => game.stage)
 }
 
 // Puts the date before each line.
@@ -98,4 +98,80 @@ test "a board beyond the last is only bad if its match would go back there" {
 
   expect board_of_first([first, "19:40:00Z Board 1: A vs B, under way"]) == 1
   expect board_of_first(["17:00:00Z Board 3: A vs B, under way"]) is none
+}
+
+type Name = a | b | c | d
+type AnyBoard = Int where 1 <= it <= 3
+type MinutesAgo = Int where -10 <= it <= 150
+
+// A line with no board is a result.
+data Drawn { home: Name, away: Name, board: AnyBoard?, age: MinutesAgo }
+
+const listed: List<(Name, Name)> = [
+  (:a, :b),
+  (:b, :a),
+  (:c, :d),
+  (:a, :b),
+  (:a, :c),
+  (:d, :b),
+  (:c, :d),
+  (:a, :d),
+  (:b, :c),
+]
+
+// A plain reading of the rules, for a hall with two boards. Line n's score is n-0. Returns how each
+// fixture stands, or just the number of the first bad line.
+fn by_the_rules(lines: [Drawn]) -> List<Text> {
+  var stands = List<Text>.filled_by(listed.size, _ => "waiting"), done = Set<Int>()
+  for position, line in lines {
+    open = List.filled_by(listed.size, i => i).filter(i => not done.has(i))
+    as_written = open.filter(i => listed[i] == (line.home, line.away))
+    turned = open.filter(i => listed[i] == (line.away, line.home))
+    [index, ..] = (as_written + turned) else return ["line {position + 1}"]
+    if line.board is some(board) {
+      is_named = lines[position + 1..].any(
+        later => later.board == board
+          or [later.home, later.away].any(name => name == line.home or name == line.away)
+      )
+      if line.age >= 120 or is_named { continue }
+      if board > 2 { return ["line {position + 1}"] }
+      stands[index] = "board {board}"
+    } else {
+      done.add(index)
+      score = if as_written.is_empty() { "0-{position + 1}" } else { "{position + 1}-0" }
+      stands[index] = "{score}, {max(line.age, 0)} minutes ago"
+    }
+  }
+
+  stands
+}
+
+fn as_read(lines: [Drawn]) -> List<Text> {
+  now = clock("20:00:00")
+  var book = ""
+  for position, line in lines {
+    title = "{line.home} vs {line.away}"
+    words = if line.board is some(board) {
+      "Board {board}: {title}, under way"
+    } else {
+      "Played: {title}, {position + 1}-0"
+    }
+
+    book.add("{entries.format(now - 1m * line.age, words)}\n")
+  }
+
+  list = listed.map(((home, away)) => "{home} vs {away}").join("\n")
+  stages = stages_of(list, book) catch bad { return ["line {bad.number}"] }
+  stages.map(stage => match stage {
+    :waiting => "waiting"
+    :on_board(call, :playing) => "board {call.board}"
+    :ended(:played(score), at) =>
+      "{score.home}-{score.away}, {(now - at).seconds() / 60} minutes ago"
+    else => panic("the book has no such line")
+  })
+}
+
+test "any book is read as a plain model reads it" (drawn: List<Drawn>) {
+  lines = drawn.filter(line => line.home != line.away)
+  for size in 0..=lines.size { expect as_read(lines[..size]) == by_the_rules(lines[..size]) }
 }

@@ -1,0 +1,58 @@
+import system { FakeDisk }
+import ./desk { Desk }
+import ./fixtures
+import ./history
+import ./matches { Outcome }
+import ./samples { minute, usual_rules }
+import ./stopwatch { Reading }
+
+with Fs, Disk, FileInfo, FileControl = FakeDisk.new()
+
+// These could be taken for the other words of a line.
+const names: List<Text> = ["reported", "walkover to Zoë absent", "25-12", "unconfirmed"]
+
+type Position = Int where 0 <= it <= 3
+type SmallScore = Int where 0 <= it <= 2
+type Step = here(Position) | all_here(but: Position?) | score(Position, SmallScore) | wait
+
+fn typed_for(step: Step) -> List<Text> {
+  match step {
+    :here(who) => ["here {names[who]}"]
+    :all_here(but) =>
+      names.filter(name => but is not some(who) or name != names[who]).map(name => "here {name}")
+    :score(who, own) => ["score {names[who]} {own}-1"]
+    :wait => [""]
+  }
+}
+
+fn results_of(games: [Match]) -> List<Outcome?> {
+  games.map(game => if game.outcome() is some(:carried_over(_)) { none } else { game.outcome() })
+}
+
+test "a book reads back as the night that wrote it" (steps: List<Step>) {
+  list = fixtures.parse(
+    "{names[0]} & {names[1]} vs {names[2]} & {names[3]}\nround robin: {names.join(", ")}"
+  )
+  var front = Desk.new(usual_rules(boards: 2), list), elapsed = 0
+  var results = Book.new(BookFile.open("book"), front.night.games)
+  for step in steps + [:all_here(none), :score(0, 2)] + steps + steps {
+    if step is :wait { elapsed += 5 }
+    at = Reading { now: minute(elapsed), closes: usual_rules().closes }
+    for line in typed_for(step) {
+      while front.call_next(at) is some((index, _)) { _ = front.mark_shown(index, at) }
+      _ = front.hear(line, at)
+      expect results.record(front.night.games)
+    }
+
+    read_back = history.read(io.read("book"), list, 2, Clock.now())
+    expect results_of(read_back) == results_of(front.night.games)
+    for index, game in front.night.games {
+      if game.stage is :on_board(call, :playing | :reported(_, _)) {
+        expect read_back[index].board() == call.board
+      }
+    }
+  }
+
+  lines = io.read_text("book").lines().map(line => "{line[21..]}")
+  expect Set.of(lines).size == lines.size
+}
