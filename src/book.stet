@@ -19,7 +19,7 @@ pub fn Book.new(take file: BookFile, games: [Match]) -> Book {
   Book { file, marks: games.map(mark_for) }
 }
 
-// Returns the line that says how a match stands, if the book has a line for that.
+// Returns the kind of line that says how a match stands, if there is one.
 fn mark_for(game: Match) -> Mark {
   match game.stage {
     :on_board(_, :playing) => :under_way
@@ -31,6 +31,12 @@ fn mark_for(game: Match) -> Mark {
 // Adds a line for each match that has got under way, or has a result, since the last call. Returns
 // false if any write has failed, and then tries no more.
 pub fn Book.record(edit self, games: [Match]) -> Bool {
+  claim result == (old @failure is none and BookFile.add never failed)
+  claim if result {
+    last take_due returned due
+      and (due.is_empty() or (last BookFile.add(_, added) returned _ and added.size == due.size))
+  }
+
   // The next run only has the computer's clock to time a rest by.
   now = Clock.now()
   lines =
@@ -51,8 +57,23 @@ pub fn Book.record(edit self, games: [Match]) -> Bool {
 fn take_due(edit marks: List<Mark>, games: [Match]) -> List<Size> {
   require marks.size == games.size
 
+  // Each result is due once: at the first call that sees it.
+  claim marks.size == games.size and every i, game in games {
+    if game.stage is :ended(outcome, _) and outcome is not :carried_over(_) {
+      marks[i] is :result
+        and result.count(index => index == i) == if (old marks)[i] is :result { 0 } else { 1 }
+    }
+  }
+
   var due = List<Size>()
   for index, game in games {
+    invariant every i in 0..games.size {
+      is_due =
+        i < index and mark_for(games[i]) is not :nothing and mark_for(games[i]) != (old marks)[i]
+      marks[i] == (if is_due { mark_for(games[i]) } else { (old marks)[i] })
+        and due.count(other => other == i) == if is_due { 1 } else { 0 }
+    }
+
     mark = mark_for(game)
     if mark is not :nothing and mark != marks[index] {
       marks[index] = mark

@@ -49,6 +49,17 @@ pub fn BookFile.add(edit self, lines: [Text]) {
 // This is `io.save`, except that the new file is locked before it has the book's name. Otherwise a
 // second night could begin in between.
 fn BookFile.replace_with(edit self, contents: [u8]) {
+  // The new file is locked, whole and on the disk before it has the name, and then so is the name.
+  claim before Disk.publish(_, _, _) {
+    io.File.lock returned _
+      and (last io.File.add(_, added) returned _ and added == contents)
+      and after io.File.add returned _ { io.File.sync returned _ }
+  }
+
+  claim if succeeds {
+    Disk.publish returned :done and after Disk.publish returned _ { io.sync_parent returned _ }
+  }
+
   name = @path.name() else fail @file.error(:not_file)
   folder = match FileInfo.open_parent(@path, :manage) {
     :ok(handle) => handle

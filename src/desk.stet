@@ -20,6 +20,8 @@ pub fn Desk.new(rules: Rules, list: FixtureList) -> Desk {
 }
 
 pub fn Desk.resume(rules: Rules, roster: Roster, games: [Match]) -> Desk {
+  proved require fairness.can_begin(games, rules.boards)
+
   Desk { night: Night.resume(rules, games), roster, has_book: true }
 }
 

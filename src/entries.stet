@@ -1,5 +1,6 @@
 // Reads and writes one line of the results book, which is a time and the words of an announcement.
 import time { Timestamp }
+import ./fairness
 import ./fixtures { Fixture, Player, Roster }
 import ./matches { Board, End, Outcome, Report, Score }
 import ./requests
@@ -7,7 +8,8 @@ import ./requests
 pub type Event = under_way(Board) | ended(Outcome)
 
 // The fixture's sides, and so its scores, are in the order that the line has them.
-pub data Entry { at: Moment, fixture: Fixture, event: Event }
+pub type Entry { pub readonly at: Moment, pub readonly fixture: Fixture, pub readonly event: Event }
+  claim if @event is :ended(outcome) { fairness.blames_the_losers(outcome, @fixture) }
 
 pub table Problem | message: Str {
   not_utf8        | "the line isn't UTF-8"
@@ -76,7 +78,11 @@ pub fn Entry.board(self) -> Board? {
 pub fn format(at: Moment, announcement: Str) -> Text { "{time_text(stamp(at))} {announcement}" }
 
 // A rest runs from its line's time, so rounding down would shorten it.
-fn stamp(at: Moment) -> Moment { at.round_up(1s) }
+fn stamp(at: Moment) -> Moment {
+  claim result >= at and result - at < 1s
+
+  at.round_up(1s)
+}
 
 fn time_text(at: Moment) -> Text { Timestamp.of(at).format_fixed(0) }
 
@@ -96,6 +102,8 @@ fn parse_played(details: [Str]) -> Outcome? {
 }
 
 fn parse_walkover(details: [Str], fixture: Fixture, roster: Roster) -> Outcome? {
+  claim if result is some(outcome) { fairness.blames_the_losers(outcome, fixture) }
+
   [walkover, absence] = details else return none
   winner = try find_end(try walkover.strip_prefix("walkover to "), fixture, roster)
   absent = try roster.find_side(try absence.strip_suffix(" absent"))

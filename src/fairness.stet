@@ -109,10 +109,15 @@ pub spec fn names_real_absentees(game: Match) -> Bool {
   match game.stage {
     :on_board(_, :checking_in(missing)) => missing.size > 0
       and every player in missing { home.has(player) or away.has(player) }
-    :ended(:forfeited(winner, absent), _) => absent.size > 0 and every player in absent {
-      home.has(player) == (winner is :away) and away.has(player) == (winner is :home)
-    }
+    :ended(outcome, _) => blames_the_losers(outcome, game.fixture)
     else => true
+  }
+}
+
+pub spec fn blames_the_losers(outcome: Outcome, fixture: Fixture) -> Bool {
+  :forfeited(winner, absent) = outcome else return true
+  absent.size > 0 and every player in absent {
+    fixture.home.has(player) == (winner is :away) and fixture.away.has(player) == (winner is :home)
   }
 }
 
@@ -139,6 +144,24 @@ pub spec fn leaves_room_for(other: Match, game: Match, rules: Rules) -> Bool {
       or call.at >= finished + rules.rest
       or not share_a_player(game.fixture, other.fixture)
     :waiting | :ended(:forfeited(_, _) | :carried_over(_), _) => true
+  }
+}
+
+// What a book may hand on to a night: results, matches that wait, and matches that are back on
+// boards of their own, with nobody in two of them.
+pub spec fn can_begin(games: [Match], boards: Int) -> Bool {
+  every i, game in games {
+    names_real_absentees(game)
+      and if game.stage is :on_board(call, phase) {
+        call.is_from_book
+          and phase is :playing
+          and call.board <= boards
+          and every j, other in games {
+            if j != i and other.stage is :on_board(other_call, _) {
+              other_call.board != call.board and not share_a_player(game.fixture, other.fixture)
+            }
+          }
+      }
   }
 }
 

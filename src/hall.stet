@@ -31,6 +31,13 @@ pub fn run(edit front: Desk, edit results: Book?, screen: Screen) -> io.Error? {
   // Every fixture has an outcome, even if the output is lost.
   claim front.night.is_over()
 
+  // Whatever a line, a deadline or closing has brought about goes to the book before the screen.
+  claim before Screen.show(_, _) {
+    (after Desk.hear returned _ { record called })
+      and (after Desk.pass_time returned _ { record called })
+      and (after Desk.close returned _ { record called })
+  }
+
   claim never uses Desk.mark_shown except [announce]
   claim never uses Night.mark_shown except [Desk.mark_shown]
   claim never uses Clock.now except [Stopwatch.start, Stopwatch.read, Screen.show, Book.record]
@@ -65,6 +72,12 @@ pub fn run(edit front: Desk, edit results: Book?, screen: Screen) -> io.Error? {
 
 // Returns false if there's a book and it's behind the night, whose news then mustn't be announced.
 fn record(edit results: Book?, front: Desk) -> Bool {
+  claim if old results is not none {
+    last Book.record(_, games) returned is_written
+      and games == front.night.games
+      and result == is_written
+  }
+
   if edit results is some(kept) { kept.record(front.night.games) } else { true }
 }
 
@@ -92,6 +105,8 @@ fn read_input() -> Stop {
 }
 
 fn serve(edit front: Desk, edit results: Book?, screen: Screen) {
+  claim before Screen.show(_, _) { record never returned false }
+
   screen.show(front.welcome(Watch.read()))
   loop {
     now = Watch.read().now

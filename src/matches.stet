@@ -108,6 +108,13 @@ pub fn Match.rest_ends(self, rules: Rules) -> Moment? {
   if @stage is :ended(:played(_) | :disputed(_, _), at) { at + rules.rest } else { none }
 }
 
+// Takes the stage from a line of the book, which is about `fixture`.
+pub fn Match.restore(edit self, fixture: Fixture, stage: Stage) {
+  require @stage is :waiting and @fixture == fixture
+
+  @stage = stage
+}
+
 pub fn Match.call(edit self, call: Call) {
   require @stage is :waiting
 

@@ -68,7 +68,12 @@ pub fn Night.new(rules: Rules, fixtures: [Fixture]) -> Night {
 }
 
 // Begins a night whose fixtures have got as far as the book says.
-pub fn Night.resume(rules: Rules, games: [Match]) -> Night { Night { rules, games, absent: Set() } }
+pub fn Night.resume(rules: Rules, games: [Match]) -> Night {
+  proved require fairness.can_begin(games, rules.boards)
+  claim result.rules == rules and result.games == games
+
+  Night { rules, games, absent: Set() }
+}
 
 // The computer's clock may be set, or run on while the night's own time stands still.
 pub fn Night.move_closing(edit self, closes: Moment) {
