@@ -54,20 +54,78 @@ The caller announces matches, and players type at its keyboard:
 | `--confirm` | 5m | for the second side to report a score |
 | `--singles`, `--doubles` | 30m, 40m | to allow for a match, after its check-in |
 
-Nothing is saved, so keep the output if you need it. Run it under `script night.log`, and not
-through `| tee`, which hides a held terminal from the caller. The lines under "Carried over" can be
-pasted into the next night's list.
+Without `--book` nothing is saved, and the lines under "Carried over" can be pasted into the next
+night's list. To keep the output, run it under `script night.log`, and not through `| tee`, which
+hides a held terminal from the caller.
 
-The exit code is 1 if the input broke, 2 if the night couldn't begin, and 3 if output was lost. Lost
-output ends the night, and the summary goes to standard error. After Ctrl-C, the terminal also gets
-the summary if the output goes elsewhere.
+The exit code is 1 if the input broke, 2 if the night couldn't begin, 3 if output was lost, and 4 if
+a write to the book failed. Lost output ends the night, and the summary goes to standard error.
+After Ctrl-C, the terminal also gets the summary if the output goes elsewhere.
+
+## Several nights on one book
+`--book FILE` keeps the results in a text file, which is created if it's missing. Start each night
+with the whole list, adding any newcomers, and the same book. On the first night:
+
+    echo 'round robin: Asha, Ben, Chitra, Dev' > league.txt
+    tmp/main league.txt --book book.txt --boards 2 --closes 22:00
+
+A line is added before the caller announces that a match is under way, played, forfeited or
+disputed. It has the time in UTC, rounded up to the second. Carrying over isn't written.
+
+    2026-12-10T19:01:30Z Board 1: Asha vs Ben, under way
+    2026-12-10T19:05:00Z Forfeited: Chitra vs Dev, walkover to Chitra, Dev absent
+    2026-12-10T19:24:20Z Played: Asha vs Ben, 25-12
+
+A week later, or after a crash, the same command goes on from there:
+
+    tmp/main league.txt --book book.txt --boards 2 --closes 22:00
+
+    19:00:00 6 fixtures on 2 boards. The hall closes in 3h.
+    19:00:00 Type here NAME, score NAME 25-12 (your own points first), status, standings or close
+    19:00:00 2 results in the book
+    19:00:00 Board 1: Asha vs Chitra. Check in within 5m.
+    19:00:00 Board 2: Ben vs Dev. Check in within 5m.
+
+- A fixture with a result isn't called again, and is in the standings and the summary as tonight's
+  are. If all have results, the night ends at once.
+- Each line is about the first listed fixture with those sides that has no result yet. Failing that,
+  it's the first such that's listed the other way round. Names match as they do in the list.
+- Rest runs from a played or disputed line's time, or from now if that's in the future.
+- A match that's `under way` goes back on its board if its line is under two hours old, and no later
+  line names that board or any of its players. Nobody checks in, and both sides report afresh.
+- Absences, and calls that never got under way, are forgotten.
+
+`tmp/main league.txt --book book.txt --report` prints just the summary, with the fixtures that have
+no result carried over as `not played yet`. It reads no input, changes no file and works while a
+night runs. It exits 2 if there's no book.
+
+**Editing.** Between runs, settle a dispute or mend a score by rewriting its line as `Played`. Blank
+lines, `#` comments, extra spaces and line endings are as in the list. A line is bad if its time is
+invalid, no fixture is left for it, it couldn't have been announced, or its match would go back on a
+board beyond `--boards`. The caller then exits 2, names the first bad line, and leaves the book as
+it is. A bad list is reported before that, and a bad closing time after.
+
+**Failures and limits.**
+- A night doesn't begin, and exits 2, if the book can't be read or written, or another night is
+  running on it. A night that was killed doesn't block the next.
+- If a write fails later, the night closes, prints its whole summary and exits 4. That summary can
+  have results that the book lacks, so standard error lists their lines, to add by hand.
+- Don't edit the book during a night. The edit is kept, but the night's next write fails.
+- Each write replaces the whole file, so its folder has to be writable too. A symbolic link to the
+  book works, but a hard link is left with an old copy. A crash can leave a hidden file beside the
+  book, which the next night removes.
+- A power cut is only survived on a disk that syncs and renames safely, which FAT and exFAT don't.
+- Between runs, rests and the two hours go by the computer's clock, and rests by tonight's `--rest`.
+  So setting the clock forward, or giving a shorter `--rest`, does shorten a rest.
 
 ## What's proved
 These hold for the night's state (src/night.stet), for any reports and any times that it's given.
 Terms such as "fits", "resting" and "games left" are defined in src/fairness.stet, apart from the
 code.
 - Nobody is on two boards at once, and no board has two matches.
-- Nobody is called until their rest after a played or disputed match is over.
+- Nobody is called until their rest after a played or disputed match is over, whether that was
+  tonight or came from the book. A match that the book puts back on its board isn't called, so it
+  waits for no rest and needn't fit.
 - A match is only called if its check-in and its length both fit before closing time. If they no
   longer do when the call has been shown, it's withdrawn.
 - Asking for a call gives one exactly when a board is free and a match can be called. It's the match
@@ -82,7 +140,11 @@ code.
   time to confirm is up, or the night closes.
 - Until the night closes, a fixture is only carried over if it no longer fits, or both sides missed
   its call. One with a reported score never is.
-- No fixture is lost, an outcome never changes, and closing leaves every fixture with one.
+- No fixture is lost, an outcome never changes, and closing leaves every fixture with one. So a
+  fixture that begins with a result from the book is never called.
+
+The rules on check-ins, walkovers and scores are about what happens tonight. Results in the book are
+taken on trust.
 
 Outside that state:
 - The desk only opens if its closing time is no later than today's date, or at most 12 hours away,
@@ -95,6 +157,14 @@ Outside that state:
 - A typed line can't save a match whose time was up when it arrived, or forfeit one whose time
   wasn't.
 - The live loop ends with an outcome for every fixture, even if its output is lost.
+- Whatever a book holds, reading it keeps the list's fixtures. It puts nobody on two boards, no two
+  matches on one, and none beyond `--boards`. A walkover in it names only losers as absent.
+- After each typed line, each deadline and closing, the book is brought up to date before anything
+  more is shown. A result that the book isn't known to have is picked for one line, and then not
+  again. If that write fails, the loop that calls and answers shows nothing more.
+- Each new version of the book is locked, written and synced before it takes the book's name, and a
+  write only succeeds once that name is synced too.
+- A line's time is rounded up, by less than a second.
 
 The proofs are about calls that return, so they don't rule out a crash. "Shown" means that the
 system has accepted the write. A stopped terminal or a full pipe is allowed for, but the caller
@@ -103,6 +173,7 @@ can't tell if a line is waiting in a pipe that has room, or in a later program, 
 ## What's checked as it runs
 - Each fixture has one player on each side or two on each, all different, and each option is in its
   range. The proofs rely on these.
+- A line of the book is only applied to a fixture with the same sides, that has no result.
 
 ## What's only tested
 - The rest of the live loop: that it asks for calls until there are none, wakes for each alarm,
@@ -115,4 +186,11 @@ can't tell if a line is waiting in a pipe that has room, or in a later program, 
   as the list was read.
 - That the desk passes each request on to the night, with the right score and time: whole nights are
   compared with a plain model.
+- That the book opens after a kill or a power cut, with every announced result once and whole. It's
+  tested with a kill, a power cut and a failing disk at each file operation of a simulated night,
+  and by a script that kills the built program. Keeping a second night out is tested in both ways.
+- The words of the book's lines, which lines are bad, which fixture and time each gives, and which
+  matches go back on their boards. Drawn books are compared with a plain model, and drawn nights
+  with the books that they wrote. So that a result is found again after a restart, and that a
+  restart shortens no rest, are tested and not proved.
 - All that's printed, including the Points column and the account of every fixture.

@@ -34,7 +34,9 @@ data Options {
   doubles: Allowance = 40m,  // the time to allow for a doubles match
 }
 
-Options is cli.Cli { fixtures as "FIXTURES", closes as "--closes HH:MM" }
+Options is cli.Cli {
+  fixtures as "FIXTURES", closes as "--closes HH:MM", book as "--book FILE"
+}
 
 const write_failed: u8 = 4
 
