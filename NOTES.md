@@ -1,5 +1,10 @@
 # Notes
 
+## Open question
+- Should a restart with a shorter `--rest` shorten a rest that has begun? It does today, since the
+  book's lines don't say what the option was. Rule 2 is kept for the same `--rest` and a clock that
+  hasn't been set forward.
+
 ## Rules that must always hold
 1. Nobody is called to two boards at once, and no board has two matches.
 2. Nobody is called before their rest is over. Restarting on a book never shortens a rest.
@@ -72,14 +77,10 @@
   they're announced in. A `Carried over` line is bad, and so is one that isn't UTF-8.
 - A bad line still names its board and its players, if those can be made out. So a mistyped result
   is the line that's reported, and not the `under way` line before it.
-- Going back on a board isn't a call. It waits for no rest, needn't fit before closing, and adds no
-  line, so the two hours still run from the first. Such matches are announced in order of board.
-- The book has no options in it, so a rest from an earlier run lasts tonight's `--rest`, by the
-  computer's clock.
+- Going back on a board adds no line, so the two hours still run from the first. Such matches are
+  announced in order of board.
 - `--report` ignores `--boards` and `--closes`, so no board is beyond the limit there.
 - A night that's refused for its closing time still creates a missing book.
-- If anything else changes, replaces or removes the book during a night, the next write fails, and
-  leaves the book as it finds it.
 - A failed write closes the night as of the line or the deadline that called for it. Lines that were
   still waiting aren't answered, and nothing more is written or announced but the summary.
 - A failed write exits 4 even if the output was lost too, or a signal closed the night.
