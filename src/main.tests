@@ -786,19 +786,25 @@ test "whatever fails, the book opens with each announced result once, and whole"
   with_fixtures("A vs B\nC vs D\nE vs F\nG vs H", () => {
     scenarios.write_file("book", "2026-12-10T19:24:20Z Played: G vs H, 25-12")
     input = "here A\nhere B\nhere C\nhere D\nscore A 25-13\nscore B 13-25\nscore C 25-14\n"
-    output = simulate(() => run_command(with_book, input)).stdout
+    first = simulate(() => run_command(with_book, input))
     scenarios.power_loss()
     scenarios.main_host().start()
 
-    whole: List<Text> = [
-      "Played: G vs H, 25-12",
-      "Played: A vs B, 25-13",
-      "Disputed: C vs D, C reported 25-14, unconfirmed",
-    ]
-
+    // A signal, lost output or broken input can close the night before B's score has been read.
     kept = results_in(book_lines())
+    unconfirmed = "Disputed: A vs B, A reported 25-13, unconfirmed"
+    whole: List<Text> = if first.exit_code != 0 and kept.has(unconfirmed) {
+      ["Played: G vs H, 25-12", unconfirmed]
+    } else {
+      [
+        "Played: G vs H, 25-12",
+        "Played: A vs B, 25-13",
+        "Disputed: C vs D, C reported 25-14, unconfirmed",
+      ]
+    }
+
     expect kept.size >= 1 and kept == whole.first_items(kept.size)
-    expect results_in(output.lines().map(line => "{line}")).all(line => kept.has(line))
+    expect results_in(first.stdout.lines().map(line => "{line}")).all(line => kept.has(line))
 
     next = run_command("night --book book --boards 4 --closes 22:00")
     expect next.exit_code == 0 and next.stdout.contains("{kept.size} result")
