@@ -1,26 +1,30 @@
 # Notes
 
 ## Open question
-- Should a restart with a shorter `--rest` shorten a rest that has begun? It does today, since the
-  book's lines don't say what the option was. Rule 2 is kept for the same `--rest` and a clock that
-  hasn't been set forward.
+- Should a board or a player be kept free for a withdrawn match? The ticket has it called "straight
+  away" once nobody in it is away, but by then one of its players may be on another board or
+  resting. Today it waits for them (rules 1 and 2), and nothing is kept for it meanwhile (rule 7).
+  So the player who came back may be called to another match first.
 
 ## Rules that must always hold
 1. Nobody is called to two boards at once, and no board has two matches.
-2. Nobody is called before their rest is over. Restarting on a book never shortens a rest.
+2. Nobody is called before their rest is over. Restarting on a book never shortens a rest, going by
+   tonight's `--rest` and trusting the clock between runs.
 3. No match is called that's too long for the time left.
 4. A score only counts if both sides reported it, which a `Played` line in the book stands for. A
    disputed one frees the board, and stays out of the standings.
 5. Nobody loses by walkover unless their call was shown, and they didn't check in on time.
 6. Every fixture ends as exactly one of played, forfeited, disputed or carried over.
-7. No board stands idle while a match could be called, and players with the most games left go
-   first.
+7. No board stands idle while a match could be called. A match that `away` withdrew goes first, and
+   then players with the most games left.
 8. No night begins with a name that holds `/`, `+` or the whole word `and`.
 9. Names that differ only in case, spacing, or accents on A to Z are one player.
 10. No night begins whose closing is both on a later date and over 12 hours away.
 11. After a kill or a power cut at any moment, the book opens, with every announced result exactly
     once, and none half written.
 12. A fixture with a result in the book is never called again.
+13. Nobody is called, or loses by walkover, while they're away.
+14. Going away never changes a result or a match that's under way.
 
 ## Other rules
 - "Games left" are a player's singles and doubles fixtures that are still to be called. The match
@@ -28,6 +32,13 @@
   one that's listed first. It takes the lowest free board.
 - A player who misses a call is absent until they type `here`. Meanwhile their matches are only
   called to a board that no other match can use.
+- A player is away from `away` until `here`, and is no longer absent. Their fixtures still count as
+  games left, and are carried over as others are, so the night stays open for them.
+- `away` withdraws a call that isn't under way, and is refused if the match is. Like `here`, it's
+  too late at the call's deadline, and the walkover stands.
+- A withdrawn match is only called when its players are free and rested, and it still fits. Several
+  go in the usual order. One with an absent player only gets a spare board, but is first for that.
+- Who's away and what was withdrawn aren't in the book, and a restart forgets them.
 - Each walkover needs a missed call of its own, even a latecomer's. So an absent player's fixtures
   that were never called are carried over, but with a spare board they're called again at once, and
   can lose a match each time that a check-in runs out.
@@ -40,7 +51,7 @@
   at the deadline itself, but a line counts from when it arrived, even if it's answered later.
 - A `here` that waited behind held output may answer a later call, so a player who has since left
   can be checked in, and even win a walkover. Likewise a match may be called just before a `close`
-  that was waiting.
+  that was waiting, or an `away`, which then withdraws it.
 - `close`, the end of the input and a signal also count from when they came.
 - Up to 100,000 lines can wait to be answered. Any more count from when there's room for them, which
   can make a check-in late.
