@@ -100,9 +100,7 @@ pub fn Desk.hear(edit self, line: [u8], arrived: Reading) -> List<Notice> {
 
   var notices = @pass_time(arrived)
   {
-    if requests.parse(line, @roster) is some(request) {
-      notices.push(@answer(request, arrived.now))
-    }
+    if requests.parse(line, @roster) is some(request) { notices += @answer(request, arrived.now) }
   } catch refusal {
     notices.push(:refusal(refusal.message))
   }
@@ -122,20 +120,21 @@ pub fn Desk.farewell(self) -> List<Notice> {
   [:news("The night is over"), :page(summary.of_night(@night.games))]
 }
 
-fn Desk.answer(edit self, request: Request, now: Moment) -> Notice {
+fn Desk.answer(edit self, request: Request, now: Moment) -> List<Notice> {
   match request {
-    :here(player) => @check_in(player)
+    :here(player) => [@check_in(player)]
+    :away(player) => @step_away(player)
     :score(player, own, other) => {
       index = @night.report(player, own, other, now)
         else fail Refusal { message: "{player} has no match under way" }
 
-      @news_of(index)
+      [@news_of(index)]
     }
-    :status => :page(@status())
-    :standings => :page(summary.standings_tables(@night.games) + "\n")
+    :status => [:page(@status())]
+    :standings => [:page(summary.standings_tables(@night.games) + "\n")]
     :close => {
       @night.close(now)
-      :news("The desk is closing")
+      [:news("The desk is closing")]
     }
   }
 }
@@ -143,6 +142,16 @@ fn Desk.answer(edit self, request: Request, now: Moment) -> Notice {
 fn Desk.check_in(edit self, player: Player) -> Notice {
   if @night.check_in(player) is some(index) { return @news_of(index) }
   :news("{player} is in the hall, and should check in again when called")
+}
+
+fn Desk.step_away(edit self, player: Player) -> List<Notice> {
+  withdrawn = @night.step_away(player) catch _ {
+    fail Refusal { message: "{player} has a match under way" }
+  }
+
+  notice = Notice.news("{player} is away, and won't be called until they type here")
+  index = withdrawn else return [notice]
+  [:news("Withdrawn: {@night.games[index].fixture.title()}, {player} is away"), notice]
 }
 
 fn Desk.news_of(self, index: Size) -> Notice { :news(progress(@night.games[index])) }
@@ -154,13 +163,13 @@ fn Desk.board_lines(self) -> List<Text> {
 
 fn Desk.status(self) -> Text {
   var lines = @board_lines()
-  if not @night.absent.is_empty() {
-    lines.push("Absent: {@night.absent.keys().sorted().join(", ")}")
-  }
-
+  if not @night.absent.is_empty() { lines.push("Absent: {in_order(@night.absent)}") }
+  if not @night.stepped_away.is_empty() { lines.push("Away: {in_order(@night.stepped_away)}") }
   lines.push("Still to call: {@night.games.count(game => game.stage is :waiting)}")
   "\n{lines.join("\n")}\n\n"
 }
+
+fn in_order(players: Set<Player>) -> Text { players.keys().sorted().join(", ") }
 
 fn headline(game: Match) -> Text {
   label: Text = match game.stage {

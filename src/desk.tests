@@ -76,6 +76,54 @@ test "status lists the boards, the absent and what's left" {
   expect desk.hear("status", reading(6)) == [:page(expected)]
 }
 
+fn is_away(name: Str) -> Notice {
+  :news("{name} is away, and won't be called until they type here")
+}
+
+test "a player who's away isn't called, even to a spare board, until they're back" {
+  var desk = Desk.new(usual_rules(boards: 2), fixtures.parse("A vs B\nC & D vs A & E"))
+  for _ in 0..2 { expect desk.hear("away a", reading(0)) == [is_away("A")] }
+  expect desk.call_matches(reading(0)).is_empty()
+  expect desk.hear("here a", reading(1))
+    == [:news("A is in the hall, and should check in again when called")]
+  expect desk.call_matches(reading(1)) == [:news("Board 1: A vs B. Check in within 5m.")]
+}
+
+test "going away withdraws a call, and frees its board and its other players" {
+  var desk = open_desk("A & B vs C & D\nA & B vs C & E")
+  _ = desk.hear("here {each("A", "D")}", reading(1))
+  expect desk.hear("away D", reading(2))
+    == [:news("Withdrawn: A & B vs C & D, D is away"), is_away("D")]
+  expect desk.call_matches(reading(2)) == [:news("Board 1: A & B vs C & E. Check in within 5m.")]
+}
+
+test "going away at the deadline is too late to stop a walkover" {
+  var desk = open_desk("A vs B")
+  _ = desk.hear("here A", reading(1))
+  expect desk.hear("away B", reading(5))
+    == [:news("Forfeited: A vs B, walkover to A, B absent"), is_away("B")]
+}
+
+test "a player can't go away from a match that's under way" {
+  var desk = open_desk("A vs B")
+  for line in ["here A", "here B", each("", "score A 25-12", "score B 12-25")] {
+    _ = desk.hear(line, reading(1))
+  }
+
+  before = copy desk.night
+  expect desk.hear("away B", reading(2)) == [:refusal("B has a match under way")]
+  expect desk.night == before
+}
+
+test "status lists those who are away after the absent, and nobody as both" {
+  var desk = open_desk("A & B vs C & D\nA vs E\nB vs C\nD vs E")
+  _ = desk.hear("here A", reading(1))
+  _ = desk.pass_time(reading(5))
+  for line in ["away E", "away B"] { _ = desk.hear(line, reading(5)) }
+  expect desk.hear("status", reading(5))
+    == [:page("\nAbsent: C, D\nAway: B, E\nStill to call: 3\n\n")]
+}
+
 // The desk and the model, side by side.
 type Trial { desk: Desk, club: Club }
 
@@ -85,6 +133,7 @@ type Minutes = Int where 1 <= it <= 12
 
 type Step =
   | here(Name)
+  | away(Name)
   | all_here(but: Name?)
   | score(Name, SmallScore, SmallScore)
   | agree(Name, SmallScore, SmallScore)
@@ -110,6 +159,12 @@ fn Trial.reading_at(self, now: Moment) -> Reading { Reading { now, closes: minut
 fn Trial.here(edit self, name: Text) {
   _ = @desk.hear("here {name}", @reading_at(minute(@club.now)))
   @club.here(name)
+  @call_and_compare()
+}
+
+fn Trial.away(edit self, name: Text) {
+  _ = @desk.hear("away {name}", @reading_at(minute(@club.now)))
+  @club.away(name)
   @call_and_compare()
 }
 
@@ -158,11 +213,17 @@ fn Trial.compare(self) {
   for index, entry in @club.entries {
     if entry.is_on_board() { expect @desk.night.games[index].board() == entry.board }
   }
+
+  for name, person in @club.people {
+    expect @desk.night.absent.has(name) == person.absent
+    expect @desk.night.stepped_away.has(name) == person.away
+  }
 }
 
 fn Trial.take_step(edit self, step: Step) {
   match step {
     :here(name) => @here(name.name)
+    :away(name) => @away(name.name)
     :all_here(but) => for name in Name.all {
       if name != but { @here(name.name) }
     }

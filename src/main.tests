@@ -51,7 +51,7 @@ test "a night runs by itself between the lines that are typed" with scenarios {
     expect caller.stderr() == "? Z has no fixtures tonight\n"
     expect caller.stdout().lines().first_items(14).join("\n") == """
       19:00:00 3 fixtures on 2 boards. The hall closes in 3h.
-      19:00:00 Type here NAME, score NAME 25-12 (your own points first), status, standings or close
+      19:00:00 Type here NAME, away NAME, score NAME 25-12 (your own points first), status, standings or close
       19:00:00 Board 1: A vs B. Check in within 5m.
       19:01:00 Board 1: A vs B, waiting for B
       19:01:00 Board 1: A vs B, under way

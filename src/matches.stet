@@ -141,6 +141,13 @@ pub fn Match.check_in(edit self, player: Player) {
   @stage = :on_board(call, if others.is_empty() { :playing } else { :checking_in(others) })
 }
 
+// Puts a match that's been called back to wait. Returns false if it's too late for that.
+pub fn Match.withdraw(edit self) -> Bool {
+  if @stage is not :on_board(_, :announcing | :checking_in(_)) { return false }
+  @stage = :waiting
+  true
+}
+
 // Returns false if the match isn't being played. A side may correct its report until the other side
 // has made one, but that gives the other side no more time.
 pub fn Match.report(edit self, report: Report, now: Moment) -> Bool {

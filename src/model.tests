@@ -11,7 +11,13 @@ pub data Entry {
   claims: List<(Int, Int)?> = [none, none],  // each side's report, with the home points first
 }
 
-pub data Person { here: Bool = false, absent: Bool = false, free_at: Int = 0, points: Int = 0 }
+pub data Person {
+  here: Bool = false,
+  absent: Bool = false,
+  away: Bool = false,
+  free_at: Int = 0,
+  points: Int = 0,
+}
 
 // Times are in minutes. The check-in takes 5, a confirmation 3, singles 30 and doubles 40.
 pub data Club {
@@ -45,9 +51,20 @@ fn Club.award(edit self, side: List<Text>, points: Int) {
 
 pub fn Club.here(edit self, name: Text) {
   @edit_person(name).absent = false
+  @edit_person(name).away = false
   @edit_person(name).here = true
   index = @entry_of(name) else return
   if @entries[index].names().all(other => @person(other).here) { @entries[index].status = :playing }
+}
+
+pub fn Club.away(edit self, name: Text) {
+  if @entry_of(name) is some(index) {
+    if @entries[index].status is :playing { return }
+    @entries[index].status = :waiting
+  }
+
+  @edit_person(name).away = true
+  @edit_person(name).absent = false
 }
 
 pub fn Club.score(edit self, name: Text, own: Int, other: Int) {
@@ -109,6 +126,7 @@ pub fn Club.fill_boards(edit self) {
     for index, entry in @entries {
       is_free = entry.names().all(name => @entry_of(name) is none and @person(name).free_at <= @now)
       if entry.status is not :waiting or not is_free { continue }
+      if entry.names().any(name => @person(name).away) { continue }
       if best is some(other) and @urgency(@entries[other]) >= @urgency(entry) { continue }
       best = index
     }

@@ -10,6 +10,8 @@ pub type Night {
   pub readonly games: List<Match>,
   // The players who missed a call, and haven't checked in since.
   pub readonly absent: Set<Player>,
+  // The players who have said that they're away, and haven't checked in since.
+  pub readonly stepped_away: Set<Player> = Set(),
 }
   claim every game in @games { fairness.has_real_board(game, @rules) }
   claim every game in @games { fairness.names_real_absentees(game) }
@@ -121,7 +123,7 @@ pub fn Night.call_next(edit self, now: Moment) -> Size? {
   claim every i, before in old @games { result == i or @games[i] == before }
 
   board = try @free_board()
-  index = try priority.next_match(@games, @rules, @absent, now)
+  index = try priority.next_match(@games, @rules, @absent, @stepped_away, now)
   @games[index].call(Call { board, at: now })
   index
 }
@@ -194,9 +196,21 @@ pub fn Night.check_in(edit self, player: Player) -> Size? {
   }
 
   @absent.swap_remove(player)
+  @stepped_away.swap_remove(player)
   index = try @find_on_board(player)
   @games[index].check_in(player)
   index
+}
+
+pub data MatchUnderWay {}
+
+// Keeps a player from being called until they check in, and withdraws any call that they have.
+pub fn Night.step_away(edit self, player: Player) -> Size? {
+  called = @find_on_board(player)
+  if called is some(index) and not @games[index].withdraw() { fail MatchUnderWay {} }
+  @absent.swap_remove(player)
+  @stepped_away.add(player)
+  called
 }
 
 // Takes a score from a player's point of view. Returns none if they aren't playing.

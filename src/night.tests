@@ -60,6 +60,19 @@ test "a player who missed a call goes last, until they turn up" {
   expect calls_at(edit night, minute(5)) == [if has_turned_up { "1: A vs C" } else { "1: E vs F" }]
 }
 
+test "the fixtures of a player who's away still count as games left" {
+  var night = night_of("A vs B\nC vs D\nD vs E")
+  expect night.step_away("E") is none
+  expect calls_at(edit night, minute(0)) == ["1: C vs D"]
+}
+
+test "a call that hasn't been shown can be withdrawn" {
+  var night = night_of("A vs B")
+  expect night.call_next(minute(0)) == 0 and night.step_away("B") == 0
+  night.mark_shown(0, minute(0))
+  expect night.games[0].stage is :waiting
+}
+
 test "a check-in before the call doesn't count" {
   var night = night_of("A vs B")
   expect night.check_in("A") is none and night.report("A", 25, 0, minute(0)) is none

@@ -5,7 +5,13 @@ import ./matches { Match, Rules }
 
 // Returns the position of the most urgent match that can be called now. Of equals, that's the one
 // that's listed first.
-pub fn next_match(games: [Match], rules: Rules, absent: Set<Player>, now: Moment) -> Size? {
+pub fn next_match(
+  games: [Match],
+  rules: Rules,
+  absent: Set<Player>,
+  stepped_away: Set<Player>,
+  now: Moment,
+) -> Size? {
   claim if result is some(chosen) {
     chosen < games.size and can_call(games[chosen], games, rules, now)
   }
@@ -16,10 +22,16 @@ pub fn next_match(games: [Match], rules: Rules, absent: Set<Player>, now: Moment
   }
 
   left = games_left(games)
-  ready_matches(games, rules, now).min_by(index => rank(games[index].fixture, left, absent))
+  ready_matches(games, rules, stepped_away, now)
+    .min_by(index => rank(games[index].fixture, left, absent))
 }
 
-fn ready_matches(games: [Match], rules: Rules, now: Moment) -> List<Size> {
+fn ready_matches(
+  games: [Match],
+  rules: Rules,
+  stepped_away: Set<Player>,
+  now: Moment,
+) -> List<Size> {
   claim every index in result {
     index < games.size and can_call(games[index], games, rules, now)
   }
@@ -27,7 +39,7 @@ fn ready_matches(games: [Match], rules: Rules, now: Moment) -> List<Size> {
   claim result.is_sorted()
   claim every index, game in games { result.has(index) or not can_call(game, games, rules, now) }
 
-  held = held_players(games, rules, now)
+  held = held_players(games, rules, now).union(stepped_away)
   var ready = List<Size>()
   for index, game in games {
     invariant ready.is_sorted() and every earlier in ready { earlier < index }

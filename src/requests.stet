@@ -5,6 +5,7 @@ import ./matches { Points }
 
 pub type Request =
   | here(Player)
+  | away(Player)
   | score(Player, own: Points, other: Points)
   | status
   | standings
@@ -13,7 +14,8 @@ pub type Request =
 // Why a line was turned down, in words for whoever typed it.
 pub data Refusal { message: Text }
 
-pub const usage = "here NAME, score NAME 25-12 (your own points first), status, standings or close"
+pub const usage =
+  "here NAME, away NAME, score NAME 25-12 (your own points first), status, standings or close"
 
 // Returns none for a blank line.
 pub fn parse(line: [u8], roster: Roster) -> Request? {
@@ -23,6 +25,7 @@ pub fn parse(line: [u8], roster: Roster) -> Request? {
   rest = words[1..]
   match command {
     "here" if rest.size >= 1 => :here(find_player(rest, roster))
+    "away" if rest.size >= 1 => :away(find_player(rest, roster))
     "score" if rest.size >= 2 => {
       (own, other) = parse_score(rest[rest.size - 1]) else fail Refusal {
         message: "a score is two numbers, with your own first, as in score Asha 25-12",

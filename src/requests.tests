@@ -9,13 +9,14 @@ fn refusal(line: [u8]) -> Text? {
 
 test "requests are read whatever their case and spacing" {
   expect request("here asha") == :here("Asha")
+  expect request("AWAY  ben li") == :away("Ben Li")
   expect request("  SCORE ben  li\t0-25 ") == :score("Ben Li", 0, 25)
   expect request("status") == :status and request("standings") == :standings
   expect request("Close") == :close and request(" ") is none
 }
 
 test "a line that's nearly a request is refused" {
-  line = each("here", "score Asha", "close the door", "status 1", "help")
+  line = each("here", "away", "score Asha", "close the door", "status 1", "help")
   expect refusal(line) == "type {usage}"
 }
 
@@ -26,6 +27,7 @@ test "a score has to be two whole numbers" {
 
 test "a stranger or a damaged line is refused" {
   expect refusal("here Ben") == "Ben has no fixtures tonight"
+  expect refusal("away Ben") == "Ben has no fixtures tonight"
   expect refusal([0xff]) == "that line isn't UTF-8"
 }
 
@@ -34,5 +36,5 @@ test "any score reads back" (own: Points, other: Points) {
 }
 
 test "no line causes a panic" (rest: List<u8>) {
-  _ = refusal(concat([each("", "here ", "score Asha "), rest]))
+  _ = refusal(concat([each("", "here ", "away ", "score Asha "), rest]))
 }
