@@ -197,17 +197,18 @@ pub spec fn games_left(player: Player, games: [Match]) -> Int {
   games.count(game => game.stage is :waiting and plays_in(player, game))
 }
 
-// What gives a match its turn: whether any of its players is absent, and the games that they have
-// left. A side's first and last players are all of it, so `sum_of_four` counts a singles player
-// twice, and is four times the average for either kind of match.
-pub spec data Urgency { has_absentee: Bool, most_left: Int, sum_of_four: Int }
+// What gives a match its turn: whether any of its players is absent, whether it was withdrawn, and
+// the games that they have left. A side's first and last players are all of it, so `sum_of_four`
+// counts a singles player twice, and is four times the average for either kind of match.
+pub spec data Urgency { has_absentee: Bool, was_withdrawn: Bool, most_left: Int, sum_of_four: Int }
 
-pub spec fn urgency(fixture: Fixture, games: [Match], absent: Set<Player>) -> Urgency {
-  (home, away) = (fixture.home, fixture.away)
+pub spec fn urgency(game: Match, games: [Match], absent: Set<Player>) -> Urgency {
+  (home, away) = (game.fixture.home, game.fixture.away)
   (a, b) = (games_left(home[0], games), games_left(home[home.size - 1], games))
   (c, d) = (games_left(away[0], games), games_left(away[away.size - 1], games))
   Urgency {
     has_absentee: any player in home + away { absent.has(player) },
+    was_withdrawn: game.was_withdrawn,
     most_left: max(max(a, b), max(c, d)),
     sum_of_four: a + b + c + d,
   }
@@ -215,6 +216,7 @@ pub spec fn urgency(fixture: Fixture, games: [Match], absent: Set<Player>) -> Ur
 
 spec fn is_more_urgent(a: Urgency, b: Urgency) -> Bool {
   if a.has_absentee != b.has_absentee { return b.has_absentee }
+  if a.was_withdrawn != b.was_withdrawn { return a.was_withdrawn }
   if a.most_left != b.most_left { return a.most_left > b.most_left }
   a.sum_of_four > b.sum_of_four
 }
@@ -229,8 +231,8 @@ pub spec fn goes_first(
 ) -> Bool {
   0 <= chosen < games.size and every i, other in games {
     if can_call(other, games, rules, now) {
-      ours = urgency(games[chosen].fixture, games, absent)
-      theirs = urgency(other.fixture, games, absent)
+      ours = urgency(games[chosen], games, absent)
+      theirs = urgency(other, games, absent)
       is_more_urgent(ours, theirs) or (ours == theirs and chosen <= i)
     }
   }

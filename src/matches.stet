@@ -72,7 +72,8 @@ pub type Phase =
 
 pub type Stage = waiting | on_board(Call, Phase) | ended(Outcome, at: Moment)
 
-pub data Match { fixture: Fixture, stage: Stage = :waiting }
+// A match that was withdrawn for a player who went away has already waited its turn.
+pub data Match { fixture: Fixture, stage: Stage = :waiting, was_withdrawn: Bool = false }
 
 pub fn Match.side(self, end: End) -> Side {
   match end {
@@ -145,6 +146,7 @@ pub fn Match.check_in(edit self, player: Player) {
 pub fn Match.withdraw(edit self) -> Bool {
   if @stage is not :on_board(_, :announcing | :checking_in(_)) { return false }
   @stage = :waiting
+  @was_withdrawn = true
   true
 }
 

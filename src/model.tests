@@ -6,6 +6,7 @@ pub type Status = waiting | called | playing | played | forfeited | disputed | c
 pub data Entry {
   sides: List<List<Text>>,
   status: Status = :waiting,
+  has_waited_its_turn: Bool = false,
   board: Int = 0,
   due: Int = 0,
   claims: List<(Int, Int)?> = [none, none],  // each side's report, with the home points first
@@ -61,6 +62,7 @@ pub fn Club.away(edit self, name: Text) {
   if @entry_of(name) is some(index) {
     if @entries[index].status is :playing { return }
     @entries[index].status = :waiting
+    @entries[index].has_waited_its_turn = true
   }
 
   @edit_person(name).away = true
@@ -112,11 +114,12 @@ fn Club.give_up_on(edit self, index: Size) {
   }
 }
 
-fn Club.urgency(self, entry: Entry) -> (Bool, Int, Int) {
+fn Club.urgency(self, entry: Entry) -> (Bool, Bool, Int, Int) {
   names = entry.names()
   left =
     names.map(name => @entries.count(other => other.status is :waiting and other.names().has(name)))
-  (names.all(name => not @person(name).absent), left.max() else 0, left.sum() * 100 / left.size)
+  nobody_is_absent = names.all(name => not @person(name).absent)
+  (nobody_is_absent, entry.has_waited_its_turn, left.max() else 0, left.sum() * 100 / left.size)
 }
 
 pub fn Club.fill_boards(edit self) {

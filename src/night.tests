@@ -66,6 +66,43 @@ test "the fixtures of a player who's away still count as games left" {
   expect calls_at(edit night, minute(0)) == ["1: C vs D"]
 }
 
+test "withdrawn matches go first, in the usual order, to the lowest free boards" {
+  var night = night_of("A vs B\nC vs D\nC vs X\nE vs F\nE vs G\nE vs H", boards: 3)
+  _ = night.step_away("E")
+  expect calls_at(edit night, minute(0)) == ["1: C vs D", "2: A vs B"]
+  expect night.step_away("B") == 0 and night.step_away("D") == 1
+  for player in ["B", "D", "E"] { expect night.check_in(player) is none }
+  expect calls_at(edit night, minute(1)) == ["1: C vs D", "2: A vs B", "3: E vs F"]
+}
+
+test "a withdrawn match waits for a player who's on another board, and for their rest" {
+  var night = night_of("A vs B\nA vs C", boards: 2)
+  expect calls_at(edit night, minute(0)) == ["1: A vs B"] and night.step_away("B") == 0
+  expect calls_at(edit night, minute(0)) == ["1: A vs C"] and night.check_in("B") is none
+  expect calls_at(edit night, minute(1)).is_empty()
+  play(edit night, 1, (25, 3), (3, 25), minute(20))
+  expect calls_at(edit night, minute(30) - 1us).is_empty()
+  expect calls_at(edit night, minute(30)) == ["1: A vs B"]
+}
+
+test "a withdrawn match that no longer fits is carried over" {
+  var night = night_of("A vs B")
+  expect call_and_show(edit night, minute(145)) == 0
+  expect night.step_away("B") == 0 and night.check_in("B") is none
+  expect calls_at(edit night, minute(146)).is_empty() and night.expire(minute(146)) == [0]
+  expect night.games[0].outcome() == :carried_over(:no_time)
+}
+
+test "a withdrawn match with an absent player only gets a spare board, but is first for that" {
+  var night = night_of("A vs B\nA vs C\nA vs D\nE vs F", boards: 2)
+  for player in ["C", "E"] { _ = night.step_away(player) }
+  expect calls_at(edit night, minute(0)) == ["1: A vs B"]
+  expect night.check_in("B") == 0 and night.expire(minute(5)) == [0]
+  expect calls_at(edit night, minute(5)) == ["1: A vs D"] and night.step_away("D") == 2
+  for player in ["C", "D", "E"] { _ = night.check_in(player) }
+  expect calls_at(edit night, minute(6)) == ["1: E vs F", "2: A vs D"]
+}
+
 test "a call that hasn't been shown can be withdrawn" {
   var night = night_of("A vs B")
   expect night.call_next(minute(0)) == 0 and night.step_away("B") == 0

@@ -1,6 +1,6 @@
 // Chooses the match to call next.
 import ./fairness { can_call, is_occupying, plays_in }
-import ./fixtures { Fixture, Player, Side }
+import ./fixtures { Player, Side }
 import ./matches { Match, Rules }
 
 // Returns the position of the most urgent match that can be called now. Of equals, that's the one
@@ -22,8 +22,7 @@ pub fn next_match(
   }
 
   left = games_left(games)
-  ready_matches(games, rules, stepped_away, now)
-    .min_by(index => rank(games[index].fixture, left, absent))
+  ready_matches(games, rules, stepped_away, now).min_by(index => rank(games[index], left, absent))
 }
 
 fn ready_matches(
@@ -106,18 +105,20 @@ fn add_a_game(edit left: Map<Player, Int>, side: Side) {
 
 // The lowest rank goes first. Someone who's absent soon has the most games left, and would keep a
 // board empty all night if that counted.
-fn rank(fixture: Fixture, left: Map<Player, Int>, absent: Set<Player>) -> (Bool, Int, Int) {
+fn rank(game: Match, left: Map<Player, Int>, absent: Set<Player>) -> (Bool, Bool, Int, Int) {
   claim every games: List<Match> {
     if every player: Player {
       (left.get(player) else 0) == fairness.games_left(player, games)
     } {
-      urgency = fairness.urgency(fixture, games, absent)
+      urgency = fairness.urgency(game, games, absent)
       result.0 == urgency.has_absentee
-        and result.1 == -urgency.most_left
-        and result.2 == -urgency.sum_of_four
+        and result.1 == not urgency.was_withdrawn
+        and result.2 == -urgency.most_left
+        and result.3 == -urgency.sum_of_four
     }
   }
 
+  fixture = game.fixture
   var most = 0, total = 0
   players = fixture.players()
   for index, player in players {
@@ -131,5 +132,5 @@ fn rank(fixture: Fixture, left: Map<Player, Int>, absent: Set<Player>) -> (Bool,
 
   // Singles and doubles are compared by the average, which this is four times.
   scaled_average = if fixture.kind() is :singles { total * 2 } else { total }
-  (fixture.any_player(player => absent.has(player)), -most, -scaled_average)
+  (fixture.any_player(player => absent.has(player)), not game.was_withdrawn, -most, -scaled_average)
 }
