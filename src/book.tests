@@ -13,11 +13,18 @@ const names: List<Text> = ["reported", "walkover to Zoë absent", "25-12", "unco
 
 type Position = Int where 0 <= it <= 3
 type SmallScore = Int where 0 <= it <= 2
-type Step = here(Position) | all_here(but: Position?) | score(Position, SmallScore) | wait
+
+type Step =
+  | here(Position)
+  | away(Position)
+  | all_here(but: Position?)
+  | score(Position, SmallScore)
+  | wait
 
 fn typed_for(step: Step) -> List<Text> {
   match step {
     :here(who) => ["here {names[who]}"]
+    :away(who) => ["away {names[who]}"]
     :all_here(but) =>
       names.filter(name => but is not some(who) or name != names[who]).map(name => "here {name}")
     :score(who, own) => ["score {names[who]} {own}-1"]

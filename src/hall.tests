@@ -87,6 +87,22 @@ test "a check-in is on time however many lines are waiting to be answered" {
   expect news_of_night("A vs B", held: (1, 10), typed).has("10 Board 1: A vs B, under way")
 }
 
+test "going away in time stops a walkover, however late it's answered" {
+  news = news_of_night("A vs B", held: (1, 10), typed: [(2, "here A"), (4, "away B")])
+  expect news[2..] == [
+    "10 Withdrawn: A vs B, B is away",
+    "10 B is away, and won't be called until they type here",
+    "145 Carried over: 1 fixture, too long for the time left",
+    "145 The night is over",
+  ]
+}
+
+test "a call that's made while an away is waiting to be answered is withdrawn" {
+  news = news_of_night("A vs B\nA vs C", held: (15, 40), typed: first_match + [(25, "away C")])
+  expect news[5..7]
+    == ["40 Board 1: A vs C. Check in within 5m.", "40 Withdrawn: A vs C, C is away"]
+}
+
 test "the night closes when the input ended, and not when that's noticed" {
   (ends, outcome) = each<(Int, Text)>((4, "1 carried over"), (6, "1 forfeited"))
   _ = news_of_night("A vs B", held: (1, 10), typed: [(2, "here A"), (ends, "")], stays_open: false)
@@ -143,12 +159,12 @@ test "nobody forfeits because the clock jumped past closing" {
 }
 
 type Name = a | b | c | d
-type Action = here | score
+type Action = here | away | score
 type Minute = Int where 0 <= it <= 40
 
 fn in_order(lines: [(Minute, Action, Name)]) -> List<(Int, Text)> {
   lines.sorted_by(line => line.0).map(((at, action, name)) => {
-    (Int(at), if action is :here { "here {name}" } else { "score {name} 0-0" })
+    (Int(at), if action is :score { "score {name} 0-0" } else { "{action} {name}" })
   })
 }
 
@@ -163,10 +179,30 @@ test "whenever the output is held, a walkover follows a call that was seen and n
     [_, "Forfeited:", home, "vs", away, "walkover", "to", _, loser, "absent"] =
       line.words().list() else continue
 
-    call = news.first_where(other => other.contains("{home} vs {away.trim_suffix(",")}. Check in"))
+    // Any earlier call was withdrawn.
+    call = news.last_where(other => other.contains("{home} vs {away.trim_suffix(",")}. Check in"))
     called = minute_of(call else panic("a walkover without a call"))
     expect minute_of(line) >= called + 5
-    expect not typed.any(((at, text)) => called < at < called + 5 and text == "here {loser}")
+    answers: List<Text> = ["here {loser}", "away {loser}"]
+    expect not typed.any(((at, text)) => called < at < called + 5 and answers.has(text))
+  }
+}
+
+test "whenever the output is held, nobody is called or forfeits after it says that they're away" (
+  held_from: Minute,
+  held_for: Minute,
+  lines: List<(Minute, Action, Name)>,
+) {
+  held = (held_from, held_from + held_for)
+  var gone = Set<Text>()
+  for line in news_of_night("round robin: a, b, c, d", held, typed: in_order(lines)) {
+    match line.words().list() {
+      [_, name, "is", "away,", ..] => { gone.add(name) }
+      [_, name, "is", "in", "the", "hall,", ..] => { gone.swap_remove(name) }
+      [_, "Board", _, home, "vs", away, ..] | [_, "Forfeited:", home, "vs", away, ..] =>
+        expect not gone.has(home) and not gone.has(away.trim_chars(ascii_set(".,")))
+      else => {}
+    }
   }
 }
 

@@ -1017,3 +1017,18 @@ test "Away is still a name, and a report reads no requests" with scenarios {
     expect run_command(usual, input: "away away\n").stdout.contains(is_away("Away"))
   })
 }
+
+test "a player who goes away as the others check in either plays or is withdrawn" with scenarios {
+  with_fixtures("A & B vs C & D", () => {
+    caller = start_command(usual)
+    lines: List<Text> = ["here A", "here B", "here C", "here D", "away D"]
+    _ = simulate(only: [], () => tasks.map(lines, line => caller.type_text("{line}\n")))
+    expect caller.wait_for_exit(4h) == 0
+
+    output = caller.stdout()
+    is_refused = caller.stderr() == "? D has a match under way\n"
+    expect output.contains("A & B vs C & D, under way") == is_refused
+    expect output.contains("Withdrawn: A & B vs C & D, D is away") == not is_refused
+    expect not output.contains("Forfeited")
+  })
+}
