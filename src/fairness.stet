@@ -25,7 +25,7 @@ pub spec fn may_become(game: Match, next: Stage, rules: Rules) -> Bool {
   // An outcome is final.
   if game.stage is :ended(_, _) { return next == game.stage }
   match next {
-    :waiting => game.stage is :waiting
+    :waiting => game.stage is :waiting | :on_board(_, :announcing | :checking_in(_))
     :on_board(call, phase) => keeps_call(game.stage, call, phase)
       and if game.stage is :waiting { fits(game.fixture, rules, call.at) and not call.is_from_book }
     :ended(outcome, at) => is_earned(outcome, game, rules, at)
@@ -96,6 +96,14 @@ pub spec fn records(report: Report, own: Int, other: Int) -> Bool {
 
 pub spec fn plays_in(player: Player, game: Match) -> Bool {
   game.fixture.home.has(player) or game.fixture.away.has(player)
+}
+
+pub spec fn has_any_of(players: Set<Player>, game: Match) -> Bool {
+  any player in game.fixture.home + game.fixture.away { players.has(player) }
+}
+
+pub spec fn is_under_way(game: Match) -> Bool {
+  game.stage is :on_board(_, :playing | :reported(_, _))
 }
 
 pub spec fn is_same_or_ended(before: Match, after: Match) -> Bool {
@@ -177,10 +185,19 @@ pub spec fn is_occupying(game: Match, rules: Rules, now: Moment) -> Bool {
 }
 
 // Only a free board is needed for this match to be called.
-pub spec fn can_call(game: Match, games: [Match], rules: Rules, now: Moment) -> Bool {
-  game.stage is :waiting and fits(game.fixture, rules, now) and every other in games {
-    not (is_occupying(other, rules, now) and share_a_player(game.fixture, other.fixture))
-  }
+pub spec fn can_call(
+  game: Match,
+  games: [Match],
+  rules: Rules,
+  stepped_away: Set<Player>,
+  now: Moment,
+) -> Bool {
+  game.stage is :waiting
+    and fits(game.fixture, rules, now)
+    and not has_any_of(stepped_away, game)
+    and every other in games {
+      not (is_occupying(other, rules, now) and share_a_player(game.fixture, other.fixture))
+    }
 }
 
 pub spec fn is_taken(board: Int, games: [Match]) -> Bool {
@@ -188,9 +205,14 @@ pub spec fn is_taken(board: Int, games: [Match]) -> Bool {
 }
 
 // No board stands idle while a match could be called.
-pub spec fn has_nothing_to_call(games: [Match], rules: Rules, now: Moment) -> Bool {
+pub spec fn has_nothing_to_call(
+  games: [Match],
+  rules: Rules,
+  stepped_away: Set<Player>,
+  now: Moment,
+) -> Bool {
   (every board in 1..=rules.boards { is_taken(board, games) })
-    or every game in games { not can_call(game, games, rules, now) }
+    or every game in games { not can_call(game, games, rules, stepped_away, now) }
 }
 
 pub spec fn games_left(player: Player, games: [Match]) -> Int {
@@ -227,10 +249,11 @@ pub spec fn goes_first(
   games: [Match],
   rules: Rules,
   absent: Set<Player>,
+  stepped_away: Set<Player>,
   now: Moment,
 ) -> Bool {
   0 <= chosen < games.size and every i, other in games {
-    if can_call(other, games, rules, now) {
+    if can_call(other, games, rules, stepped_away, now) {
       ours = urgency(games[chosen], games, absent)
       theirs = urgency(other, games, absent)
       is_more_urgent(ours, theirs) or (ours == theirs and chosen <= i)

@@ -20,6 +20,20 @@ pub type Night {
       i == j or fairness.leaves_room_for(@games[i], @games[j], @rules)
     }
   }
+  // Nobody who's away has a call or a board, or counts as absent.
+  claim every game in @games {
+    if game.stage is :on_board(_, _) { not fairness.has_any_of(@stepped_away, game) }
+  }
+  claim every player in @stepped_away { not @absent.has(player) }
+  // So there's never a walkover in a match of theirs.
+  claim every method {
+    every i, before in old @games {
+      if fairness.has_any_of(old @stepped_away, before)
+          or fairness.has_any_of(@stepped_away, before) {
+        @games[i].stage is not :ended(:forfeited(_, _), _) or @games[i] == before
+      }
+    }
+  }
   claim every method except [move_closing] { @rules == old @rules }
   // No fixture is lost or swapped, and each only moves on in the ways that are fair.
   claim every method {
@@ -33,19 +47,25 @@ pub type Night {
     every i, before in old @games { not fairness.is_cut_short(before, @games[i], @rules) }
   }
   // Only a missed call makes a player absent, and only they can undo that.
-  claim every method except [expire, close, check_in] { @absent == old @absent }
+  claim every method except [expire, close, check_in, step_away] { @absent == old @absent }
+  // Only a player's own word makes them away, or brings them back.
+  claim every method except [step_away, check_in] { @stepped_away == old @stepped_away }
+  // Nothing but going away lets a match jump the queue, and nothing takes that from it.
+  claim every method except [step_away] {
+    every i, before in old @games { @games[i].was_withdrawn == before.was_withdrawn }
+  }
   // Each step toward play has just one way to be taken.
   claim every method except [call_next] {
     every i, before in old @games {
       if before.stage is :waiting { fairness.is_same_or_ended(before, @games[i]) }
     }
   }
-  claim every method except [mark_shown] {
+  claim every method except [mark_shown, step_away] {
     every i, before in old @games {
       if before.stage is :on_board(_, :announcing) { fairness.is_same_or_ended(before, @games[i]) }
     }
   }
-  claim every method except [check_in] {
+  claim every method except [check_in, step_away] {
     every i, before in old @games {
       if before.stage is :on_board(_, :checking_in(_)) {
         fairness.is_same_or_ended(before, @games[i])
@@ -65,6 +85,7 @@ pub type Night {
 pub fn Night.new(rules: Rules, fixtures: [Fixture]) -> Night {
   claim result.rules == rules and result.games.size == fixtures.size
   claim every i, game in result.games { game.fixture == fixtures[i] and game.stage is :waiting }
+  claim result.stepped_away.is_empty() and every game in result.games { not game.was_withdrawn }
 
   Night { rules, games: fixtures.map(fixture => Match { fixture }), absent: Set() }
 }
@@ -72,7 +93,7 @@ pub fn Night.new(rules: Rules, fixtures: [Fixture]) -> Night {
 // Begins a night whose fixtures have got as far as the book says.
 pub fn Night.resume(rules: Rules, games: [Match]) -> Night {
   proved require fairness.can_begin(games, rules.boards)
-  claim result.rules == rules and result.games == games
+  claim result.rules == rules and result.games == games and result.stepped_away.is_empty()
 
   Night { rules, games, absent: Set() }
 }
@@ -95,14 +116,15 @@ pub fn Night.call_next(edit self, now: Moment) -> Size? {
   }
 
   claim if result is some(called) {
-    fairness.goes_first(called, old @games, @rules, @absent, now)
+    fairness.goes_first(called, old @games, @rules, @absent, @stepped_away, now)
   }
 
   // Nobody is passed over for players who all have fewer games left, unless their own match has
-  // someone absent.
+  // someone absent, or the other was withdrawn and theirs wasn't.
   claim if result is some(called) {
     every other in old @games {
-      if fairness.can_call(other, old @games, @rules, now)
+      if fairness.can_call(other, old @games, @rules, @stepped_away, now)
+          and (other.was_withdrawn or not @games[called].was_withdrawn)
           and every player in other.fixture.home + other.fixture.away { not @absent.has(player) } {
         every passed_over in other.fixture.home + other.fixture.away {
           any player in @games[called].fixture.home + @games[called].fixture.away {
@@ -113,13 +135,24 @@ pub fn Night.call_next(edit self, now: Moment) -> Size? {
     }
   }
 
+  // A withdrawn match that's ready, with nobody absent, only waits for another that was withdrawn.
+  claim if result is some(called) {
+    every other in old @games {
+      if other.was_withdrawn
+          and fairness.can_call(other, old @games, @rules, @stepped_away, now)
+          and not fairness.has_any_of(@absent, other) {
+        @games[called].was_withdrawn
+      }
+    }
+  }
+
   // It's called to the lowest free board.
   claim if result is some(called) {
     @games[called].stage is :on_board(call, _)
       and every lower in 1..call.board { fairness.is_taken(lower, old @games) }
   }
 
-  claim (result is none) == fairness.has_nothing_to_call(old @games, @rules, now)
+  claim (result is none) == fairness.has_nothing_to_call(old @games, @rules, @stepped_away, now)
   claim every i, before in old @games { result == i or @games[i] == before }
 
   board = try @free_board()
@@ -193,6 +226,7 @@ pub fn Night.check_in(edit self, player: Player) -> Size? {
   claim every i, game in @games { game.outcome() == (old @games)[i].outcome() }
   claim every other: Player {
     @absent.has(other) == ((old @absent).has(other) and other != player)
+      and @stepped_away.has(other) == ((old @stepped_away).has(other) and other != player)
   }
 
   @absent.swap_remove(player)
@@ -206,6 +240,37 @@ pub data MatchUnderWay {}
 
 // Keeps a player from being called until they check in, and withdraws any call that they have.
 pub fn Night.step_away(edit self, player: Player) -> Size? {
+  // It's refused just if their match is under way, and then nothing changes.
+  claim fails == any game in old @games {
+    fairness.is_under_way(game) and fairness.plays_in(player, game)
+  }
+
+  claim if fails { self == old self }
+
+  // It never gives or changes a result, or disturbs a match that's under way.
+  claim every i, before in old @games {
+    @games[i].outcome() == before.outcome()
+      and if fairness.is_under_way(before) { @games[i] == before }
+  }
+
+  // Their own call is withdrawn, and no other match changes.
+  claim if succeeds {
+    every i, before in old @games {
+      if before.stage is :on_board(_, _) and fairness.plays_in(player, before) {
+        result == i and @games[i].stage is :waiting and @games[i].was_withdrawn
+      } else {
+        result != i and @games[i] == before
+      }
+    }
+  }
+
+  claim if succeeds {
+    every other: Player {
+      @stepped_away.has(other) == ((old @stepped_away).has(other) or other == player)
+        and @absent.has(other) == ((old @absent).has(other) and other != player)
+    }
+  }
+
   called = @find_on_board(player)
   if called is some(index) and not @games[index].withdraw() { fail MatchUnderWay {} }
   @absent.swap_remove(player)

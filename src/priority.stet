@@ -13,12 +13,15 @@ pub fn next_match(
   now: Moment,
 ) -> Size? {
   claim if result is some(chosen) {
-    chosen < games.size and can_call(games[chosen], games, rules, now)
+    chosen < games.size and can_call(games[chosen], games, rules, stepped_away, now)
   }
 
-  claim if result is some(chosen) { fairness.goes_first(chosen, games, rules, absent, now) }
+  claim if result is some(chosen) {
+    fairness.goes_first(chosen, games, rules, absent, stepped_away, now)
+  }
+
   claim if result is none {
-    every game in games { not can_call(game, games, rules, now) }
+    every game in games { not can_call(game, games, rules, stepped_away, now) }
   }
 
   left = games_left(games)
@@ -32,13 +35,15 @@ fn ready_matches(
   now: Moment,
 ) -> List<Size> {
   claim every index in result {
-    index < games.size and can_call(games[index], games, rules, now)
+    index < games.size and can_call(games[index], games, rules, stepped_away, now)
   }
 
   claim result.is_sorted()
-  claim every index, game in games { result.has(index) or not can_call(game, games, rules, now) }
+  claim every index, game in games {
+    result.has(index) or not can_call(game, games, rules, stepped_away, now)
+  }
 
-  held = held_players(games, rules, now).union(stepped_away)
+  held = held_players(games, rules, stepped_away, now)
   var ready = List<Size>()
   for index, game in games {
     invariant ready.is_sorted() and every earlier in ready { earlier < index }
@@ -53,13 +58,20 @@ fn ready_matches(
   ready
 }
 
-fn held_players(games: [Match], rules: Rules, now: Moment) -> Set<Player> {
+// Returns the players who can't be called, because they're away, on a board or resting.
+fn held_players(
+  games: [Match],
+  rules: Rules,
+  stepped_away: Set<Player>,
+  now: Moment,
+) -> Set<Player> {
   claim every player: Player {
     result.has(player)
-      == any game in games { is_occupying(game, rules, now) and plays_in(player, game) }
+      == (stepped_away.has(player)
+        or any game in games { is_occupying(game, rules, now) and plays_in(player, game) })
   }
 
-  var held = Set<Player>()
+  var held = copy stepped_away
   for game in games {
     if game.holds_players(rules, now) { held.extend(game.fixture.players()) }
   }
