@@ -29,7 +29,7 @@
 ## Other rules
 - "Games left" are a player's singles and doubles fixtures that are still to be called. The match
   with the player who has the most goes first, then the one with the highest average, and then the
-  one that's listed first. It takes the lowest free board.
+  one that's listed first. That's the usual order. A match takes the lowest free board.
 - A player who misses a call is absent until they type `here`. Meanwhile their matches are only
   called to a board that no other match can use.
 - A player is away from `away` until `here`, and is no longer absent. Their fixtures still count as
@@ -45,8 +45,8 @@
 - If both sides miss a call, nobody has earned a walkover, and the fixture is carried over.
 - Anyone may check in or report for any player, or close the night.
 - The time to check in runs from when the call has been written out, however long the output was
-  held up. If its match no longer fits by then, the call is still printed, the next line withdraws
-  it, and the fixture is carried over.
+  held up. If its match no longer fits by then, the call is still printed, and the next line carries
+  the fixture over.
 - `here` only checks a player in for a call that has been made by the time it's answered. It's late
   at the deadline itself, but a line counts from when it arrived, even if it's answered later.
 - A `here` that waited behind held output may answer a later call, so a player who has since left

@@ -33,8 +33,9 @@ The caller announces matches, and players type at its keyboard:
 | Type | To |
 |-|-|
 | `here Asha` | check in after a call. Play begins when all the match's players have |
+| `away Asha` | step away without forfeiting, until `here Asha` |
 | `score Asha 25-12` | report a score, **with your own points first**. Ben then types `score Ben 12-25` |
-| `status` | see the boards, who's absent and how much is left |
+| `status` | see the boards, who's absent or away, and how much is left |
 | `standings` | see the tables so far |
 | `close` | end the night early, as Ctrl-C and the end of the input also do |
 
@@ -46,6 +47,20 @@ The caller announces matches, and players type at its keyboard:
     19:05:00 Forfeited: Chitra vs Dev, walkover to Chitra, Dev absent
     19:24:00 Board 1: Asha vs Ben, Asha reported 25-12, waiting for the other side
     19:24:20 Played: Asha vs Ben, 25-12
+
+None of a player's matches is called while they're away, though those still count as games left, and
+are carried over as others are. If one has been called, it's withdrawn. If it's under way, `away` is
+refused.
+
+    19:30:00 Board 2: Ben vs Dev. Check in within 5m.
+    19:31:00 Withdrawn: Ben vs Dev, Dev is away
+    19:31:00 Dev is away, and won't be called until they type here
+    19:40:00 Dev is in the hall, and should check in again when called
+    19:40:00 Board 2: Ben vs Dev. Check in within 5m.
+
+A withdrawn match has waited its turn, so once none of its players is away it goes ahead of the
+others, and everyone checks in afresh. It still has to fit, its players have to be free and rested,
+and with an absent player it only gets a spare board.
 
 | Option | Default | The time |
 |-|-|-|
@@ -81,7 +96,7 @@ A week later, or after a crash, the same command goes on from there:
     tmp/main league.txt --book book.txt --boards 2 --closes 22:00
 
     19:00:00 6 fixtures on 2 boards. The hall closes in 3h.
-    19:00:00 Type here NAME, score NAME 25-12 (your own points first), status, standings or close
+    19:00:00 Type here NAME, away NAME, score NAME 25-12 (your own points first), status, standings or close
     19:00:00 2 results in the book
     19:00:00 Board 1: Asha vs Chitra. Check in within 5m.
     19:00:00 Board 2: Ben vs Dev. Check in within 5m.
@@ -93,7 +108,7 @@ A week later, or after a crash, the same command goes on from there:
 - Rest runs from a played or disputed line's time, or from now if that's in the future.
 - A match that's `under way` goes back on its board if its line is under two hours old, and no later
   line names that board or any of its players. Nobody checks in, and both sides report afresh.
-- Absences, and calls that never got under way, are forgotten.
+- Absences, who's away, and calls that were withdrawn or never got under way, are forgotten.
 
 `tmp/main league.txt --book book.txt --report` prints just the summary, with the fixtures that have
 no result carried over as `not played yet`. It reads no input, changes no file and works while a
@@ -127,12 +142,18 @@ code.
   tonight or came from the book. A match that the book puts back on its board isn't called, so it
   waits for no rest and needn't fit.
 - A match is only called if its check-in and its length both fit before closing time. If they no
-  longer do when the call has been shown, it's withdrawn.
+  longer do when the call has been shown, it's carried over.
 - Asking for a call gives one exactly when a board is free and a match can be called. It's the match
   that goes first by the rule in NOTES.md, on the lowest free board. No deadline comes and no rest
   ends before the next alarm.
+- A player is away from when they step away until they check in. Meanwhile they have no call or
+  board, aren't absent, and no match of theirs ends in a walkover.
+- Going away is refused exactly when the player's match is under way, and then changes nothing.
+  Otherwise it withdraws any call of theirs, and changes no other match. It never changes a result.
+- A withdrawn match that can be called, and has nobody absent, only waits for a board or for another
+  that was withdrawn.
 - The time to check in runs from when the call is shown. All of its players are then awaited, each
-  until they check in. Scores are refused until all have, and then accepted.
+  until they check in, unless it's withdrawn. Scores are refused until all have, and then accepted.
 - A walkover is only given once that time has run out, to a side that has all checked in, against
   one with a player who hasn't. It's given even if the night closes at that moment.
 - A match counts as played only if both sides reported the same score. Different scores make it
@@ -166,6 +187,9 @@ Outside that state:
   write only succeeds once that name is synced too.
 - A line's time is rounded up, by less than a second.
 
+A player is only away once the desk has answered their line. If that's waiting behind held output, a
+match of theirs can be called first, and is then withdrawn.
+
 The proofs are about calls that return, so they don't rule out a crash. "Shown" means that the
 system has accepted the write. A stopped terminal or a full pipe is allowed for, but the caller
 can't tell if a line is waiting in a pipe that has room, or in a later program, such as `tee`.
@@ -180,12 +204,13 @@ can't tell if a line is waiting in a pipe that has room, or in a later program, 
   reads the stopwatch every second, and times lines, signals and the end of the input by when they
   came. It's tested on a simulated machine, with the output held up and the clock jumping at
   generated times, and by the scripts in test/. One of those stops a real terminal and the program
-  itself, and one plays a round robin of 100 players.
+  itself, and two play a round robin of 100 players, one with every match withdrawn once.
 - Reading the options, the fixture list and the typed lines, and finding the closing time. That
   includes which names are refused, and which spellings are one player. The proofs take the players
   as the list was read.
-- That the desk passes each request on to the night, with the right score and time: whole nights are
-  compared with a plain model.
+- That the desk passes each request on to the night, with the right player, score and time: whole
+  nights are compared with a plain model.
+- That going away adds nothing to the book, and that a restart forgets what was withdrawn.
 - That the book opens after a kill or a power cut, with every announced result once and whole. It's
   tested with a kill, a power cut and a failing disk at each file operation of a simulated night,
   and by a script that kills the built program. Keeping a second night out is tested in both ways.

@@ -53,7 +53,7 @@ pub fn Desk.call_next(edit self, at: Reading) -> (Size, Notice)? {
   (index, :news("{headline(@night.games[index])}. Check in within {limit}."))
 }
 
-// There's only news if the call has to be withdrawn.
+// There's only news if the match no longer fits, and is carried over.
 pub fn Desk.mark_shown(edit self, index: Size, at: Reading) -> List<Notice> {
   claim before Night.mark_shown(state, marked, now) {
     marked == index and now == at.now and state.rules.closes == at.closes

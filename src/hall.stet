@@ -112,7 +112,7 @@ fn serve(edit front: Desk, edit results: Book?, screen: Screen) {
     now = Watch.read().now
     call_matches(edit front, screen)
 
-    // This comes after the calls, since withdrawing one may end the last fixture.
+    // This comes after the calls, since one that's shown too late may end the last fixture.
     if front.night.is_over() { break }
 
     (at, notices) = match next_line(front.night.next_alarm(now)) {

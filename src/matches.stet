@@ -122,7 +122,7 @@ pub fn Match.call(edit self, call: Call) {
   @stage = :on_board(call, :announcing)
 }
 
-// Starts the time to check in, or withdraws a call that was shown too late for the match to fit.
+// Starts the time to check in, or carries the match over if it was shown too late to fit.
 pub fn Match.mark_shown(edit self, rules: Rules, now: Moment) {
   :on_board(call, :announcing) = @stage else return
 
