@@ -38,6 +38,7 @@
   too late at the call's deadline, and the walkover stands.
 - A withdrawn match is only called when its players are free and rested, and it still fits. Several
   go in the usual order. One with an absent player only gets a spare board, but is first for that.
+  One that no longer fits when it's withdrawn is carried over at once.
 - Who's away and what was withdrawn aren't in the book, and a restart forgets them.
 - Each walkover needs a missed call of its own, even a latecomer's. So an absent player's fixtures
   that were never called are carried over, but with a spare board they're called again at once, and

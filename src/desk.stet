@@ -100,7 +100,7 @@ pub fn Desk.hear(edit self, line: [u8], arrived: Reading) -> List<Notice> {
 
   var notices = @pass_time(arrived)
   {
-    if requests.parse(line, @roster) is some(request) { notices += @answer(request, arrived.now) }
+    if requests.parse(line, @roster) is some(request) { notices += @answer(request, arrived) }
   } catch refusal {
     notices.push(:refusal(refusal.message))
   }
@@ -120,12 +120,13 @@ pub fn Desk.farewell(self) -> List<Notice> {
   [:news("The night is over"), :page(summary.of_night(@night.games))]
 }
 
-fn Desk.answer(edit self, request: Request, now: Moment) -> List<Notice> {
+fn Desk.answer(edit self, request: Request, at: Reading) -> List<Notice> {
   match request {
     :here(player) => [@check_in(player)]
-    :away(player) => @step_away(player)
+    // A match that's withdrawn may no longer fit.
+    :away(player) => @step_away(player) + @pass_time(at)
     :score(player, own, other) => {
-      index = @night.report(player, own, other, now)
+      index = @night.report(player, own, other, at.now)
         else fail Refusal { message: "{player} has no match under way" }
 
       [@news_of(index)]
@@ -133,7 +134,7 @@ fn Desk.answer(edit self, request: Request, now: Moment) -> List<Notice> {
     :status => [:page(@status())]
     :standings => [:page(summary.standings_tables(@night.games) + "\n")]
     :close => {
-      @night.close(now)
+      @night.close(at.now)
       [:news("The desk is closing")]
     }
   }

@@ -97,6 +97,16 @@ test "going away withdraws a call, and frees its board and its other players" {
   expect desk.call_matches(reading(2)) == [:news("Board 1: A & B vs C & E. Check in within 5m.")]
 }
 
+test "a match that's withdrawn when it no longer fits is carried over at once" {
+  var desk = Desk.new(usual_rules(), fixtures.parse("A vs B"))
+  _ = desk.call_matches(reading(145))
+  expect desk.hear("away B", reading(146)) == [
+    :news("Withdrawn: A vs B, B is away"),
+    is_away("B"),
+    :news("Carried over: 1 fixture, too long for the time left"),
+  ]
+}
+
 test "going away at the deadline is too late to stop a walkover" {
   var desk = open_desk("A vs B")
   _ = desk.hear("here A", reading(1))
@@ -261,4 +271,13 @@ test "a whole night matches the model" (
   for standing in standings.rank(trial.desk.night.games, :singles) {
     expect standing.row.points() == (trial.club.people.get(standing.row.side[0])?.points else 0)
   }
+}
+
+test "a player who keeps stepping away until closing is treated as the model has it" {
+  var trial = Trial.new(boards: 1, rest: 0, closes: 64)
+  while trial.club.now < 64 {
+    for step in [Step.away(:d), :here(:d), :wait(4)] { trial.take_step(step) }
+  }
+
+  expect trial.desk.night.is_over()
 }

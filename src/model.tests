@@ -39,6 +39,10 @@ fn Club.entry_of(self, name: Text) -> Size? {
   @entries.find_where(entry => entry.is_on_board() and entry.names().has(name))
 }
 
+fn Club.is_too_long(self, entry: Entry) -> Bool {
+  @now + 5 + (if entry.names().size == 2 { 30 } else { 40 }) > @closes
+}
+
 fn Club.end_play(edit self, index: Size, status: Status) {
   @entries[index].status = status
   free_at = @now + @rest
@@ -61,7 +65,7 @@ pub fn Club.here(edit self, name: Text) {
 pub fn Club.away(edit self, name: Text) {
   if @entry_of(name) is some(index) {
     if @entries[index].status is :playing { return }
-    @entries[index].status = :waiting
+    @entries[index].status = if @is_too_long(@entries[index]) { :carried_over } else { :waiting }
     @entries[index].has_waited_its_turn = true
   }
 
@@ -93,8 +97,7 @@ pub fn Club.next_minute(edit self) {
   for index, entry in copy @entries {
     is_reported = entry.claims.any(report => report is not none)
     match entry.status {
-      :waiting if @now + 5 + (if entry.names().size == 2 { 30 } else { 40 }) > @closes =>
-        @entries[index].status = :carried_over
+      :waiting if @is_too_long(entry) => @entries[index].status = :carried_over
       :called if @now == entry.due => @give_up_on(index)
       :playing if is_reported and (@now == entry.due or @now == @closes) =>
         @end_play(index, :disputed)
