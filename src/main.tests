@@ -1020,10 +1020,12 @@ test "Away is still a name, and a report reads no requests" with scenarios {
 
 test "a player who goes away as the others check in either plays or is withdrawn" with scenarios {
   with_fixtures("A & B vs C & D", () => {
-    caller = start_command(usual)
+    caller = start_command("{usual} --check-in 5s")
     lines: List<Text> = ["here A", "here B", "here C", "here D", "away D"]
     _ = simulate(only: [], () => tasks.map(lines, line => caller.type_text("{line}\n")))
-    expect caller.wait_for_exit(4h) == 0
+    _ = tasks.sleep(11s)
+    caller.close_input()
+    expect caller.wait_for_exit(1s) == 0
 
     output = caller.stdout()
     is_refused = caller.stderr() == "? D has a match under way\n"
