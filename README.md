@@ -144,14 +144,14 @@ code.
 - A match is only called if its check-in and its length both fit before closing time. If they no
   longer do when the call has been shown, it's carried over.
 - Asking for a call gives one exactly when a board is free and a match can be called. It's the match
-  that goes first by the rule in NOTES.md, on the lowest free board. No deadline comes and no rest
-  ends before the next alarm.
-- A player is away from when they step away until they check in. Meanwhile they have no call or
+  that goes first by the rule in NOTES.md, on the lowest free board.
+- The alarm that wakes the caller is never set later than the next deadline, or the end of a rest.
+- A player is away from when they step away until their next `here`. Meanwhile they have no call or
   board, aren't absent, and no match of theirs ends in a walkover.
 - Going away is refused exactly when the player's match is under way, and then changes nothing.
   Otherwise it withdraws any call of theirs, and changes no other match. It never changes a result.
-- A withdrawn match that can be called, and has nobody absent, only waits for a board or for another
-  that was withdrawn.
+- A withdrawn match goes ahead of all that weren't withdrawn, as long as it fits and none of its
+  players is away, absent, resting or on another board.
 - The time to check in runs from when the call is shown. All of its players are then awaited, each
   until they check in, unless it's withdrawn. Scores are refused until all have, and then accepted.
 - A walkover is only given once that time has run out, to a side that has all checked in, against
@@ -168,24 +168,27 @@ The rules on check-ins, walkovers and scores are about what happens tonight. Res
 taken on trust.
 
 Outside that state:
-- The desk only opens if its closing time is no later than today's date, or at most 12 hours away,
+- A night only begins if its closing time is no later than today's date, or at most 12 hours away,
   by the clock as it's read then. That every other closing time is allowed is only tested.
 - Each side has one row in its table. Each played or forfeited match counts there once, for the
   right side, and nothing else counts. The rows' order and places follow the rule in NOTES.md.
-- The live loop starts a call's time from a reading of its stopwatch that follows the announcement.
-- That stopwatch counts the time that really passed between two readings, unless they're over 2
-  seconds apart, whatever the computer's clock says.
+- The time to check in doesn't start until the call has been shown.
+- The caller's stopwatch counts the time that really passes, whatever the computer's clock says. It
+  leaves out any gap of over 2 seconds between readings, as when the program is stopped.
 - A typed line can't save a match whose time was up when it arrived, or forfeit one whose time
   wasn't.
-- The live loop ends with an outcome for every fixture, even if its output is lost.
-- Whatever a book holds, reading it keeps the list's fixtures. It puts nobody on two boards, no two
-  matches on one, and none beyond `--boards`. A walkover in it names only losers as absent.
-- After each typed line, each deadline and closing, the book is brought up to date before anything
-  more is shown. A result that the book isn't known to have is picked for one line, and then not
-  again. If that write fails, the loop that calls and answers shows nothing more.
-- Each new version of the book is locked, written and synced before it takes the book's name, and a
-  write only succeeds once that name is synced too.
+- The night ends with an outcome for every fixture, even if its output is lost.
+- A book that's accepted keeps the list's fixtures. It puts nobody on two boards, no two matches on
+  one, and none beyond `--boards`. A walkover in it names only losers as absent.
+- After each typed line, each deadline and closing, the caller tries to add one line to the book for
+  each new result, before it shows anything more. If that fails, it answers no more lines.
+- Each new version of the book is locked, written and synced before it takes the book's name, and
+  then that name is synced. The order of those steps is proved, but not that each is done to the
+  right file.
 - A line's time is rounded up, by less than a second.
+
+It isn't proved that the book keeps your results. That the right lines are written, that the earlier
+ones stay, and that they survive a kill or a power cut, are only tested.
 
 A player is only away once the desk has answered their line. If that's waiting behind held output, a
 match of theirs can be called first, and is then withdrawn.
@@ -200,7 +203,7 @@ can't tell if a line is waiting in a pipe that has room, or in a later program, 
 - A line of the book is only applied to a fixture with the same sides, that has no result.
 
 ## What's only tested
-- The rest of the live loop: that it asks for calls until there are none, wakes for each alarm,
+- The rest of a running night: that it asks for calls until there are none, wakes for each alarm,
   reads the stopwatch every second, and times lines, signals and the end of the input by when they
   came. It's tested on a simulated machine, with the output held up and the clock jumping at
   generated times, and by the scripts in test/. One of those stops a real terminal and the program
@@ -214,6 +217,7 @@ can't tell if a line is waiting in a pipe that has room, or in a later program, 
 - That the book opens after a kill or a power cut, with every announced result once and whole. It's
   tested with a kill, a power cut and a failing disk at each file operation of a simulated night,
   and by a script that kills the built program. Keeping a second night out is tested in both ways.
+- That a match gets its line in the book when it gets under way.
 - The words of the book's lines, which lines are bad, which fixture and time each gives, and which
   matches go back on their boards. Drawn books are compared with a plain model, and drawn nights
   with the books that they wrote. So that a result is found again after a restart, and that a
