@@ -1034,3 +1034,86 @@ test "a player who goes away as the others check in either plays or is withdrawn
     expect not output.contains("Forfeited")
   })
 }
+
+const two_matches = "Asha vs Ben\nChitra vs Dev\n"
+
+// Starts a night on a book, and plays its first match.
+fn play_first_match() -> HostProcess {
+  caller = start_command(with_book)
+  caller.type_text("here Asha\nhere Ben\n")
+  _ = tasks.sleep(20m)
+  caller.type_text("score Asha 25-12\nscore Ben 12-25\n")
+  _ = tasks.sleep(1m)
+  caller
+}
+
+// Returns the lines of the book that standard error lists, with today's date left out.
+fn listed_lines(caller: HostProcess) -> List<Text> {
+  listed = caller.stderr().cut_text("these lines:\n").1 else ""
+  listed.lines().map(line => "{line.trim_prefix("{time.date(Clock.now())}T")}")
+}
+
+test "the lines of a book that's emptied or removed are listed, and it's left so" with scenarios {
+  left = each<Text?>("", none)
+  with_fixtures(two_matches, () => {
+    caller = play_first_match()
+    if left is some(text) {
+      scenarios.write_file("book", text)
+    } else {
+      scenarios.remove_file("book")
+    }
+
+    caller.type_text("close\n")
+    expect caller.wait_for_exit(1s) == 4 and scenarios.read_file("book") == left
+    expect caller.stdout()
+      .ends_with("2 fixtures: 1 played, 0 forfeited, 0 disputed, 1 carried over\n")
+    expect listed_lines(caller)
+      == ["19:00:01Z Board 1: Asha vs Ben, under way", "19:20:01Z Played: Asha vs Ben, 25-12"]
+  })
+}
+
+test "lost lines are listed before those that couldn't be written" with scenarios {
+  with_fixtures(two_matches, () => {
+    caller = start_command("{with_book} --check-in 30m")
+    caller.type_text("here Asha\nhere Ben\n")
+    _ = tasks.sleep(20m)
+    stale = scenarios.read_file("book") else panic("there's no book")
+    caller.type_text("score Asha 25-12\nscore Ben 12-25\n")
+    _ = tasks.sleep(1m)
+    scenarios.write_file("book", stale)
+    caller.type_text("here Chitra\nhere Dev\n")
+    expect caller.wait_for_exit(1s) == 4
+    expect listed_lines(caller)
+      == ["19:20:01Z Played: Asha vs Ben, 25-12", "19:21:01Z Board 2: Chitra vs Dev, under way"]
+
+    scenarios.write_file("book", stale + caller.stderr().lines()[1..].join("\n"))
+    expect run_command("night --book book --report").stdout
+      .ends_with("2 fixtures: 1 played, 0 forfeited, 0 disputed, 1 carried over\n")
+  })
+}
+
+const earlier_result = "2026-12-10T19:24:20Z Played: Asha vs Ben, 25-12"
+
+test "an earlier night's line that's lost is listed, even after Ctrl-C" with scenarios {
+  with_fixtures(two_matches, () => {
+    scenarios.write_file("book", "{earlier_result}\n")
+    caller = start_command(with_book)
+    _ = tasks.sleep(1m)
+    scenarios.write_file("book", "")
+    caller.signal(:int)
+    expect caller.wait_for_exit(1s) == 4 and listed_lines(caller) == [earlier_result]
+  })
+}
+
+test "a copy of the book that loses nothing is kept, with no warning" with scenarios {
+  with_fixtures(two_matches, () => {
+    scenarios.write_file("book", "{earlier_result}\n")
+    caller = start_command(with_book)
+    _ = tasks.sleep(1m)
+    edited = "# checked by Esi\r\n{earlier_result}\r\n"
+    scenarios.write_file("book", edited)
+    caller.type_text("close\n")
+    expect caller.wait_for_exit(1s) == 0 and caller.stderr() == ""
+    expect scenarios.read_file("book") == edited
+  })
+}
