@@ -695,22 +695,25 @@ test "a match that was under way needs its board a minute later, but not in a we
 
 type Ending = typed | end_of_input | signal | lost_output | closing_time
 
+fn end_night(caller: HostProcess, ending: Ending) {
+  match ending {
+    :typed => caller.type_text("close\n")
+    :end_of_input => caller.close_input()
+    :signal => caller.signal(:int)
+    :lost_output => {
+      caller.close_output()
+      caller.type_text("status\n")
+    }
+    :closing_time => {}
+  }
+}
+
 test "however the night closes, one side's score is a dispute in the book" with scenarios {
   with_fixtures("Asha vs Ben\nChitra vs Dev", () => {
     caller = start_command("{with_book} --confirm 4h")
     caller.type_text("{all_four_here}here Asha\nscore Asha 25-12\n")
     _ = tasks.sleep(1m)
-    match each(Ending.all) {
-      :typed => caller.type_text("close\n")
-      :end_of_input => caller.close_input()
-      :signal => caller.signal(:int)
-      :lost_output => {
-        caller.close_output()
-        caller.type_text("status\n")
-      }
-      :closing_time => {}
-    }
-
+    end_night(caller, each(Ending.all))
     expect caller.wait_for_exit(3h) is not none
     expect book_lines().map(line => "{line[10..]}") == [
       "Board 1: Asha vs Ben, under way",
@@ -1115,5 +1118,71 @@ test "a copy of the book that loses nothing is kept, with no warning" with scena
     caller.type_text("close\n")
     expect caller.wait_for_exit(1s) == 0 and caller.stderr() == ""
     expect scenarios.read_file("book") == edited
+  })
+}
+
+// What an editor does to one line of the book.
+table Fate      | is_lost: Bool {
+  kept          | false
+  doubled       | false
+  spaced_out    | false
+  annotated     | false
+  dropped       | true
+  commented_out | true
+  cut_short     | true
+  capitalized   | true
+}
+
+fn Fate.applied_to(self, line: Str) -> Text {
+  match self {
+    :kept => "{line}\n"
+    :doubled => "{line}\r{line}\r"
+    :spaced_out => "\n\t{line.replace(" ", "  ").replace(",", " ,")} \r\n"
+    :annotated => "{line}#2nd try\n"
+    :dropped => ""
+    :commented_out => "# {line}\n"
+    :cut_short => "{line[..line.size - 1]}\n"
+    :capitalized => "{line.replace("Asha", "ASHA")}\n"
+  }
+}
+
+test "whatever is saved over the book, and however the night ends, just what it lacks is listed" (
+  fates: [Fate; 4],
+  is_reversed: Bool,
+  is_result_due: Bool,
+  ending: Ending,
+) with scenarios {
+  with_fixtures("Asha vs Ben\nAsha vs Dev\nAsha vs Esi", () => {
+    scenarios.write_file("book", "# week 1\n\n{earlier_result}  # mended\r\n")
+    caller = start_command(
+      "night --book book --boards 1 --closes 19:04 --singles 1m --check-in 1m --rest 0s"
+    )
+    caller.type_text(
+      "here Asha\nhere Dev\nscore Asha 25-13\nscore Dev 13-25\nhere Asha\nhere Esi\n"
+    )
+    if is_result_due { caller.type_text("score Asha 25-14\n") }
+    _ = tasks.sleep(1m)
+
+    tonight =
+      (scenarios.read_file("book") else panic("there's no book")).lines()[3..].map(line => "{line}")
+    lines: List<Text> = ["{earlier_result}"] + tonight
+    var pieces = List<Text>(), lacking = List<Text>()
+    for index, line in lines {
+      pieces.push(fates[index].applied_to(line))
+      if fates[index].is_lost { lacking.push(line[21..]) }
+    }
+
+    if is_reversed { pieces.reverse() }
+    saved = "# saved by Esi\n{pieces.join("")}"
+    scenarios.write_file("book", saved)
+    if is_result_due {
+      lacking.push("Disputed: Asha vs Esi, Asha reported 25-14, unconfirmed")
+    }
+
+    end_night(caller, ending)
+    usual_code = if ending is :signal { 130 } else if ending is :lost_output { 3 } else { 0 }
+    expect caller.wait_for_exit(5m) == if lacking.is_empty() { usual_code } else { 4 }
+    expect listed_lines(caller).map(line => "{line.cut(' ').1 else ""}") == lacking
+    expect scenarios.read_file("book") == saved
   })
 }
