@@ -25,6 +25,8 @@
 12. A fixture with a result in the book is never called again.
 13. Nobody is called, or loses by walkover, while they're away.
 14. Going away never changes a result or a match that's under way.
+15. When a night prints its summary, every result that it read or announced is in the book, or is
+    listed on standard error with exit 4.
 
 ## Other rules
 - "Games left" are a player's singles and doubles fixtures that are still to be called. The match
@@ -95,4 +97,8 @@
 - A night that's refused for its closing time still creates a missing book.
 - A failed write closes the night as of the line or the deadline that called for it. Lines that were
   still waiting aren't answered, and nothing more is written or announced but the summary.
-- A failed write exits 4 even if the output was lost too, or a signal closed the night.
+- A failed write or a lost line exits 4 even if the output was lost too, or a signal closed the
+  night.
+- A line that has only moved in the book isn't lost, nor is one whose spaces beside a comma, a colon
+  or `&` have changed. One that was there twice has to be there twice. A lost line is listed without
+  its comment.

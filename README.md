@@ -74,8 +74,8 @@ night's list. To keep the output, run it under `script night.log`, and not throu
 hides a held terminal from the caller.
 
 The exit code is 1 if the input broke, 2 if the night couldn't begin, 3 if output was lost, and 4 if
-a write to the book failed. Lost output ends the night, and the summary goes to standard error.
-After Ctrl-C, the terminal also gets the summary if the output goes elsewhere.
+the book has lost lines or a write to it failed. Lost output ends the night, and the summary goes to
+standard error. After Ctrl-C, the terminal also gets the summary if the output goes elsewhere.
 
 ## Several nights on one book
 `--book FILE` keeps the results in a text file, which is created if it's missing. Start each night
@@ -126,6 +126,13 @@ it is. A bad list is reported before that, and a bad closing time after.
 - If a write fails later, the night closes, prints its whole summary and exits 4. That summary can
   have results that the book lacks, so standard error lists their lines, to add by hand.
 - Don't edit the book during a night. The edit is kept, but the night's next write fails.
+- After its summary, a night checks that the book still has every line that it read or wrote. If
+  not, it leaves the file as it is and exits 4. Standard error lists the lost lines in their order,
+  and then any that couldn't be written. Put each back in its place, by its time. A rewritten line
+  is lost, and a missing or unreadable book has lost them all. Comments, blank lines, extra spaces
+  and line endings don't count.
+- An old copy that's saved over the book after the night has ended goes unnoticed. So close any
+  editor that has it open.
 - Each write replaces the whole file, so its folder has to be writable too. A symbolic link to the
   book works, but a hard link is left with an old copy. A crash can leave a hidden file beside the
   book, which the next night removes.
@@ -217,6 +224,8 @@ can't tell if a line is waiting in a pipe that has room, or in a later program, 
 - That the book opens after a kill or a power cut, with every announced result once and whole. It's
   tested with a kill, a power cut and a failing disk at each file operation of a simulated night,
   and by a script that kills the built program. Keeping a second night out is tested in both ways.
+- That a night lists just the lines that its book has lost, and exits 4. It's tested with drawn
+  edits of the book, and each way to end a night.
 - That a match gets its line in the book when it gets under way.
 - The words of the book's lines, which lines are bad, which fixture and time each gives, and which
   matches go back on their boards. Drawn books are compared with a plain model, and drawn nights

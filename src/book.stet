@@ -4,15 +4,19 @@ import tasks
 import ./book_file { BookFile }
 import ./desk
 import ./entries
+import ./fixtures
 import ./matches { Match }
 
 // The last line that the book has of a fixture.
 type Mark = nothing | under_way | result
 
 // `lines` are those that may not be in the book, from the write that failed onward.
-pub data Failure { error: io.Error, lines: List<Text> }
+data Failure { error: io.Error, lines: List<Text> }
 
-pub type Book { file: BookFile, marks: List<Mark>, pub readonly failure: Failure? = none }
+pub type Book { file: BookFile, marks: List<Mark>, failure: Failure? = none }
+
+// The lines to add to the book by hand, and why.
+pub data Shortfall { cause: Text, lines: List<Text> }
 
 // `games` are as the file has them.
 pub fn Book.new(take file: BookFile, games: [Match]) -> Book {
@@ -82,4 +86,39 @@ fn take_due(edit marks: List<Mark>, games: [Match]) -> List<Size> {
   }
 
   due
+}
+
+// Finds the lines that were read or written and are no longer in the book, and then those that
+// couldn't be written. It leaves the file as it is.
+pub fn Book.shortfall(self) -> Shortfall? {
+  var cause: Text = "was changed during the night"
+
+  // A signal closes the night, which still has to be checked.
+  found = tasks.uncanceled(forever, () => @file.read_afresh()) catch error {
+    cause = "couldn't be read: {error}"
+    []
+  }
+
+  lost = lost_lines(lines_in(@file.contents), lines_in(found))
+  if @failure is some(failure) {
+    return Shortfall { cause: "couldn't be written: {failure.error}", lines: lost + failure.lines }
+  }
+
+  if lost.is_empty() { none } else { Shortfall { cause, lines: lost } }
+}
+
+fn lines_in(contents: [u8]) -> List<Text> {
+  fixtures.plain_lines(contents.utf8_lossy()).filter(line => not line.is_empty())
+}
+
+// A fixture that's listed twice can have the same line twice, so each that's found stands for one.
+fn lost_lines(had: [Text], found: [Text]) -> List<Text> {
+  var unmatched = Map<Text, Int>(), lost = List<Text>()
+  for line in found { unmatched.increment(entries.packed(line)) }
+  for line in had {
+    edit copies = unmatched.get_or_insert(entries.packed(line), 0)
+    if copies > 0 { copies -= 1 } else { lost.push(line) }
+  }
+
+  lost
 }

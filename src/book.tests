@@ -1,3 +1,4 @@
+import file_details
 import system { FakeDisk }
 import ./desk { Desk }
 import ./fixtures
@@ -62,4 +63,40 @@ test "a book reads back as the night that wrote it" (steps: List<Step>) {
 
   lines = io.read_text("book").lines().map(line => "{line[21..]}")
   expect Set.of(lines).size == lines.size
+}
+
+const played = "2026-12-10T19:24:20Z Played: A & B vs C & D, 25-12"
+
+test "a line that the book had twice has to be there twice" {
+  io.save("book", "{played}\n{played}\n")
+  results = Book.new(BookFile.open("book"), [])
+  expect results.shortfall() is none
+  io.save("book", played.replace(" & ", "&"))
+  expect results.shortfall() == Shortfall { cause: "was changed during the night", lines: [played] }
+}
+
+test "a book that can't be read has lost all of its lines, which may be none" {
+  lines = each<List<Text>>([], [played])
+  io.save("book", (["# week 1"] + lines).join("\n"))
+  results = Book.new(BookFile.open("book"), [])
+  match each(0..3) {
+    0 => Fs.denied = ["book"]
+    1 => io.remove("book")
+    else => {
+      io.remove("book")
+      file_details.make_symlink("/dev/null", "book")
+    }
+  }
+
+  expect (results.shortfall()?.lines else []) == lines
+  expect results.shortfall()?.cause.starts_with("couldn't be read: ") else true
+}
+
+test "a copy that's saved in place of a link is what's checked" {
+  io.save("book", played)
+  file_details.make_symlink("book", "link")
+  results = Book.new(BookFile.open("link"), [])
+  io.remove("link")
+  io.save("link", "")
+  expect results.shortfall()?.lines == [played]
 }

@@ -6,8 +6,9 @@ import io
 import system
 import unix
 
-// `file` is locked until it's dropped, or the program ends in any way.
-pub type BookFile { path: Path, file: io.File, pub readonly contents: List<u8> }
+// `file` is locked until it's dropped, or the program ends in any way. `contents` are all that has
+// been read and added, whatever others have since done to it.
+pub type BookFile { given: Path, path: Path, file: io.File, pub readonly contents: List<u8> }
 
 // Creates the file if it's missing. Fails with `busy` if another night has it.
 pub fn BookFile.open(given: Path) -> BookFile {
@@ -19,7 +20,7 @@ pub fn BookFile.open(given: Path) -> BookFile {
   // The lock may only be free because another night has just replaced this file.
   if not is_at(path, file) { fail file.error(:busy) }
   contents = file.read_all()
-  BookFile { path, file, contents }
+  BookFile { given, path, file, contents }
 }
 
 // A link has to stay one, or a night that used the book's other name wouldn't be kept out.
@@ -32,6 +33,17 @@ fn behind_links(path: Path) -> Path {
 
 fn is_at(path: Path, file: io.File) -> Bool {
   io.stat(path) is some(named) and named.is_same_file(file.stat())
+}
+
+// Returns what the next night would find, so this goes by the name that was given, even if that was
+// a link.
+pub fn BookFile.read_afresh(self) -> List<u8> {
+  // Reading a pipe or a device might never end.
+  if io.stat(@given) is some(named) and named.kind is not :file | :folder {
+    fail io.error(@given, :not_file)
+  }
+
+  io.read(@given)
 }
 
 // The lines are durable when this returns. If it fails, the book has all of them or none.

@@ -71,6 +71,17 @@ pub fn names_in(line: Str, roster: Roster) -> (Board?, List<Player>) {
   (parts.board(), parts.title.replace(" vs ", "&").split('&').filter_map(name => roster.find(name)))
 }
 
+// Takes a line from `fixtures.plain_lines`, and drops the other spaces that don't count.
+pub fn packed(line: Str) -> Text {
+  (time_word, rest) = line.cut(' ')
+  var words = "{rest else ""}"
+  for mark in [":", ",", "&"] {
+    words = words.replace(" {mark}", mark).replace("{mark} ", mark)
+  }
+
+  "{time_word} {words}"
+}
+
 pub fn Entry.board(self) -> Board? {
   if @event is :under_way(board) { board } else { none }
 }

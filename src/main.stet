@@ -38,7 +38,7 @@ Options is cli.Cli {
   fixtures as "FIXTURES", closes as "--closes HH:MM", book as "--book FILE"
 }
 
-const write_failed: u8 = 4
+const book_lacks_lines: u8 = 4
 
 // Why the night can't begin.
 type CannotStart { message: Text }
@@ -118,10 +118,13 @@ fn run(options: Options, boards: Board, closes: TimeOfDay) -> u8 {
   }
 
   exit_code = hold_night(edit front, edit results, local)
-  failure = results?.failure else return exit_code
-  heading = "carrom: the book couldn't be written: {failure.error}. It may lack these lines:"
-  io.print_error(([heading] + failure.lines).join("\n"))
-  write_failed
+
+  // This comes after the summary, since the book can be changed while that's held up.
+  kept = results else return exit_code
+  shortfall = kept.shortfall() else return exit_code
+  heading = "carrom: the book {shortfall.cause}. It may lack these lines:"
+  io.print_error(([heading] + shortfall.lines).join("\n"))
+  book_lacks_lines
 }
 
 fn hold_night(edit front: Desk, edit results: Book?, local: Zone) -> u8 {
@@ -169,6 +172,6 @@ fn main() -> u8 {
   // A signal closes the night, which still has to print its summary.
   (exit_code, received) =
     sockets.until_signal([:int, :term, :hup], 10s, () => run(options, boards, closes))
-  if received is some(signal) and exit_code != write_failed { Signals.exit_with_signal(signal) }
+  if received is some(signal) and exit_code != book_lacks_lines { Signals.exit_with_signal(signal) }
   exit_code
 }

@@ -1040,16 +1040,6 @@ test "a player who goes away as the others check in either plays or is withdrawn
 
 const two_matches = "Asha vs Ben\nChitra vs Dev\n"
 
-// Starts a night on a book, and plays its first match.
-fn play_first_match() -> HostProcess {
-  caller = start_command(with_book)
-  caller.type_text("here Asha\nhere Ben\n")
-  _ = tasks.sleep(20m)
-  caller.type_text("score Asha 25-12\nscore Ben 12-25\n")
-  _ = tasks.sleep(1m)
-  caller
-}
-
 // Returns the lines of the book that standard error lists, with today's date left out.
 fn listed_lines(caller: HostProcess) -> List<Text> {
   listed = caller.stderr().cut_text("these lines:\n").1 else ""
@@ -1059,7 +1049,11 @@ fn listed_lines(caller: HostProcess) -> List<Text> {
 test "the lines of a book that's emptied or removed are listed, and it's left so" with scenarios {
   left = each<Text?>("", none)
   with_fixtures(two_matches, () => {
-    caller = play_first_match()
+    caller = start_command("{with_book} --check-in 30m")
+    caller.type_text("here Asha\nhere Ben\n")
+    _ = tasks.sleep(20m)
+    caller.type_text("score Asha 25-12\nscore Ben 12-25\n")
+    _ = tasks.sleep(1m)
     if left is some(text) {
       scenarios.write_file("book", text)
     } else {
