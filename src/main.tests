@@ -1180,3 +1180,42 @@ test "whatever is saved over the book, and however the night ends, just what it 
     expect scenarios.read_file("book") == saved
   })
 }
+
+// Types each line when that long has passed. The disk stops from when Ben checks in, at 2.5s, and
+// holds up the whole program meanwhile. Returns the output.
+fn with_stalled_write(caller: HostProcess, stall: Duration, typed: [(Duration, Text)]) -> Text {
+  caller.type_text("here Asha\nhere Chitra\n")
+  _ = tasks.all(
+    () => {
+      _ = tasks.sleep(2500ms)
+      scenarios.set_disk_fault(:stalled("book"))
+      caller.type_text("here Ben\n")
+      _ = tasks.sleep(stall)
+      scenarios.set_disk_fault(:ok)
+    },
+    () => tasks.map(typed, ((at, line)) => {
+      _ = tasks.sleep(at)
+      caller.type_text("{line}\n")
+    }),
+  )
+
+  _ = tasks.sleep(5s)
+  caller.stdout()
+}
+
+test "a line that comes in time during a stalled write counts" with scenarios {
+  stall = each(700ms, 1500ms, 3s)
+  walkover = "Forfeited: Chitra vs Dev, walkover to Chitra, Dev absent"
+  (line, news) = each<(Text, Text)>(
+    ("here Dev", "Board 2: Chitra vs Dev, under way"),
+    ("away Dev", "Withdrawn: Chitra vs Dev, Dev is away"),
+    ("", walkover),
+  )
+
+  with_fixtures(two_matches, () => {
+    output = with_stalled_write(start_command("{with_book} --check-in 3s"), stall, [(2600ms, line)])
+    expect output.contains(news) and output.contains("Forfeited") == (line == "")
+    expect book_lines()[1..].map(written => "{written[10..]}")
+      == if line == "away Dev" { [] } else { [news] }
+  })
+}
