@@ -1219,3 +1219,90 @@ test "a line that comes in time during a stalled write counts" with scenarios {
       == if line == "away Dev" { [] } else { [news] }
   })
 }
+
+type Deadline = check_in | going_away | confirmation | closing
+type StallMillis = Int where 100 <= it <= 4000
+type Percent = Int where 1 <= it <= 99
+
+// In each of these nights, Dev's line is due at 19:01:00.
+fn lead_up_to(deadline: Deadline) -> HostProcess {
+  closes = if deadline is :closing { "19:01" } else { "22:00" }
+  scenarios.move_clock(500ms)
+  caller = start_command(
+    "night --book book --boards 2 --closes {closes} --singles 1s --confirm 59s "
+      + if deadline is :closing { "--check-in 1s" } else { "--check-in 59s" }
+  )
+  caller.type_text("here Asha\nhere Ben\nhere Chitra\n")
+  if deadline is :confirmation | :closing { caller.type_text("here Dev\n") }
+  if deadline is :closing { _ = tasks.sleep(10s) }
+  if deadline is :confirmation | :closing { caller.type_text("score Chitra 25-3\n") }
+  _ = tasks.sleep(10s)
+  caller.type_text("score Asha 25-12\n")
+  caller
+}
+
+// Returns how long it is until that time today.
+fn time_until(time_of_day: Duration) -> Duration {
+  time.date(Clock.now()).start_of_day() + time_of_day - Clock.now()
+}
+
+// Ben's score starts a write that takes `stall`, and the line is typed `part` of the way through.
+fn type_during_write(caller: HostProcess, line: Str, stall: Duration, part: Percent) {
+  scenarios.set_disk_fault(:stalled("book"))
+  caller.type_text("score Ben 12-25\n")
+  _ = tasks.sleep(stall * part / 100)
+  caller.type_text("{line}\n")
+  _ = tasks.sleep(stall - stall * part / 100)
+  scenarios.set_disk_fault(:ok)
+}
+
+test "however long a write stalls, a line that comes before any kind of deadline counts" (
+  deadline: Deadline,
+  stall: StallMillis,
+  part: Percent,
+  spare: StallMillis,
+) with scenarios {
+  (line, news): (Text, Text) = match deadline {
+    :check_in => ("here Dev", "Chitra vs Dev, under way")
+    :going_away => ("away Dev", "Withdrawn: Chitra vs Dev")
+    :confirmation | :closing => ("score Dev 3-25", "Played: Chitra vs Dev, 25-3")
+  }
+
+  with_fixtures(two_matches, () => {
+    caller = lead_up_to(deadline)
+    _ = tasks.sleep(time_until(19h + 1m) - 1ms * spare - 1ms * stall * part / 100)
+    type_during_write(caller, line, 1ms * stall, part)
+    _ = tasks.sleep(10s)
+    expect caller.stdout().contains(news)
+  })
+}
+
+test "a line that comes after both a stalled write and its deadline is still late" with scenarios {
+  with_fixtures(two_matches, () => {
+    caller = lead_up_to(:check_in)
+    _ = tasks.sleep(time_until(19h + 59500ms))
+    type_during_write(caller, "status", each(400ms, 900ms), 50)
+    _ = tasks.sleep(time_until(19h + 60500ms))
+    caller.type_text("here Dev\n")
+    _ = tasks.sleep(1s)
+    expect caller.stdout().contains("Forfeited: Chitra vs Dev, walkover to Chitra, Dev absent")
+  })
+}
+
+test "a score that comes during a stalled write shortens no time to confirm, and no rest" (
+  stall: StallMillis,
+  part: Percent,
+  is_confirmation: Bool,
+) with scenarios {
+  with_fixtures("{two_matches}Chitra vs Dev", () => {
+    caller = start_command("{with_book} --confirm 10s --rest 10s")
+    caller.type_text("{all_four_here}score Asha 25-12\n")
+    if is_confirmation { caller.type_text("score Dev 3-25\n") }
+    _ = tasks.sleep(1s)
+    ends = Clock.now() + 1ms * stall * part / 100 + 10s
+    type_during_write(caller, "score Chitra 25-3", 1ms * stall, part)
+    _ = tasks.sleep(ends - Clock.now() - 50ms)
+    expect caller.stdout().count("Chitra vs Dev. Check in") == 1
+    expect not caller.stdout().contains("Disputed")
+  })
+}

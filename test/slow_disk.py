@@ -1,0 +1,76 @@
+#!/usr/bin/env python3
+"""Stalls each call on a file in turn, by strace, as the built program, $PROGRAM, records a match.
+
+Dev checks in on time during each stall, which lasts until after his deadline.
+"""
+import collections
+import concurrent.futures
+import os
+import pathlib
+import re
+import subprocess
+import sys
+import time
+
+CHECK_IN, BEN_COMES, STALL = 4, 2.5, 1.8  # seconds
+FILE_CALLS = "%file,%fstat,%fstatfs,pwrite64,preadv2,flock,fchmod,close"
+os.environ["TZ"] = "UTC"
+
+
+def night(name, tracing):
+    """Runs a night in a folder of its own, with its output in a file there, and returns that."""
+    folder = pathlib.Path(name)
+    folder.mkdir()
+    (folder / "night").write_text("Asha vs Ben\nChitra vs Dev\n")
+    closes = time.strftime("%H:%M", time.gmtime(time.time() + 7200))
+    options = f"night --book book --boards 2 --closes {closes} --check-in {CHECK_IN}s".split()
+    with open(folder / "out", "w") as out, subprocess.Popen(
+        ["strace", "-o", "calls", *tracing, os.environ["PROGRAM"], *options],
+        stdin=subprocess.PIPE, stdout=out, cwd=folder, bufsize=0,
+    ) as caller:
+        while caller.poll() is None and "Dev. Check in" not in (folder / "out").read_text():
+            time.sleep(0.02)
+        caller.stdin.write(b"here Asha\nhere Chitra\n")
+        time.sleep(BEN_COMES)
+        caller.stdin.write(b"here Ben\n")
+        time.sleep(0.2)
+        caller.stdin.write(b"\n" * 3000 + b"here Dev\n")
+        time.sleep(STALL)
+    return (folder / "out").read_text()
+
+
+def calls_of_first_write():
+    """Returns the name of each call that follows Ben's check-in, and its number among those."""
+    night("plain", ["-e", f"trace={FILE_CALLS},read,write"])
+    counts, calls = collections.Counter(), None
+    for line in pathlib.Path("plain/calls").read_text().splitlines():
+        name = re.match(r"\w*", line).group()
+        counts[name] += 1
+        if "here Ben" in line:
+            calls = []
+        elif calls and line.startswith("write(1,"):
+            return calls
+        elif calls is not None and name not in ("read", "write"):
+            calls.append((name, counts[name]))
+
+
+def stall(call):
+    name, number = call
+    # Only writes to the output are counted, and not those that wake the program's threads.
+    only = ["-P", os.path.abspath(f"{name}{number}/out")] if name == "write" else []
+    delay = f"inject={name}:delay_enter={STALL}s:when={number}"
+    output = night(f"{name}{number}", [*only, "-e", f"trace={name}", "-e", delay])
+    assert "DELAYED" in pathlib.Path(f"{name}{number}/calls").read_text(), call
+    return "Board 2: Chitra vs Dev, under way" in output
+
+
+if subprocess.run("strace true", shell=True, capture_output=True).returncode != 0:
+    pathlib.Path(os.environ["SKIP_FILE"]).write_text("strace can't run here")
+    sys.exit()
+
+# The output's eighth line says that Ben's match is under way.
+calls = calls_of_first_write() + [("write", 8)]
+assert len(calls) > 10, calls
+with concurrent.futures.ThreadPoolExecutor(16) as pool:
+    late = [call for call, is_on_time in zip(calls, pool.map(stall, calls)) if not is_on_time]
+assert not late, f"Dev was late after {len(late)} of {len(calls)} stalls: {late}"
