@@ -27,6 +27,7 @@
 14. Going away never changes a result or a match that's under way.
 15. When a night prints its summary, every result that it read or announced is in the book, or is
     listed on standard error with exit 4.
+16. A slow disk never makes a line late.
 
 ## Other rules
 - "Games left" are a player's singles and doubles fixtures that are still to be called. The match
@@ -55,7 +56,8 @@
 - A `here` that waited behind held output may answer a later call, so a player who has since left
   can be checked in, and even win a walkover. Likewise a match may be called just before a `close`
   that was waiting, or an `away`, which then withdraws it.
-- `close`, the end of the input and a signal also count from when they came.
+- `close`, the end of the input and a signal also count from when they came, or from the start of a
+  write that they came during.
 - Up to 100,000 lines can wait to be answered. Any more count from when there's room for them, which
   can make a check-in late.
 - A walkover earns no rest, and adds nothing to the points for or against.

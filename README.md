@@ -125,6 +125,9 @@ it is. A bad list is reported before that, and a bad closing time after.
   running on it. A night that was killed doesn't block the next.
 - If a write fails later, the night closes, prints its whole summary and exits 4. That summary can
   have results that the book lacks, so standard error lists their lines, to add by hand.
+- A slow disk never makes a line late. The caller can't tell when during a write a line came, so it
+  takes it as in time for any deadline that passed meanwhile. A rest, or the time to confirm a
+  score, still runs from when the line was read.
 - Don't edit the book during a night. The edit is kept, but the night's next write fails.
 - After its summary, a night checks that the book still has every line that it read or wrote. If
   not, it leaves the file as it is and exits 4. Standard error lists the lost lines in their order,
@@ -183,7 +186,7 @@ Outside that state:
 - The caller's stopwatch counts the time that really passes, whatever the computer's clock says. It
   leaves out any gap of over 2 seconds between readings, as when the program is stopped.
 - A typed line can't save a match whose time was up when it arrived, or forfeit one whose time
-  wasn't.
+  wasn't. Working out when it arrived is only tested.
 - The night ends with an outcome for every fixture, even if its output is lost.
 - A book that's accepted keeps the list's fixtures. It puts nobody on two boards, no two matches on
   one, and none beyond `--boards`. A walkover in it names only losers as absent.
@@ -215,6 +218,8 @@ can't tell if a line is waiting in a pipe that has room, or in a later program, 
   came. It's tested on a simulated machine, with the output held up and the clock jumping at
   generated times, and by the scripts in test/. One of those stops a real terminal and the program
   itself, and two play a round robin of 100 players, one with every match withdrawn once.
+- That a slow disk makes no line late. It's tested with drawn stalls before each kind of deadline,
+  and by a script that has strace stall each call of one write in the built program.
 - Reading the options, the fixture list and the typed lines, and finding the closing time. That
   includes which names are refused, and which spellings are one player. The proofs take the players
   as the list was read.

@@ -84,8 +84,9 @@ pub fn Desk.pass_time(edit self, at: Reading) -> List<Notice> {
   notices
 }
 
-// Deadlines come first, so that a line that arrived after one is late.
-pub fn Desk.hear(edit self, line: [u8], arrived: Reading) -> List<Notice> {
+// Deadlines come first, so that a line that arrived after one is late. It may have come up to
+// `doubt` after `arrived`.
+pub fn Desk.hear(edit self, line: [u8], arrived: Reading, doubt: Duration = 0s) -> List<Notice> {
   claim @night.rules == Rules { ..(old @night).rules, closes: arrived.closes }
 
   // No line saves a match whose time was up when it arrived, or forfeits one whose time wasn't.
@@ -100,7 +101,9 @@ pub fn Desk.hear(edit self, line: [u8], arrived: Reading) -> List<Notice> {
 
   var notices = @pass_time(arrived)
   {
-    if requests.parse(line, @roster) is some(request) { notices += @answer(request, arrived) }
+    if requests.parse(line, @roster) is some(request) {
+      notices += @answer(request, arrived, doubt)
+    }
   } catch refusal {
     notices.push(:refusal(refusal.message))
   }
@@ -120,13 +123,14 @@ pub fn Desk.farewell(self) -> List<Notice> {
   [:news("The night is over"), :page(summary.of_night(@night.games))]
 }
 
-fn Desk.answer(edit self, request: Request, at: Reading) -> List<Notice> {
+fn Desk.answer(edit self, request: Request, at: Reading, doubt: Duration) -> List<Notice> {
   match request {
     :here(player) => [@check_in(player)]
     // A match that's withdrawn may no longer fit.
     :away(player) => @step_away(player) + @pass_time(at)
     :score(player, own, other) => {
-      index = @night.report(player, own, other, at.now)
+      // An earlier time would shorten a rest, or the other side's time to confirm.
+      index = @night.report(player, own, other, at.now + doubt)
         else fail Refusal { message: "{player} has no match under way" }
 
       [@news_of(index)]

@@ -3,6 +3,7 @@
 import io
 import queue
 import tasks
+import ./arrivals { Arrival, Timekeeper, Watch }
 import ./book { Book }
 import ./desk { Desk, Notice }
 import ./night { Night }
@@ -10,7 +11,7 @@ import ./screen { Screen }
 import ./stopwatch { Reading, Stopwatch }
 
 // A line carries the time that it arrived, so that it isn't late just because output was held up.
-data Line { text: List<u8>, arrived: Reading }
+data Line { text: List<u8>, arrived: Arrival }
 
 // When the input ended, broke or was canceled.
 data Stop { at: Reading, failure: io.Error? }
@@ -19,8 +20,10 @@ data Stop { at: Reading, failure: io.Error? }
 // of an hour.
 const max_unanswered_lines = 100_000
 
+// This is ample for reading the lines that are already waiting.
+const last_lines_wait = 100ms
+
 shared port Inbox = queue.Queue<Line> { handle }
-shared port Watch = Stopwatch { read }
 
 fn inbox(take request: queue.Request<Line>) -> queue.Response<Line> { Inbox.handle(request) }
 
@@ -42,7 +45,7 @@ pub fn run(edit front: Desk, edit results: Book?, screen: Screen) -> io.Error? {
   claim never uses Night.mark_shown except [Desk.mark_shown]
   claim never uses Clock.now except [Stopwatch.start, Stopwatch.read, Screen.show, Book.record]
 
-  watch = Stopwatch.start(front.night.rules.closes)
+  watch = Timekeeper.start(front.night.rules.closes)
   with Inbox = queue.Queue<Line>.new(max_unanswered_lines), Watch = take watch {
     (lost_output, stop, _) = tasks.race(() => {
       serve(edit front, edit results, screen) catch e { return some(e) }
@@ -52,7 +55,7 @@ pub fn run(edit front: Desk, edit results: Book?, screen: Screen) -> io.Error? {
     if lost_output is some(e) {
       // These lines came in time, though nobody can be answered.
       while queue.try_pop(inbox) is :ok(line) {
-        _ = front.hear(line.text, line.arrived)
+        _ = front.hear(line.text, line.arrived.earliest, line.arrived.doubt)
         _ = record(edit results, front)
       }
 
@@ -78,7 +81,11 @@ fn record(edit results: Book?, front: Desk) -> Bool {
       and result == is_written
   }
 
-  if edit results is some(kept) { kept.record(front.night.games) } else { true }
+  edit kept = results else return true
+  Watch.fall_behind()
+  is_written = kept.record(front.night.games)
+  arrivals.catch_up()
+  is_written
 }
 
 // The desk may be waiting for its output, which mustn't look as if the program had stopped.
@@ -88,20 +95,30 @@ fn keep_time() {
 
 fn read_input() -> Stop {
   var failure: io.Error? = none
-  io.each_stdin_line(text => {
-    if not queue.put(inbox, Line { text, arrived: Watch.read() }) {
-      fail io.Error { path: "-", reason: :canceled }
-    }
-  }) catch e {
+  read_lines(() => Watch.time_line()) catch e {
     if not tasks.is_canceled() { failure = e }
   }
 
-  stop = Stop { at: Watch.read(), failure }
+  stopped = Watch.time_line()
+
+  // A signal that came during a write is noticed ahead of the lines that came before it.
+  if tasks.is_canceled() and Watch.is_behind() {
+    tasks.uncanceled(last_lines_wait, () => read_lines(() => stopped)) catch _ {}
+  }
+
   queue.close(inbox)
 
   // Returning would cancel the desk, which may have lines left to answer.
   _ = tasks.sleep(forever)
-  stop
+  Stop { at: stopped.earliest, failure }
+}
+
+fn read_lines(arrival: fn() -> Arrival) {
+  io.each_stdin_line(text => {
+    if not queue.put(inbox, Line { text, arrived: arrival() }) {
+      fail io.Error { path: "-", reason: :canceled }
+    }
+  })
 }
 
 fn serve(edit front: Desk, edit results: Book?, screen: Screen) {
@@ -116,7 +133,8 @@ fn serve(edit front: Desk, edit results: Book?, screen: Screen) {
     if front.night.is_over() { break }
 
     (at, notices) = match next_line(front.night.next_alarm(now)) {
-      :ok(line) => (line.arrived, front.hear(line.text, line.arrived))
+      :ok(line) =>
+        (line.arrived.earliest, front.hear(line.text, line.arrived.earliest, line.arrived.doubt))
       :not_yet if not tasks.is_canceled() => {
         woke = Watch.read()
         (woke, front.pass_time(woke))
@@ -155,6 +173,9 @@ fn announce(edit front: Desk, screen: Screen, index: Size, announcement: Notice)
 
 // A line that has already arrived comes before the alarm, and before a signal.
 fn next_line(alarm: Moment) -> tasks.Next<Line> {
+  // After a signal, the reader closes the inbox once it has put the last lines there.
+  if tasks.is_canceled() { return tasks.uncanceled(forever, () => queue.pop(inbox)) }
+
   waiting = tasks.uncanceled(forever, () => queue.try_pop(inbox))
   if waiting is not :not_yet { return waiting }
 

@@ -1182,7 +1182,7 @@ test "whatever is saved over the book, and however the night ends, just what it 
 }
 
 // Types each line when that long has passed. The disk stops from when Ben checks in, at 2.5s, and
-// holds up the whole program meanwhile. Returns the output.
+// holds up the whole program meanwhile, and for up to a second more. Returns the output.
 fn with_stalled_write(caller: HostProcess, stall: Duration, typed: [(Duration, Text)]) -> Text {
   caller.type_text("here Asha\nhere Chitra\n")
   _ = tasks.all(
@@ -1280,9 +1280,10 @@ test "however long a write stalls, a line that comes before any kind of deadline
 test "a line that comes after both a stalled write and its deadline is still late" with scenarios {
   with_fixtures(two_matches, () => {
     caller = lead_up_to(:check_in)
-    _ = tasks.sleep(time_until(19h + 59500ms))
-    type_during_write(caller, "status", each(400ms, 900ms), 50)
-    _ = tasks.sleep(time_until(19h + 60500ms))
+    _ = tasks.sleep(time_until(19h + each(58500ms, 59300ms)))
+    type_during_write(caller, "status", 900ms, 50)
+    expect scenarios.becomes_true(2s, () => caller.stdout().contains("Still to call"))
+    _ = tasks.sleep(max(time_until(19h + 60100ms), 10ms))
     caller.type_text("here Dev\n")
     _ = tasks.sleep(1s)
     expect caller.stdout().contains("Forfeited: Chitra vs Dev, walkover to Chitra, Dev absent")
@@ -1304,5 +1305,20 @@ test "a score that comes during a stalled write shortens no time to confirm, and
     _ = tasks.sleep(ends - Clock.now() - 50ms)
     expect caller.stdout().count("Chitra vs Dev. Check in") == 1
     expect not caller.stdout().contains("Disputed")
+  })
+}
+
+test "nobody forfeits if the night is closed in time, during a stalled write" with scenarios {
+  with_fixtures(two_matches, () => {
+    caller = lead_up_to(:check_in)
+    _ = tasks.sleep(time_until(19h + 59500ms))
+    scenarios.set_disk_fault(:stalled("book"))
+    caller.type_text("score Ben 12-25\n")
+    _ = tasks.sleep(100ms)
+    end_night(caller, each(Ending.typed, :end_of_input, :signal))
+    _ = tasks.sleep(800ms)
+    scenarios.set_disk_fault(:ok)
+    expect caller.wait_for_exit(2s) is not none
+    expect caller.stdout().ends_with("1 played, 0 forfeited, 0 disputed, 1 carried over\n")
   })
 }

@@ -6,6 +6,7 @@ import net
 import printf
 import tasks
 import zone { Zone }
+import ./arrivals { Watch }
 import ./desk { Notice }
 
 pub type Screen { local: Zone, errors: net.ConnId? }
@@ -21,6 +22,10 @@ pub fn Screen.show(self, notices: [Notice]) {
       :page(text) => print(text)
       :refusal(message) => @print_error("? {printf.replace_control_chars(message)}")
     }
+
+    // A write to a file does stop every task, and then the last reading is from before it.
+    Watch.fall_behind()
+    arrivals.catch_up()
   }
 }
 

@@ -1,7 +1,8 @@
 #!/usr/bin/env python3
 """Stalls each call on a file in turn, by strace, as the built program, $PROGRAM, records a match.
 
-Dev checks in on time during each stall, which lasts until after his deadline.
+Dev checks in on time during each stall, which lasts until after his deadline. That has to
+count even if a signal follows it.
 """
 import collections
 import concurrent.futures
@@ -17,7 +18,7 @@ FILE_CALLS = "%file,%fstat,%fstatfs,pwrite64,preadv2,flock,fchmod,close"
 os.environ["TZ"] = "UTC"
 
 
-def night(name, tracing):
+def night(name, tracing, is_signaled=False):
     """Runs a night in a folder of its own, with its output in a file there, and returns that."""
     folder = pathlib.Path(name)
     folder.mkdir()
@@ -25,7 +26,7 @@ def night(name, tracing):
     closes = time.strftime("%H:%M", time.gmtime(time.time() + 7200))
     options = f"night --book book --boards 2 --closes {closes} --check-in {CHECK_IN}s".split()
     with open(folder / "out", "w") as out, subprocess.Popen(
-        ["strace", "-o", "calls", *tracing, os.environ["PROGRAM"], *options],
+        ["strace", "-D", "-o", "calls", *tracing, os.environ["PROGRAM"], *options],
         stdin=subprocess.PIPE, stdout=out, cwd=folder, bufsize=0,
     ) as caller:
         while caller.poll() is None and "Dev. Check in" not in (folder / "out").read_text():
@@ -35,6 +36,9 @@ def night(name, tracing):
         caller.stdin.write(b"here Ben\n")
         time.sleep(0.2)
         caller.stdin.write(b"\n" * 3000 + b"here Dev\n")
+        if is_signaled:
+            time.sleep(0.5)
+            caller.terminate()
         time.sleep(STALL)
     return (folder / "out").read_text()
 
@@ -54,13 +58,14 @@ def calls_of_first_write():
             calls.append((name, counts[name]))
 
 
-def stall(call):
-    name, number = call
+def is_on_time(case):
+    name, number, is_signaled = case
+    folder = f"{name}-{number}-{is_signaled}"
     # Only writes to the output are counted, and not those that wake the program's threads.
-    only = ["-P", os.path.abspath(f"{name}{number}/out")] if name == "write" else []
+    only = ["-P", os.path.abspath(f"{folder}/out")] if name == "write" else []
     delay = f"inject={name}:delay_enter={STALL}s:when={number}"
-    output = night(f"{name}{number}", [*only, "-e", f"trace={name}", "-e", delay])
-    assert "DELAYED" in pathlib.Path(f"{name}{number}/calls").read_text(), call
+    output = night(folder, [*only, "-e", f"trace={name}", "-e", delay], is_signaled)
+    assert "DELAYED" in pathlib.Path(f"{folder}/calls").read_text(), case
     return "Board 2: Chitra vs Dev, under way" in output
 
 
@@ -71,6 +76,7 @@ if subprocess.run("strace true", shell=True, capture_output=True).returncode != 
 # The output's eighth line says that Ben's match is under way.
 calls = calls_of_first_write() + [("write", 8)]
 assert len(calls) > 10, calls
-with concurrent.futures.ThreadPoolExecutor(16) as pool:
-    late = [call for call, is_on_time in zip(calls, pool.map(stall, calls)) if not is_on_time]
-assert not late, f"Dev was late after {len(late)} of {len(calls)} stalls: {late}"
+cases = [(*call, is_signaled) for call in calls for is_signaled in (False, True)]
+with concurrent.futures.ThreadPoolExecutor(24) as pool:
+    late = [case for case, is_right in zip(cases, pool.map(is_on_time, cases)) if not is_right]
+assert not late, f"Dev was late after {len(late)} of {len(cases)} stalls: {late}"
