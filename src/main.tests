@@ -1322,3 +1322,30 @@ test "nobody forfeits if the night is closed in time, during a stalled write" wi
     expect caller.stdout().ends_with("1 played, 0 forfeited, 0 disputed, 1 carried over\n")
   })
 }
+
+test "a list is refused if a name has the word vs, even with no space beside the &" with scenarios {
+  advice = "expected a fixture, such as Asha vs Ben"
+  expect report_on("Asha vs Ben\nround robin: ak&pj, rm&vs kumar\n", "")
+    == refusal("night, line 2: {advice}")
+  with_fixtures("ak&vs vs pj&rm\n", () => {
+    expect run_command(usual) == refusal("night, line 1: {advice}")
+  })
+}
+
+test "VS is still a name" with scenarios {
+  stdout = """
+
+    Doubles standings
+    #  Name     Points  Won  Drawn  Lost  For  Against
+    1  ak & VS       2    1      0     0   25       12
+    2  pj & rm       0    0      0     1   12       25
+
+    Played
+    ak & VS vs pj & rm  25-12
+
+    1 fixture: 1 played, 0 forfeited, 0 disputed, 0 carried over
+
+    """
+  expect report_on("ak&VS vs pj&rm\n", "2026-12-10T19:24:20Z Played: ak & VS vs pj & rm, 25-12\n")
+    == CommandResult { stdout }
+}
