@@ -1,4 +1,5 @@
 import file_details
+import sim
 import system { FakeDisk }
 import ./desk { Desk }
 import ./fixtures
@@ -99,4 +100,60 @@ test "a copy that's saved in place of a link is what's checked" {
   io.remove("link")
   io.save("link", "")
   expect results.shortfall()?.lines == [played]
+}
+
+// The words that a list or a book gives a meaning to, and some that look like those.
+table Word    | text: Str {
+  plain       | "Kumar"
+  vs          | "vs"
+  capitals    | "VS"
+  hyphenated  | "a-vs-b"
+  broken      | "v\u{200b}s"
+  marked      | "v\u{feff}s"
+  round_robin | "round robin"
+  under_way   | "under way"
+  walkover    | "walkover to"
+  absent      | "absent"
+  reported    | "reported"
+  unconfirmed | "unconfirmed"
+  score       | "25-12"
+}
+
+test "whatever names a list is accepted with, the book that its night writes opens" {
+  word = each(Word.all).text
+  other = sim.one_of(Word.all).text
+  name = each("{word}", "{word} {other}", "{other}\u{a0}{word}")
+  amp = each("&", " & ")
+  text = each(
+    "{name} vs P",
+    "ak{amp}{name} vs P{amp}Q",
+    "P{amp}Q vs {name}{amp}zed",
+    "round robin:{name}{amp}ak,P{amp}Q",
+  )
+
+  list = fixtures.parse(text) catch _ { return }
+  fixture = list.fixtures[0]
+  all_here = fixture.players().map(player => "here {player}")
+  typed = each(
+    fixture.home.map(player => "here {player}"),
+    fixture.away.map(player => "here {player}"),
+    all_here + ["score {name} 25-12"],
+    all_here + ["score {fixture.home[0]} 25-12", "score {fixture.away[0]} 12-25"],
+    all_here + ["score {fixture.home[0]} 25-12", "score {fixture.away[0]} 25-12"],
+  )
+
+  var front = Desk.new(usual_rules(), list)
+  var results = Book.new(BookFile.open("book"), front.night.games)
+  at = Reading { now: minute(0), closes: usual_rules().closes }
+  (index, _) = front.call_next(at) else panic("the board is free")
+  _ = front.mark_shown(index, at)
+  for line in typed {
+    _ = front.hear(line, at)
+    expect results.record(front.night.games)
+  }
+
+  _ = front.close(Reading { ..at, now: minute(60) })
+  expect results.record(front.night.games) and results_of(front.night.games) != [none]
+  expect results_of(history.read(io.read("book"), list, 1, Clock.now()))
+    == results_of(front.night.games)
 }
