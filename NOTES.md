@@ -28,6 +28,7 @@
 15. When a night prints its summary, every result that it read or announced is in the book, or is
     listed on standard error with exit 4.
 16. A slow disk never makes a line late.
+17. A book that the caller wrote opens with the same list and options.
 
 ## Other rules
 - "Games left" are a player's singles and doubles fixtures that are still to be called. The match
@@ -76,7 +77,8 @@
   can't have `#`, `&`, a comma, a colon, a control character, a mark that changes the direction of
   text, or the word `vs` in lower case. A fixture that's listed twice is played twice.
 - `and` is a whole word unless a letter or a digit touches it, so `Asha-and-Dev` is refused too.
-  It's matched as names are, so `ànd` counts.
+  It's matched as names are, so `ànd` counts. But `vs` is only a word between spaces, or at an end
+  of a name, so `a-vs-b` is a name.
 - A pair's names are printed in alphabetical order, ignoring case and accents on A to Z.
 - A line of the fixture list may end with LF, CR LF, CR or any other of Unicode's line breaks.
 - If the clocks skip the time in `--closes`, the hall closes early rather than late. The limit of 12

@@ -12,9 +12,9 @@ absences and disputed scores, and ends the night with the standings and an accou
     tmp/main thursday.txt --boards 2 --closes 22:00
 
 Write pairs with `&`, and separate entrants with commas. A list is refused, with the number of its
-first bad line, if a name has `/`, `+` or the whole word `and` in any case. Anand and Sandra are
-still names, and a comment may hold anything. Any other way to join two people, such as
-`Asha with Dev`, makes one new player.
+first bad line, if a name has `/`, `+`, the whole word `and` in any case, or the word `vs` in lower
+case. Anand, Sandra and VS are still names, and a comment may hold anything. Any other way to join
+two people, such as `Asha with Dev`, makes one new player.
 
 Names ignore case, extra spaces and accents on the letters A to Z, in the list and at the desk. So
 `here zoe` checks in Zoë, who's printed as the list first spells her. An accent is any combining
@@ -232,6 +232,8 @@ can't tell if a line is waiting in a pipe that has room, or in a later program, 
 - That a night lists just the lines that its book has lost, and exits 4. It's tested with drawn
   edits of the book, and each way to end a night.
 - That a match gets its line in the book when it gets under way.
+- That a book which the caller wrote opens with the same list. It's tested with names that are made
+  of the book's own words.
 - The words of the book's lines, which lines are bad, which fixture and time each gives, and which
   matches go back on their boards. Drawn books are compared with a plain model, and drawn nights
   with the books that they wrote. So that a result is found again after a restart, and that a

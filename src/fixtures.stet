@@ -177,8 +177,8 @@ fn FixtureList.add_round_robin(edit self, entrants: Str) {
 }
 
 fn FixtureList.read_side(edit self, text: Str) -> Side {
-  // A fixture that's carried over has to read back from its title.
-  if unicode.words(text).has("vs") { fail Problem.not_a_fixture }
+  // A fixture has to read back from its title, which puts spaces around each &.
+  if text.split('&').any(name => unicode.words(name).has("vs")) { fail Problem.not_a_fixture }
   var side = List<Player>()
   for name in text.split('&') { side.push(@roster.enroll(name)) }
   side.sorted_by(player => key(player))
