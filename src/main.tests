@@ -1349,3 +1349,31 @@ test "VS is still a name" with scenarios {
   expect report_on("ak&VS vs pj&rm\n", "2026-12-10T19:24:20Z Played: ak & VS vs pj & rm, 25-12\n")
     == CommandResult { stdout }
 }
+
+test "a list is refused if a name has # before a digit" with scenarios {
+  advice = "a name can't have #, and a comment can begin with # and a space"
+  list = "  #1 seed is Asha\nAsha vs Ben # 2nd leg, board #3\nBen vs Raj#2\nAsha and Dev vs Ben\n"
+  expect report_on(list, "") == refusal("night, line 3: {advice}")
+  with_fixtures("round robin: Asha, Ben, Raj #1, Raj #2, Dev\n", () => {
+    expect run_command(usual) == refusal("night, line 1: {advice}")
+  })
+}
+
+test "other comments in a list, and all of a book's, may have # before a digit" with scenarios {
+  book = "2026-12-10T19:24:20Z Played: Asha vs Ben, 25-12 #2nd try\n"
+  stdout = """
+
+    Singles standings
+    #  Name  Points  Won  Drawn  Lost  For  Against
+    1  Asha       2    1      0     0   25       12
+    2  Ben        0    0      0     1   12       25
+
+    Played
+    Asha vs Ben  25-12
+
+    1 fixture: 1 played, 0 forfeited, 0 disputed, 0 carried over
+
+    """
+  expect report_on("#1 seed is Asha\nAsha vs Ben #final, board #3\n", book)
+    == CommandResult { stdout }
+}
