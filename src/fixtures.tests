@@ -187,3 +187,36 @@ test "the fixtures of any list read back from their titles" (first: Text, second
   written = titles(text) catch _ { return }
   expect titles(written.join("\n")) == written
 }
+
+table Blank | text: Str {
+  nothing   | ""
+  space     | " "
+  tab       | "\t"
+  no_break  | "\u{a0}"
+  bom       | "\u{feff}"
+}
+
+test "a round robin has every entrant, or is refused for one who's numbered with #" (
+  numbers: List<(Blank, u8)?>,
+  ending: Ending,
+) {
+  var entrants: List<Text> = ["Asha", "Ben"]
+  for index, number in numbers {
+    suffix: Text = if number is some((blank, n)) { "{blank.text}#{n}" } else { "" }
+    entrants.push("Raj {index}{suffix}")
+  }
+
+  comment = each("", " # 2nd leg", "#final, board #3", " ##1", " #", " #١", " #-1")
+  text = "X vs Y{ending.text}round robin: {entrants.join(", ")}{comment}{ending.text}"
+  list = parse(text) catch bad {
+    expect bad.number == 2 and numbers.any(number => number is not none)
+    return
+  }
+
+  expect entrants.all(name => list.roster.find(name) is not none)
+}
+
+test "a line that's all comment may begin with any digit" (indent: List<Blank>, ending: Ending) {
+  comment = "{indent.map(blank => blank.text).join("")}#{each(0..10)} seed"
+  expect titles("A vs B{ending.text}{comment}{ending.text}C vs D") == ["A vs B", "C vs D"]
+}
