@@ -13,8 +13,12 @@ absences and disputed scores, and ends the night with the standings and an accou
 
 Write pairs with `&`, and separate entrants with commas. A list is refused, with the number of its
 first bad line, if a name has `/`, `+`, the whole word `and` in any case, or the word `vs` in lower
-case. Anand, Sandra and VS are still names, and a comment may hold anything. Any other way to join
-two people, such as `Asha with Dev`, makes one new player.
+case. Anand, Sandra and VS are still names. Any other way to join two people, such as
+`Asha with Dev`, makes one new player.
+
+A comment runs from `#` to the end of its line, so a name can't have `#`. A line is refused if its
+first `#` comes after other text and directly before a digit, 0 to 9, as in `Raj #1`. A comment that
+begins with `#` and a space may hold anything.
 
 Names ignore case, extra spaces and accents on the letters A to Z, in the list and at the desk. So
 `here zoe` checks in Zoë, who's printed as the list first spells her. An accent is any combining
@@ -115,10 +119,10 @@ no result carried over as `not played yet`. It reads no input, changes no file a
 night runs. It exits 2 if there's no book.
 
 **Editing.** Between runs, settle a dispute or mend a score by rewriting its line as `Played`. Blank
-lines, `#` comments, extra spaces and line endings are as in the list. A line is bad if its time is
-invalid, no fixture is left for it, it couldn't have been announced, or its match would go back on a
-board beyond `--boards`. The caller then exits 2, names the first bad line, and leaves the book as
-it is. A bad list is reported before that, and a bad closing time after.
+lines, extra spaces and line endings are as in the list, and any `#` begins a comment. A line is bad
+if its time is invalid, no fixture is left for it, it couldn't have been announced, or its match
+would go back on a board beyond `--boards`. The caller then exits 2, names the first bad line, and
+leaves the book as it is. A bad list is reported before that, and a bad closing time after.
 
 **Failures and limits.**
 - A night doesn't begin, and exits 2, if the book can't be read or written, or another night is

@@ -120,6 +120,7 @@ pub table Problem | message: Str {
   blank_name      | "a name is missing"
   bad_name        | "a name can't have a comma, a colon or a control character"
   joined_names    | "a name can't have /, + or \"and\": {how_to_join}"
+  numbered_name   | "a name can't have #, and a comment can begin with # and a space"
   uneven_sides    | "a fixture has one player on each side, or two on each"
   repeated_player | "a player can only be in a fixture once"
   too_few_sides   | "a round robin needs at least two sides"
@@ -130,17 +131,21 @@ pub data FixtureList { roster: Roster, fixtures: List<Fixture> }
 
 pub fn parse(text: Str) -> FixtureList {
   var list = FixtureList { roster: Roster { by_key: Map() }, fixtures: [] }
-  for index, line in plain_lines(text) {
+  for index, line in split_lines(text) {
     list.add_line(line) catch problem { fail BadLine { number: index + 1, problem } }
   }
 
   list
 }
 
-// Returns each line of a list or a book, without its comment or its extra spaces.
-pub fn plain_lines(text: Str) -> List<Text> {
+// Returns each line of a book, without its comment or its extra spaces.
+pub fn plain_lines(text: Str) -> List<Text> { split_lines(text).map(line => plain_line(line)) }
+
+fn plain_line(line: Str) -> Text { single_spaced(line.cut('#').0) }
+
+fn split_lines(text: Str) -> List<Text> {
   // Files that were joined together may each have a byte-order mark.
-  with_lf_endings(text.replace("\u{feff}", "")).lines().map(line => single_spaced(line.cut('#').0))
+  with_lf_endings(text.replace("\u{feff}", "")).lines().map(line => "{line}")
 }
 
 // Any other ending would pass for a space, and a comment would run on over the next fixtures.
@@ -154,8 +159,13 @@ fn with_lf_endings(text: Str) -> Text {
   plain
 }
 
-fn FixtureList.add_line(edit self, line: Str) {
+fn FixtureList.add_line(edit self, written: Str) {
+  line = plain_line(written)
   if line.is_empty() { return }
+
+  // As a comment, the # of "Raj #1" would drop the rest of a round robin.
+  if written.cut('#').1?.get(0) is some('0'..='9') { fail Problem.numbered_name }
+
   (label, rest) = line.cut(':')
   if rest is some(entrants) and label.trim().equals_no_case_ascii("round robin") {
     return @add_round_robin(entrants)

@@ -172,6 +172,7 @@ test "a mistake is reported with its line" {
     ("round robin: A, B,", Problem.blank_name),
     ("A, B vs C, D", Problem.bad_name),
     ("A\u{1b}[2J vs B", Problem.bad_name),
+    ("Raj #1 vs B", Problem.numbered_name),
     ("A & B vs C", Problem.uneven_sides),
     ("A & B & C vs D & E & F", Problem.uneven_sides),
     ("A vs a", Problem.repeated_player),
