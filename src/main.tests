@@ -1377,3 +1377,43 @@ test "other comments in a list, and all of a book's, may have # before a digit" 
   expect report_on("#1 seed is Asha\nAsha vs Ben #final, board #3\n", book)
     == CommandResult { stdout }
 }
+
+const two_rajs = "Raj „Striker“ Rao vs Ben\nRaj \"Striker\" Rao vs Dev\n"
+
+test "a player who's listed with two styles of quote is called to one board" with scenarios {
+  with_fixtures(two_rajs, () => {
+    result = run_command(usual, input: "here Raj «Striker» Rao\n")
+    expect result.stderr == "" and result.stdout.count("Check in") == 1
+    expect result.stdout.contains("Board 1: Raj „Striker“ Rao vs Ben, waiting for Ben\n")
+  })
+}
+
+test "a book may have other styles of quote than the list" with scenarios {
+  book = """
+    2026-12-10T19:24:20Z Played: Raj «Striker» Rao vs Ben, 25-12
+    2026-12-10T19:58:00Z Played: Raj \u{201f}Striker\u{ff02} Rao vs Dev, 25-20
+
+    """
+  stdout = """
+
+    Singles standings
+    #  Name               Points  Won  Drawn  Lost  For  Against
+    1  Raj „Striker“ Rao       4    2      0     0   50       32
+    2  Dev                     0    0      0     1   20       25
+    3  Ben                     0    0      0     1   12       25
+
+    Played
+    Raj „Striker“ Rao vs Ben  25-12
+    Raj „Striker“ Rao vs Dev  25-20
+
+    2 fixtures: 2 played, 0 forfeited, 0 disputed, 0 carried over
+
+    """
+  expect report_on(two_rajs, book) == CommandResult { stdout }
+}
+
+test "a style of quote or dash doesn't let a player be in a fixture twice" with scenarios {
+  with_fixtures("Ann ‚Ace‛ D＇Souza―Rao−Lee vs Ann ‹Ace› D'Souza－Rao-Lee\n", () => {
+    expect run_command(usual) == refusal("night, line 1: a player can only be in a fixture once")
+  })
+}
