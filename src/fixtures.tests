@@ -112,11 +112,34 @@ test "a pasted apostrophe is the same as a typed one" {
   expect parse("D\u{2019}Souza vs A").roster.find("d'souza") == "D\u{2019}Souza"
 }
 
+// A row has a mark of the desk's keyboard, and all the others that match it.
+table Mark     | typed: Str | typeset: Str {
+  single_quote | "'"        | "‘’‚‛‹›＇ʻʼ"
+  double_quote | "\""       | "“”„\u{201f}«»\u{ff02}"
+  dash         | "-"        | "‐‑‒–—―−－"
+}
+
+test "of all Unicode's punctuation and symbols, just those in its row match a keyboard's mark" {
+  style = each(Mark.all)
+  roster = parse("1{style.typed}2 vs X").roster
+  ranges = unicode.category_ranges(each("P", "S", "Lm")) else panic("it's a category")
+  for range in ranges.chunks(2) {
+    for code in range[0]..=range[1] {
+      mark = "{Char(u32(code))}"
+      is_same = mark == style.typed or style.typeset.contains(mark)
+      expect roster.find("1{mark}2") == if is_same { some("1{style.typed}2") } else { none }
+      if is_same {
+        expect mistake_in("1{mark}2 vs 1{style.typed}2")?.problem == :repeated_player
+      }
+    }
+  }
+}
+
 test "a name with any typeset quote or dash can be typed" (before: Text, after: Text) {
-  (typed, typeset) = each(("'", "‘’ʻʼ"), ("\"", "“”"), ("-", "‐‑‒–—"))
-  for mark in typeset.chars {
+  style = each(Mark.all)
+  for mark in style.typeset.chars {
     pasted = parse("A{before}{mark}{after} vs B") catch _ { return }
-    plain = parse("A{before}{typed}{after} vs B")
+    plain = parse("A{before}{style.typed}{after} vs B")
     for player in plain.fixtures.flat_map(fixture => fixture.players()) {
       expect pasted.roster.find(player) is not none
     }
