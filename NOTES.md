@@ -73,9 +73,9 @@
 - A win or a walkover earns 2 points in the standings, and a draw earns 1.
 - Singles players and doubles pairs have separate tables. Ties go by points difference, then by
   points scored, and otherwise share a place.
-- Names ignore case, extra spaces, invisible characters and the style of a quote or a dash. They
-  can't have `#`, `&`, a comma, a colon, a control character, a mark that changes the direction of
-  text, or the word `vs` in lower case. A fixture that's listed twice is played twice.
+- Names can't have `&`, a comma, a colon, a control character, or a mark that changes the direction
+  of text. A fixture that's listed twice is played twice.
+- A dash that matches `-` in a name doesn't stand for it in a score.
 - `and` is a whole word unless a letter or a digit touches it, so `Asha-and-Dev` is refused too.
   It's matched as names are, so `ànd` counts. But `vs` is only a word between spaces, or at an end
   of a name, so `a-vs-b` is a name.

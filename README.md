@@ -24,8 +24,18 @@ Names ignore case, extra spaces and accents on the letters A to Z, in the list a
 `here zoe` checks in Zoë, who's printed as the list first spells her. An accent is any combining
 mark, written as one character with its letter or apart. Letters that Unicode doesn't split that
 way, such as ø, ł and ı, stay distinct, and so do marks in other scripts: सुमन and समन are two
-people. Apart from invisible characters and the style of a quote or a dash, any other misspelling in
-the list makes a new player.
+people.
+
+In a name, these marks match the keyboard's, whether in the list, at the desk or in the book. Any
+others stay distinct.
+
+| Type | For |
+|-|-|
+| `'` | `‘ ’ ‚ ‛ ‹ › ＇ ʻ ʼ` |
+| `"` | `“ ” „ ‟ « » ＂` |
+| `-` | `‐ ‑ ‒ – — ― − －`, which are U+2010 to U+2015, U+2212 and U+FF0D |
+
+Apart from invisible characters, any other misspelling in the list makes a new player.
 
 `--closes` takes a 24-hour time, and means the next time that the local clock shows it. It's refused
 if that's after today and also over 12 hours away, as `--closes 10:00` is at 19:00. A bad list is

@@ -106,9 +106,9 @@ fn without_accents(text: Str) -> Text {
 // Phones and word processors put in these marks, which the desk's keyboard doesn't have.
 fn as_typed(c: Char) -> Char {
   match c {
-    '‘' | '’' | 'ʻ' | 'ʼ' => '\''
-    '“' | '”' => '"'
-    '\u{2010}'..='\u{2014}' => '-'
+    '‘' | '’' | '‚' | '‛' | '‹' | '›' | '＇' | 'ʻ' | 'ʼ' => '\''
+    '“' | '”' | '„' | '\u{201f}' | '«' | '»' | '\u{ff02}' => '"'
+    '\u{2010}'..='\u{2015}' | '\u{2212}' | '\u{ff0d}' => '-'
     else => c
   }
 }
