@@ -1,11 +1,5 @@
 # Notes
 
-## Open question
-- Should a board or a player be kept free for a withdrawn match? The ticket has it called "straight
-  away" once nobody in it is away, but by then one of its players may be on another board or
-  resting. Today it waits for them (rules 1 and 2), and nothing is kept for it meanwhile (rule 7).
-  So the player who came back may be called to another match first.
-
 ## Rules that must always hold
 1. Nobody is called to two boards at once, and no board has two matches.
 2. Nobody is called before their rest is over. Restarting on a book never shortens a rest, going by
@@ -18,7 +12,7 @@
 7. No board stands idle while a match could be called. A match that `away` withdrew goes first, and
    then players with the most games left.
 8. No night begins with a name that holds `/`, `+` or the whole word `and`.
-9. Names that differ only in case, spacing, or accents on A to Z are one player.
+9. Names that differ only in case, extra spaces, or accents on A to Z are one player.
 10. No night begins whose closing is both on a later date and over 12 hours away.
 11. After a kill or a power cut at any moment, the book opens, with every announced result exactly
     once, and none half written.
@@ -43,6 +37,10 @@
 - A withdrawn match is only called when its players are free and rested, and it still fits. Several
   go in the usual order. One with an absent player only gets a spare board, but is first for that.
   One that no longer fits when it's withdrawn is carried over at once.
+- No board or player is kept free for a withdrawn match. So the player who came back may be called
+  to another match first.
+- `away` and then `here` may restart a check-in any number of times, and each new call drops the
+  other players' check-ins.
 - Who's away and what was withdrawn aren't in the book, and a restart forgets them.
 - Each walkover needs a missed call of its own, even a latecomer's. So an absent player's fixtures
   that were never called are carried over, but with a spare board they're called again at once, and

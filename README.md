@@ -62,6 +62,12 @@ The caller announces matches, and players type at its keyboard:
     19:24:00 Board 1: Asha vs Ben, Asha reported 25-12, waiting for the other side
     19:24:20 Played: Asha vs Ben, 25-12
 
+Scores are shown in the fixture's order, whoever typed them. In Asha vs Ben, `score Ben 12-25` is
+shown as `Ben reported 25-12`, and needs no correcting.
+
+An abandoned match keeps its board until the night closes, unless someone reports a score. With
+`--book`, a restart within two hours of its start puts it back on that board.
+
 None of a player's matches is called while they're away, though those still count as games left, and
 are carried over as others are. If one has been called, it's withdrawn. If it's under way, `away` is
 refused.
@@ -86,6 +92,9 @@ and with an absent player it only gets a spare board.
 Without `--book` nothing is saved, and the lines under "Carried over" can be pasted into the next
 night's list. To keep the output, run it under `script night.log`, and not through `| tee`, which
 hides a held terminal from the caller.
+
+Ctrl-Z pauses check-ins and rests until `fg`. Don't use `bg`: the time then runs on, while what's
+typed goes to the shell, so players can lose by walkover.
 
 The exit code is 1 if the input broke, 2 if the night couldn't begin, 3 if output was lost, and 4 if
 the book has lost lines or a write to it failed. Lost output ends the night, and the summary goes to

@@ -1,5 +1,8 @@
 # Reviews
 
+The bugs below have been fixed, and the owner has settled the questions. README.md and NOTES.md give
+today's rules.
+
 ## 2027-01-07, at 91339cf
 
 ### Bug: a pair with a player named `vs` is accepted, and then its book won't open
