@@ -1,8 +1,9 @@
 // These tests run the live loop with a screen that can be held up, as Ctrl-S does to a terminal.
 import clock { FakeClock }
 import sim
-import system { FakeStdin }
+import system { FakeDisk, FakeStdin }
 import zone { Zone }
+import ./book_file { BookFile }
 import ./fixtures
 import ./matches { Rules }
 import ./samples { usual_rules }
@@ -32,6 +33,7 @@ Terminal is Stdout {
 }
 
 with Clock = FakeClock.new(), Stdout = Terminal {}, Stdin = FakeStdin.new("")
+with Fs, Disk, FileInfo, FileControl = FakeDisk.new()
 
 // Runs a night of three hours on one board, and returns its news, after the welcome. Times are in
 // minutes. The input ends after its last line, unless `stays_open`.
@@ -40,6 +42,17 @@ fn news_of_night(
   held: (Int, Int),
   typed: [(Int, Text)],
   stays_open: Bool = true,
+) -> List<Text> {
+  var book: Book? = none
+  news_with_book(edit book, list, held, typed, stays_open)
+}
+
+fn news_with_book(
+  edit book: Book?,
+  list: Str,
+  held: (Int, Int),
+  typed: [(Int, Text)],
+  stays_open: Bool,
 ) -> List<Text> {
   Exec.standard_stream.answer_next(:failed(:other))  // There is no standard error here.
   Stdout.opened = Clock.monotonic()
@@ -50,8 +63,7 @@ fn news_of_night(
 
   rules = Rules { ..usual_rules(), closes: Clock.now() + 3h }
   var front = Desk.new(rules, fixtures.parse(list))
-  var results: Book? = none
-  expect run(edit front, edit results, Screen.open(Zone.new_utc())) is none
+  expect run(edit front, edit book, Screen.open(Zone.new_utc())) is none
   copy Stdout.lines[2..Stdout.lines.size - 1]
 }
 
@@ -107,6 +119,23 @@ test "the night closes when the input ended, and not when that's noticed" {
   (ends, outcome) = each<(Int, Text)>((4, "1 carried over"), (6, "1 forfeited"))
   _ = news_of_night("A vs B", held: (1, 10), typed: [(2, "here A"), (ends, "")], stays_open: false)
   expect Stdout.lines.last()?.contains(outcome) == true
+}
+
+test "a walkover that closing gives isn't announced, if the book can't take it" {
+  var book = some(Book.new(BookFile.open("book"), samples.night_of("Asha vs Ben").games))
+
+  // The book is replaced by a copy of itself, so the next write fails.
+  io.save("book", "")
+  typed: List<(Int, Text)> = [(1, "here Asha"), (3, "status")]
+
+  // The input ends with no last line, since answering one would give the walkover first.
+  Stdin.after(6m, "")
+  news = news_with_book(edit book, "Asha vs Ben", held: (2, 10), typed, stays_open: false)
+  expect news.last() == "10 The night is over" and not news.any(line => line.contains("Forfeited:"))
+  expect Stdout.lines.last()?.ends_with("0 played, 1 forfeited, 0 disputed, 0 carried over") == true
+  expect io.read_text("book") == ""
+  expect book?.shortfall()?.lines.map(line => "{line.cut(' ').1 else ""}")
+    == ["Forfeited: Asha vs Ben, walkover to Asha, Ben absent"]
 }
 
 test "nobody forfeits for a deadline that came after a signal" {

@@ -1417,3 +1417,103 @@ test "a style of quote or dash doesn't let a player be in a fixture twice" with 
     expect run_command(usual) == refusal("night, line 1: a player can only be in a fixture once")
   })
 }
+
+test "sides that tie on points, difference and points scored share a place" with scenarios {
+  book = """
+    2026-12-10T19:24:20Z Played: Asha vs Ben, 20-10
+    2026-12-10T19:25:00Z Played: Chitra vs Dev, 25-15
+    2026-12-10T19:26:00Z Played: Esi vs Farid, 20-10
+
+    """
+  stdout = """
+
+    Singles standings
+    #  Name    Points  Won  Drawn  Lost  For  Against
+    1  Chitra       2    1      0     0   25       15
+    2  Asha         2    1      0     0   20       10
+    2  Esi          2    1      0     0   20       10
+    4  Dev          0    0      0     1   15       25
+    5  Ben          0    0      0     1   10       20
+    5  Farid        0    0      0     1   10       20
+
+    Played
+    Asha vs Ben    20-10
+    Chitra vs Dev  25-15
+    Esi vs Farid   20-10
+
+    3 fixtures: 3 played, 0 forfeited, 0 disputed, 0 carried over
+
+    """
+  expect report_on("Asha vs Ben\nChitra vs Dev\nEsi vs Farid\n", book) == CommandResult { stdout }
+}
+
+test "a pair is in alphabetical order, whatever its case and accents" with scenarios {
+  book = """
+    2026-12-10T19:24:20Z Played: Ben & Asha vs Zed & Emile, 25-7
+    2026-12-10T19:35:00Z Forfeited: Emile & Zed vs Chitra & Dev, walkover to Zed & Emile, Dev & Chitra absent
+
+    """
+  stdout = """
+
+    Doubles standings
+    #  Name          Points  Won  Drawn  Lost  For  Against
+    1  asha & Ben         2    1      0     0   25        7
+    2  Émile & zed        2    1      0     1    7       25
+    3  Chitra & Dev       0    0      0     1    0        0
+
+    Played
+    Émile & zed vs asha & Ben  7-25
+
+    Forfeited
+    Émile & zed vs Chitra & Dev  walkover to Émile & zed, Chitra & Dev absent
+
+    Carried over
+    asha & Ben vs Chitra & Dev  # not played yet
+
+    3 fixtures: 1 played, 1 forfeited, 0 disputed, 1 carried over
+
+    """
+  expect report_on("Round Robin: zed & Émile, Ben&asha, Dev & Chitra\n", book)
+    == CommandResult { stdout }
+}
+
+test "a list's bad line is counted by any line ending, and is reported before the book's"
+    with scenarios {
+  list = "\u{feff}# week 1\rAsha vs Ben  # replay\r\nChitra vs Dev\u{2028}Asha & Ben vs Esi\n"
+  with_fixtures(list, () => {
+    scenarios.write_file("book", "nonsense\n")
+    expect run_command(with_book)
+      == refusal("night, line 4: a fixture has one player on each side, or two on each")
+  })
+}
+
+test "a report needs a list with fixtures" with scenarios {
+  expect report_on("# nobody yet\n\n", "") == refusal("night has no fixtures")
+}
+
+test "a board beyond --boards stops a night, but not a report" with scenarios {
+  stdout = """
+
+    Singles standings
+    #  Name  Points  Won  Drawn  Lost  For  Against
+    1  Asha       0    0      0     0    0        0
+    1  Ben        0    0      0     0    0        0
+
+    Carried over
+    Asha vs Ben  # not played yet
+
+    1 fixture: 0 played, 0 forfeited, 0 disputed, 1 carried over
+
+    """
+  under_way = "9999-12-31T19:00:00Z Board 3: Asha vs Ben, under way\n"
+  with_fixtures("Asha vs Ben\n", () => {
+    scenarios.write_file("book", under_way)
+    expect run_command(with_book)
+      == refusal("book, line 1: that match is under way on a board beyond --boards")
+    expect run_command("night --book book --report --boards 2") == CommandResult { stdout }
+
+    // A mistyped result is the line that's reported, and not the one that it ends.
+    scenarios.write_file("book", "{under_way}9999-12-31T19:24:20Z Played: Asha vs Ben, 25–12\n")
+    expect run_command(with_book) == refusal("book, line 2: a score is two numbers, such as 25-12")
+  })
+}

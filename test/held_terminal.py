@@ -3,12 +3,14 @@
 import contextlib
 import os
 import pty
+import re
 import select
+import shutil
 import signal
 import subprocess
 import time
 
-HOLD, RELEASE = "\x13", "\x11"
+HOLD, RELEASE, END_OF_INPUT = "\x13", "\x11", "\x04"
 CHECK_IN = 3  # seconds
 
 
@@ -29,11 +31,11 @@ class Terminal:
 
 
 @contextlib.contextmanager
-def night(fixtures, stdout=None):
+def night(fixtures, options="", stdout=None):
     with open("night", "w") as file:
         file.write(fixtures)
     closes = time.strftime("%H:%M", time.gmtime(time.time() + 7200))
-    options = f"night --boards 1 --closes {closes} --check-in {CHECK_IN}s --rest 2s".split()
+    options = f"night --boards 1 --closes {closes} --check-in {CHECK_IN}s --rest 2s {options}".split()
     ours, theirs = pty.openpty()
     caller = subprocess.Popen(
         [os.environ["PROGRAM"], *options],
@@ -88,3 +90,20 @@ with night("A vs B\n", stdout=subprocess.PIPE) as terminal:
     Terminal(terminal.caller.stdout.fileno(), terminal.caller).wait_for("Board 1: A vs B")
     terminal.caller.send_signal(signal.SIGINT)
     terminal.wait_for("1 fixture: 0 played, 0 forfeited, 0 disputed, 1 carried over")
+
+# The input ends after the deadline, while the desk is stuck, so closing gives the walkover. It isn't
+# announced, since the book has been replaced and the write fails.
+with night("A vs B\n", "--book book") as terminal:
+    terminal.type("here A\n")
+    terminal.wait_for("Board 1: A vs B, waiting for B")
+    terminal.type(f"{HOLD}status\n")
+    os.replace(shutil.copy("book", "copy"), "book")
+    time.sleep(CHECK_IN + 1)
+    terminal.type(END_OF_INPUT)
+    time.sleep(0.5)
+    terminal.type(RELEASE)
+    terminal.wait_for("Z Forfeited: A vs B, walkover to A, B absent")
+    output, errors = terminal.shown.split("carrom: the book couldn't be written")
+    assert "Forfeited:" not in output and re.search(r"night is over\s+Singles standings", output)
+    assert "1 fixture: 0 played, 1 forfeited" in output and "Forfeited:" in errors
+    assert terminal.caller.wait(20) == 4 and os.path.getsize("book") == 0
