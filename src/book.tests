@@ -42,20 +42,20 @@ test "a book reads back as the night that wrote it" (steps: List<Step>) {
   list = fixtures.parse(
     "{names[0]} & {names[1]} vs {names[2]} & {names[3]}\nround robin: {names.join(", ")}"
   )
-  var front = Desk.new(usual_rules(boards: 2), list), elapsed = 0
-  var results = Book.new(BookFile.open("book"), front.night.games)
+  var desk = Desk.new(usual_rules(boards: 2), list), elapsed = 0
+  var book = Book.new(BookFile.open("book"), desk.night.games)
   for step in steps + [:all_here(none), :score(0, 2)] + steps + steps {
     if step is :wait { elapsed += 5 }
     at = Reading { now: minute(elapsed), closes: usual_rules().closes }
     for line in typed_for(step) {
-      while front.call_next(at) is some((index, _)) { _ = front.mark_shown(index, at) }
-      _ = front.hear(line, at)
-      expect results.record(front.night.games)
+      while desk.call_next(at) is some((index, _)) { _ = desk.mark_shown(index, at) }
+      _ = desk.hear(line, at)
+      expect book.record(desk.night.games)
     }
 
     read_back = history.read(io.read("book"), list, 2, Clock.now())
-    expect results_of(read_back) == results_of(front.night.games)
-    for index, game in front.night.games {
+    expect results_of(read_back) == results_of(desk.night.games)
+    for index, game in desk.night.games {
       if game.stage is :on_board(call, :playing | :reported(_, _)) {
         expect read_back[index].board() == call.board
       }
@@ -70,16 +70,16 @@ const played = "2026-12-10T19:24:20Z Played: A & B vs C & D, 25-12"
 
 test "a line that the book had twice has to be there twice" {
   io.save("book", "{played}\n{played}\n")
-  results = Book.new(BookFile.open("book"), [])
-  expect results.shortfall() is none
+  book = Book.new(BookFile.open("book"), [])
+  expect book.shortfall() is none
   io.save("book", played.replace(" & ", "&"))
-  expect results.shortfall() == Shortfall { cause: "was changed during the night", lines: [played] }
+  expect book.shortfall() == Shortfall { cause: "was changed during the night", lines: [played] }
 }
 
 test "a book that can't be read has lost all of its lines, which may be none" {
   lines = each<List<Text>>([], [played])
   io.save("book", (["# week 1"] + lines).join("\n"))
-  results = Book.new(BookFile.open("book"), [])
+  book = Book.new(BookFile.open("book"), [])
   match each(0..3) {
     0 => Fs.denied = ["book"]
     1 => io.remove("book")
@@ -89,17 +89,17 @@ test "a book that can't be read has lost all of its lines, which may be none" {
     }
   }
 
-  expect (results.shortfall()?.lines else []) == lines
-  expect results.shortfall()?.cause.starts_with("couldn't be read: ") else true
+  expect (book.shortfall()?.lines else []) == lines
+  expect book.shortfall()?.cause.starts_with("couldn't be read: ") else true
 }
 
 test "a copy that's saved in place of a link is what's checked" {
   io.save("book", played)
   file_details.make_symlink("book", "link")
-  results = Book.new(BookFile.open("link"), [])
+  book = Book.new(BookFile.open("link"), [])
   io.remove("link")
   io.save("link", "")
-  expect results.shortfall()?.lines == [played]
+  expect book.shortfall()?.lines == [played]
 }
 
 // The words that a list or a book gives a meaning to, and some that look like those.
@@ -142,18 +142,18 @@ test "whatever names a list is accepted with, the book that its night writes ope
     all_here + ["score {fixture.home[0]} 25-12", "score {fixture.away[0]} 25-12"],
   )
 
-  var front = Desk.new(usual_rules(), list)
-  var results = Book.new(BookFile.open("book"), front.night.games)
+  var desk = Desk.new(usual_rules(), list)
+  var book = Book.new(BookFile.open("book"), desk.night.games)
   at = Reading { now: minute(0), closes: usual_rules().closes }
-  (index, _) = front.call_next(at) else panic("the board is free")
-  _ = front.mark_shown(index, at)
+  (index, _) = desk.call_next(at) else panic("the board is free")
+  _ = desk.mark_shown(index, at)
   for line in typed {
-    _ = front.hear(line, at)
-    expect results.record(front.night.games)
+    _ = desk.hear(line, at)
+    expect book.record(desk.night.games)
   }
 
-  _ = front.close(Reading { ..at, now: minute(60) })
-  expect results.record(front.night.games) and results_of(front.night.games) != [none]
+  _ = desk.close(Reading { ..at, now: minute(60) })
+  expect book.record(desk.night.games) and results_of(desk.night.games) != [none]
   expect results_of(history.read(io.read("book"), list, 1, Clock.now()))
-    == results_of(front.night.games)
+    == results_of(desk.night.games)
 }

@@ -76,13 +76,13 @@ test "status lists the boards, the absent and what's left" {
   expect desk.hear("status", reading(6)) == [:page(expected)]
 }
 
-fn is_away(name: Str) -> Notice {
+fn away_notice(name: Str) -> Notice {
   :news("{name} is away, and won't be called until they type here")
 }
 
 test "a player who's away isn't called, even to a spare board, until they're back" {
   var desk = Desk.new(usual_rules(boards: 2), fixtures.parse("A vs B\nC & D vs A & E"))
-  for _ in 0..2 { expect desk.hear("away a", reading(0)) == [is_away("A")] }
+  for _ in 0..2 { expect desk.hear("away a", reading(0)) == [away_notice("A")] }
   expect desk.call_matches(reading(0)).is_empty()
   expect desk.hear("here a", reading(1))
     == [:news("A is in the hall, and should check in again when called")]
@@ -93,7 +93,7 @@ test "going away withdraws a call, and frees its board and its other players" {
   var desk = open_desk("A & B vs C & D\nA & B vs C & E")
   _ = desk.hear("here {each("A", "D")}", reading(1))
   expect desk.hear("away D", reading(2))
-    == [:news("Withdrawn: A & B vs C & D, D is away"), is_away("D")]
+    == [:news("Withdrawn: A & B vs C & D, D is away"), away_notice("D")]
   expect desk.call_matches(reading(2)) == [:news("Board 1: A & B vs C & E. Check in within 5m.")]
 }
 
@@ -102,7 +102,7 @@ test "a match that's withdrawn when it no longer fits is carried over at once" {
   _ = desk.call_matches(reading(145))
   expect desk.hear("away B", reading(146)) == [
     :news("Withdrawn: A vs B, B is away"),
-    is_away("B"),
+    away_notice("B"),
     :news("Carried over: 1 fixture, too long for the time left"),
   ]
 }
@@ -111,7 +111,7 @@ test "going away at the deadline is too late to stop a walkover" {
   var desk = open_desk("A vs B")
   _ = desk.hear("here A", reading(1))
   expect desk.hear("away B", reading(5))
-    == [:news("Forfeited: A vs B, walkover to A, B absent"), is_away("B")]
+    == [:news("Forfeited: A vs B, walkover to A, B absent"), away_notice("B")]
 }
 
 test "a player can't go away from a match that's under way" {

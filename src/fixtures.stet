@@ -35,7 +35,8 @@ pub fn Fixture.any_player(self, test: fn(Player) -> Bool) -> Bool {
 pub fn Fixture.title(self) -> Text { "{side_name(@home)} vs {side_name(@away)}" }
 pub fn side_name(side: Side) -> Text { side.join(" & ") }
 
-// Finds players by name, whatever its case, its spacing or its accents on A to Z.
+// Finds players by name, whatever its case, its extra spaces, its invisible characters, its accents
+// on A to Z, or its style of quote or dash.
 pub type Roster { by_key: Map<Text, Player> }
 
 pub fn Roster.find(self, name: Str) -> Player? { copy try @by_key.get(key(name)) }

@@ -30,9 +30,9 @@ fn inbox(take request: queue.Request<Line>) -> queue.Response<Line> { Inbox.hand
 // Runs until every fixture has ended, the input ends, the book can't be written or the task is
 // canceled, and then prints the summary. Returns the failure that ended the input, if that ended
 // the night.
-pub fn run(edit front: Desk, edit results: Book?, screen: Screen) -> io.Error? {
+pub fn run(edit desk: Desk, edit book: Book?, screen: Screen) -> io.Error? {
   // Every fixture has an outcome, even if the output is lost.
-  claim front.night.is_over()
+  claim desk.night.is_over()
 
   // Whatever a line, a deadline or closing has brought about goes to the book before the screen.
   claim before Screen.show(_, _) {
@@ -45,45 +45,45 @@ pub fn run(edit front: Desk, edit results: Book?, screen: Screen) -> io.Error? {
   claim never uses Night.mark_shown except [Desk.mark_shown]
   claim never uses Clock.now except [Stopwatch.start, Stopwatch.read, Screen.show, Book.record]
 
-  watch = Timekeeper.start(front.night.rules.closes)
+  watch = Timekeeper.start(desk.night.rules.closes)
   with Inbox = queue.Queue<Line>.new(max_unanswered_lines), Watch = take watch {
     (lost_output, stop, _) = tasks.race(() => {
-      serve(edit front, edit results, screen) catch e { return some(e) }
+      serve(edit desk, edit book, screen) catch e { return some(e) }
       none
     }, read_input, keep_time)
 
     if lost_output is some(e) {
       // These lines came in time, though nobody can be answered.
       while queue.try_pop(inbox) is :ok(line) {
-        _ = front.hear(line.text, line.arrived.earliest, line.arrived.doubt)
-        _ = record(edit results, front)
+        _ = desk.hear(line.text, line.arrived.earliest, line.arrived.doubt)
+        _ = record(edit book, desk)
       }
 
-      _ = front.close(stop.at)
-      _ = record(edit results, front)
+      _ = desk.close(stop.at)
+      _ = record(edit book, desk)
       fail e
     }
 
-    failure = if front.night.is_over() { none } else { stop.failure }
+    failure = if desk.night.is_over() { none } else { stop.failure }
 
     // The desk may only get here much later, but nobody could check in once the input had stopped.
-    notices = front.close(stop.at)
-    screen.show(if record(edit results, front) { notices } else { front.farewell() })
+    notices = desk.close(stop.at)
+    screen.show(if record(edit book, desk) { notices } else { desk.farewell() })
     failure
   }
 }
 
 // Returns false if there's a book and it's behind the night, whose news then mustn't be announced.
-fn record(edit results: Book?, front: Desk) -> Bool {
-  claim if old results is not none {
+fn record(edit book: Book?, desk: Desk) -> Bool {
+  claim if old book is not none {
     last Book.record(_, games) returned is_written
-      and games == front.night.games
+      and games == desk.night.games
       and result == is_written
   }
 
-  edit kept = results else return true
+  edit kept = book else return true
   Watch.fall_behind()
-  is_written = kept.record(front.night.games)
+  is_written = kept.record(desk.night.games)
   arrivals.catch_up()
   is_written
 }
@@ -121,30 +121,30 @@ fn read_lines(arrival: fn() -> Arrival) {
   })
 }
 
-fn serve(edit front: Desk, edit results: Book?, screen: Screen) {
+fn serve(edit desk: Desk, edit book: Book?, screen: Screen) {
   claim before Screen.show(_, _) { record never returned false }
 
-  screen.show(front.welcome(Watch.read()))
+  screen.show(desk.welcome(Watch.read()))
   loop {
     now = Watch.read().now
-    call_matches(edit front, screen)
+    call_matches(edit desk, screen)
 
     // This comes after the calls, since one that's shown too late may end the last fixture.
-    if front.night.is_over() { break }
+    if desk.night.is_over() { break }
 
-    (at, notices) = match next_line(front.night.next_alarm(now)) {
+    (at, notices) = match next_line(desk.night.next_alarm(now)) {
       :ok(line) =>
-        (line.arrived.earliest, front.hear(line.text, line.arrived.earliest, line.arrived.doubt))
+        (line.arrived.earliest, desk.hear(line.text, line.arrived.earliest, line.arrived.doubt))
       :not_yet if not tasks.is_canceled() => {
         woke = Watch.read()
-        (woke, front.pass_time(woke))
+        (woke, desk.pass_time(woke))
       }
       :not_yet | :done => break
     }
 
-    if not record(edit results, front) {
+    if not record(edit book, desk) {
       // A later time could forfeit a player whose check-in came while the write was failing.
-      _ = front.close(at)
+      _ = desk.close(at)
       break
     }
 
@@ -152,14 +152,14 @@ fn serve(edit front: Desk, edit results: Book?, screen: Screen) {
   }
 }
 
-fn call_matches(edit front: Desk, screen: Screen) {
-  while not tasks.is_canceled() and front.call_next(Watch.read()) is some((index, announcement)) {
-    screen.show(announce(edit front, screen, index, announcement))
+fn call_matches(edit desk: Desk, screen: Screen) {
+  while not tasks.is_canceled() and desk.call_next(Watch.read()) is some((index, announcement)) {
+    screen.show(announce(edit desk, screen, index, announcement))
   }
 }
 
 // Output can be held up for any length of time, so a call only counts from when it's been written.
-fn announce(edit front: Desk, screen: Screen, index: Size, announcement: Notice) -> List<Notice> {
+fn announce(edit desk: Desk, screen: Screen, index: Size, announcement: Notice) -> List<Notice> {
   claim before Desk.mark_shown(_, marked, shown) {
     marked == index
       and (last Screen.show(_, notices) returned _ and notices == [announcement])
@@ -168,7 +168,7 @@ fn announce(edit front: Desk, screen: Screen, index: Size, announcement: Notice)
   }
 
   screen.show([announcement])
-  front.mark_shown(index, Watch.read())
+  desk.mark_shown(index, Watch.read())
 }
 
 // A line that has already arrived comes before the alarm, and before a signal.

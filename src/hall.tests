@@ -62,8 +62,8 @@ fn news_with_book(
   for (at, lines) in typed { Stdin.after(1m * at, "{lines}\n") }
 
   rules = Rules { ..usual_rules(), closes: Clock.now() + 3h }
-  var front = Desk.new(rules, fixtures.parse(list))
-  expect run(edit front, edit book, Screen.open(Zone.new_utc())) is none
+  var desk = Desk.new(rules, fixtures.parse(list))
+  expect run(edit desk, edit book, Screen.open(Zone.new_utc())) is none
   copy Stdout.lines[2..Stdout.lines.size - 1]
 }
 
@@ -85,7 +85,7 @@ test "a player can answer a call that was held up" {
   expect news_of_night("A vs B\nA vs C", held: (25, 40), typed).has("44 Board 1: A vs C, under way")
 }
 
-test "a call that's held up until its match no longer fits is withdrawn" {
+test "a call that's held up until its match no longer fits is carried over" {
   news = news_of_night("A vs B\nA vs C", held: (25, 150), typed: first_match + [(31, "here A")])
   expect news.last_items(3) == [
     "150 Board 1: A vs C. Check in within 5m.",

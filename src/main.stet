@@ -40,7 +40,7 @@ Options is cli.Cli {
 
 const book_lacks_lines: u8 = 4
 
-// Why the night can't begin.
+// Why a night can't begin, or why --report has no summary to print.
 type CannotStart { message: Text }
 
 fn read_fixtures(file: cli.File) -> FixtureList {
@@ -98,48 +98,48 @@ fn open_desk(
   }
 
   rules = Rules { boards, closes, rest, check_in, confirm, singles, doubles }
-  some((results, games)) = take opened else return (Desk.new(rules, list), none)
-  (Desk.resume(rules, list.roster, games), results)
+  some((book, games)) = take opened else return (Desk.new(rules, list), none)
+  (Desk.resume(rules, list.roster, games), book)
 }
 
-fn report(exit_code: u8, message: Str) -> u8 {
+fn complain(exit_code: u8, message: Str) -> u8 {
   io.report(exit_code, "carrom: {system.unquoted_line(message)}")
 }
 
 // Without a book, this may be the only record of the night.
-fn rescue_summary(front: Desk) {
-  io.print_error(summary.of_night(front.night.games).trim_end())
+fn rescue_summary(desk: Desk) {
+  io.print_error(summary.of_night(desk.night.games).trim_end())
 }
 
 fn run(options: Options, boards: Board, closes: TimeOfDay) -> u8 {
-  local = zone.local(system.time_zone()) catch e { return report(2, "{e}") }
-  var (front, results) = open_desk(options, boards, closes, local) catch e {
-    return report(2, e.message)
+  local = zone.local(system.time_zone()) catch e { return complain(2, "{e}") }
+  var (desk, book) = open_desk(options, boards, closes, local) catch e {
+    return complain(2, e.message)
   }
 
-  exit_code = hold_night(edit front, edit results, local)
+  exit_code = hold_night(edit desk, edit book, local)
 
   // This comes after the summary, since the book can be changed while that's held up.
-  kept = results else return exit_code
+  kept = book else return exit_code
   shortfall = kept.shortfall() else return exit_code
   heading = "carrom: the book {shortfall.cause}. It may lack these lines:"
   io.print_error(([heading] + shortfall.lines).join("\n"))
   book_lacks_lines
 }
 
-fn hold_night(edit front: Desk, edit results: Book?, local: Zone) -> u8 {
-  input_failure = hall.run(edit front, edit results, Screen.open(local)) catch e {
-    exit_code = report(3, "output was lost: {e}")
-    rescue_summary(front)
+fn hold_night(edit desk: Desk, edit book: Book?, local: Zone) -> u8 {
+  input_failure = hall.run(edit desk, edit book, Screen.open(local)) catch e {
+    exit_code = complain(3, "output was lost: {e}")
+    rescue_summary(desk)
     return exit_code
   }
 
   // Ctrl-C also ends the rest of a pipeline, which may take the summary and never pass it on.
   if tasks.is_canceled() and not Terminal.is_terminal(:output) and Terminal.is_terminal(:error) {
-    rescue_summary(front)
+    rescue_summary(desk)
   }
 
-  if input_failure is some(e) { report(1, "the night closed early: {e}") } else { 0 }
+  if input_failure is some(e) { complain(1, "the night closed early: {e}") } else { 0 }
 }
 
 fn summary_of_book(list_file: cli.File, file: cli.File) -> Text {
@@ -154,20 +154,20 @@ fn summary_of_book(list_file: cli.File, file: cli.File) -> Text {
   summary.of_night(games)
 }
 
-fn print_report(options: Options) -> u8 {
-  file = options.book else return report_missing("--book")
-  text = summary_of_book(options.fixtures, file) catch e { return report(2, e.message) }
-  io.write_stdout(text) catch e { return report(3, "output was lost: {e}") }
+fn print_book_summary(options: Options) -> u8 {
+  file = options.book else return complain_of_missing("--book")
+  text = summary_of_book(options.fixtures, file) catch e { return complain(2, e.message) }
+  io.write_stdout(text) catch e { return complain(3, "output was lost: {e}") }
   0
 }
 
-fn report_missing(option: Str) -> u8 { report(2, "{option} is needed (see --help)") }
+fn complain_of_missing(option: Str) -> u8 { complain(2, "{option} is needed (see --help)") }
 
 fn main() -> u8 {
   options = cli.read<Options>("carrom") catch e { return cli.report(e) }
-  if options.report { return print_report(options) }
-  boards = options.boards else return report_missing("--boards")
-  closes = options.closes else return report_missing("--closes")
+  if options.report { return print_book_summary(options) }
+  boards = options.boards else return complain_of_missing("--boards")
+  closes = options.closes else return complain_of_missing("--closes")
 
   // A signal closes the night, which still has to print its summary.
   (exit_code, received) =

@@ -870,9 +870,9 @@ test "whenever a night is killed and begun again, nobody's rest is shorter" (
   })
 }
 
-fn is_away(name: Str) -> Text { "{name} is away, and won't be called until they type here" }
+fn away_notice(name: Str) -> Text { "{name} is away, and won't be called until they type here" }
 
-fn is_back(name: Str) -> Text {
+fn back_notice(name: Str) -> Text {
   "{name} is in the hall, and should check in again when called"
 }
 
@@ -914,11 +914,11 @@ test "a withdrawn match gets the next board, whoever has more games left" with s
     expect news_in(caller.stdout())[5..] == [
       "19:00:00 Board 1: Asha vs Ben. Check in within 5m.",
       "19:00:00 Withdrawn: Asha vs Ben, Ben is away",
-      "19:00:00 {is_away("Ben")}",
+      "19:00:00 {away_notice("Ben")}",
       "19:00:00 Board 1: Chitra vs Dev. Check in within 5m.",
       "19:00:00 Board 1: Chitra vs Dev, waiting for Dev",
       "19:00:00 Board 1: Chitra vs Dev, under way",
-      "19:00:00 {is_back("Ben")}",
+      "19:00:00 {back_notice("Ben")}",
       "19:20:00 Board 1: Chitra vs Dev, Chitra reported 25-2, waiting for the other side",
       "19:20:00 Played: Chitra vs Dev, 25-2",
       "19:20:00 Board 1: Asha vs Ben. Check in within 5m.",
@@ -982,7 +982,7 @@ test "a book can't say that anyone is away" with scenarios {
   walkover = "2026-12-10T19:05:00Z Forfeited: Chitra vs Dev, walkover to Chitra"
   (options, book, line) = each<(Text, Text, Int)>(
     ("--report", "{played}2026-12-10T19:25:00Z Withdrawn: Chitra vs Dev, Dev is away\n", 2),
-    ("--boards 2 --closes 23:59", "2026-12-10T19:00:10Z {is_away("Dev")}\n", 1),
+    ("--boards 2 --closes 23:59", "2026-12-10T19:00:10Z {away_notice("Dev")}\n", 1),
     ("--report", "# first night\n\n{walkover}, Dev away\n", 3),
   )
 
@@ -1017,7 +1017,7 @@ test "Away is still a name, and a report reads no requests" with scenarios {
     scenarios.write_file("book", book)
     expect run_command("night --book book --report", input: "away Dev\n")
       == CommandResult { stdout }
-    expect run_command(usual, input: "away away\n").stdout.contains(is_away("Away"))
+    expect run_command(usual, input: "away away\n").stdout.contains(away_notice("Away"))
   })
 }
 

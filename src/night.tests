@@ -125,12 +125,12 @@ test "a call that hasn't been shown can't be missed" {
   expect night.expire(minute(65)) == [0] and night.games[0].outcome() == :forfeited(:home, ["B"])
 }
 
-test "a call that's shown too late for its match to fit is withdrawn" {
-  (shown, is_withdrawn) = each((minute(145), false), (minute(145) + 1us, true))
+test "a call that's shown too late for its match to fit is carried over" {
+  (shown, is_too_late) = each((minute(145), false), (minute(145) + 1us, true))
   var night = night_of("A vs B")
   _ = night.call_next(minute(140))
   night.mark_shown(0, shown)
-  expect night.games[0].outcome() == if is_withdrawn { :carried_over(:held_up) } else { none }
+  expect night.games[0].outcome() == if is_too_late { :carried_over(:held_up) } else { none }
 }
 
 test "closing ends every fixture" {
