@@ -1,10 +1,7 @@
 // Times the lines that are typed. A call on a file can stop every task until the disk answers, so a
 // line that's read after one may have come at any time since it began.
 import tasks
-import ./stopwatch { Reading, Stopwatch }
-
-// A line came at `earliest`, or up to `doubt` later.
-pub data Arrival { earliest: Reading, doubt: Duration }
+import ./stopwatch { Arrival, Reading, Stopwatch }
 
 pub type Timekeeper {
   stopwatch: Stopwatch,

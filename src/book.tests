@@ -5,8 +5,7 @@ import ./desk { Desk }
 import ./fixtures
 import ./history
 import ./matches { Outcome }
-import ./samples { minute, usual_rules }
-import ./stopwatch { Reading }
+import ./samples { reading, typed_at, usual_rules }
 
 with Fs, Disk, FileInfo, FileControl = FakeDisk.new()
 
@@ -46,10 +45,10 @@ test "a book reads back as the night that wrote it" (steps: List<Step>) {
   var book = Book.new(BookFile.open("book"), desk.night.games)
   for step in steps + [:all_here(none), :score(0, 2)] + steps + steps {
     if step is :wait { elapsed += 5 }
-    at = Reading { now: minute(elapsed), closes: usual_rules().closes }
+    at = reading(elapsed)
     for line in typed_for(step) {
       while desk.call_next(at) is some((index, _)) { _ = desk.mark_shown(index, at) }
-      _ = desk.hear(line, at)
+      _ = desk.hear(line, typed_at(elapsed))
       expect book.record(desk.night.games)
     }
 
@@ -144,15 +143,15 @@ test "whatever names a list is accepted with, the book that its night writes ope
 
   var desk = Desk.new(usual_rules(), list)
   var book = Book.new(BookFile.open("book"), desk.night.games)
-  at = Reading { now: minute(0), closes: usual_rules().closes }
+  at = reading(0)
   (index, _) = desk.call_next(at) else panic("the board is free")
   _ = desk.mark_shown(index, at)
   for line in typed {
-    _ = desk.hear(line, at)
+    _ = desk.hear(line, typed_at(0))
     expect book.record(desk.night.games)
   }
 
-  _ = desk.close(Reading { ..at, now: minute(60) })
+  _ = desk.close(reading(60))
   expect book.record(desk.night.games) and results_of(desk.night.games) != [none]
   expect results_of(history.read(io.read("book"), list, 1, Clock.now()))
     == results_of(desk.night.games)

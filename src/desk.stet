@@ -5,7 +5,7 @@ import ./fixtures { FixtureList, Player, Roster, side_name }
 import ./matches { Match, Rules }
 import ./night { Night }
 import ./requests { Refusal, Request }
-import ./stopwatch { Reading }
+import ./stopwatch { Arrival, Reading }
 import ./summary
 
 pub type Notice =
@@ -84,14 +84,13 @@ pub fn Desk.pass_time(edit self, at: Reading) -> List<Notice> {
   notices
 }
 
-// Deadlines come first, so that a line that arrived after one is late. It may have come up to
-// `doubt` after `arrived`.
-pub fn Desk.hear(edit self, line: [u8], arrived: Reading, doubt: Duration = 0s) -> List<Notice> {
-  claim @night.rules == Rules { ..(old @night).rules, closes: arrived.closes }
+// Deadlines come first, so that a line that arrived after one is late.
+pub fn Desk.hear(edit self, line: [u8], arrived: Arrival) -> List<Notice> {
+  claim @night.rules == Rules { ..(old @night).rules, closes: arrived.earliest.closes }
 
   // No line saves a match whose time was up when it arrived, or forfeits one whose time wasn't.
   claim every i, before in (old @night).games {
-    if fairness.is_overdue(before, @night.rules, arrived.now) {
+    if fairness.is_overdue(before, @night.rules, arrived.earliest.now) {
       @night.games[i].stage is :ended(outcome, _)
         and outcome is not :played(_) | :disputed(_, some(_))
     } else {
@@ -99,11 +98,9 @@ pub fn Desk.hear(edit self, line: [u8], arrived: Reading, doubt: Duration = 0s) 
     }
   }
 
-  var notices = @pass_time(arrived)
+  var notices = @pass_time(arrived.earliest)
   {
-    if requests.parse(line, @roster) is some(request) {
-      notices += @answer(request, arrived, doubt)
-    }
+    if requests.parse(line, @roster) is some(request) { notices += @answer(request, arrived) }
   } catch refusal {
     notices.push(:refusal(refusal.message))
   }
@@ -123,14 +120,14 @@ pub fn Desk.farewell(self) -> List<Notice> {
   [:news("The night is over"), :page(summary.of_night(@night.games))]
 }
 
-fn Desk.answer(edit self, request: Request, at: Reading, doubt: Duration) -> List<Notice> {
+fn Desk.answer(edit self, request: Request, arrived: Arrival) -> List<Notice> {
   match request {
     :here(player) => [@check_in(player)]
     // A match that's withdrawn may no longer fit.
-    :away(player) => @step_away(player) + @pass_time(at)
+    :away(player) => @step_away(player) + @pass_time(arrived.earliest)
     :score(player, own, other) => {
       // An earlier time would shorten a rest, or the other side's time to confirm.
-      index = @night.report(player, own, other, at.now + doubt)
+      index = @night.report(player, own, other, arrived.earliest.now + arrived.doubt)
         else fail Refusal { message: "{player} has no match under way" }
 
       [@news_of(index)]
@@ -138,7 +135,7 @@ fn Desk.answer(edit self, request: Request, at: Reading, doubt: Duration) -> Lis
     :status => [:page(@status())]
     :standings => [:page(summary.standings_tables(@night.games) + "\n")]
     :close => {
-      @night.close(at.now)
+      @night.close(arrived.earliest.now)
       [:news("The desk is closing")]
     }
   }

@@ -1,8 +1,6 @@
 import ./model { Club, Entry, Status }
 import ./standings
-import ./samples { minute, usual_rules }
-
-fn reading(count: Int) -> Reading { Reading { now: minute(count), closes: usual_rules().closes } }
+import ./samples { exactly, minute, reading, typed_at, usual_rules }
 
 // Makes the calls that are due, in a hall that sees each at once.
 fn Desk.call_matches(edit self, at: Reading) -> List<Notice> {
@@ -23,19 +21,19 @@ fn open_desk(list: Str, boards: Int = 1) -> Desk {
 test "a match is announced at each step" {
   var desk = Desk.new(usual_rules(), fixtures.parse("A vs B"))
   expect desk.call_matches(reading(0)) == [:news("Board 1: A vs B. Check in within 5m.")]
-  expect desk.hear("here b", reading(1)) == [:news("Board 1: A vs B, waiting for A")]
-  expect desk.hear("score b 25-4", reading(1)) == [:refusal("B has no match under way")]
-  expect desk.hear("here a", reading(2)) == [:news("Board 1: A vs B, under way")]
-  expect desk.hear("score b 25-4", reading(20))
+  expect desk.hear("here b", typed_at(1)) == [:news("Board 1: A vs B, waiting for A")]
+  expect desk.hear("score b 25-4", typed_at(1)) == [:refusal("B has no match under way")]
+  expect desk.hear("here a", typed_at(2)) == [:news("Board 1: A vs B, under way")]
+  expect desk.hear("score b 25-4", typed_at(20))
     == [:news("Board 1: A vs B, B reported 4-25, waiting for the other side")]
-  expect desk.hear("score a 4-25", reading(21)) == [:news("Played: A vs B, 4-25")]
-  expect desk.hear("score a 25-4", reading(21)) == [:refusal("A has no match under way")]
+  expect desk.hear("score a 4-25", typed_at(21)) == [:news("Played: A vs B, 4-25")]
+  expect desk.hear("score a 25-4", typed_at(21)) == [:refusal("A has no match under way")]
 }
 
 test "a check-in at the deadline is too late" {
   var desk = open_desk("A vs B")
-  _ = desk.hear("here A", reading(1))
-  expect desk.hear("here B", reading(5)) == [
+  _ = desk.hear("here A", typed_at(1))
+  expect desk.hear("here B", typed_at(5)) == [
     :news("Forfeited: A vs B, walkover to A, B absent"),
     :news("B is in the hall, and should check in again when called"),
   ]
@@ -44,7 +42,7 @@ test "a check-in at the deadline is too late" {
 test "partners can't confirm each other's score" {
   var desk = open_desk("A & B vs C & D")
   for line in ["here A", "here B", "here C", "here D", "score A 25-9", "score B 25-9"] {
-    _ = desk.hear(line, reading(1))
+    _ = desk.hear(line, typed_at(1))
   }
 
   expect desk.pass_time(reading(4))
@@ -61,7 +59,7 @@ test "fixtures that no longer fit are announced together" {
 
 test "status lists the boards, the absent and what's left" {
   var desk = open_desk("A vs B\nC vs D\nE vs F\nG vs H", boards: 2)
-  for line in ["here A", "here C", "here D"] { _ = desk.hear(line, reading(1)) }
+  for line in ["here A", "here C", "here D"] { _ = desk.hear(line, typed_at(1)) }
   _ = desk.pass_time(reading(5))
   _ = desk.call_matches(reading(5))
   expected = """
@@ -73,7 +71,7 @@ test "status lists the boards, the absent and what's left" {
 
 
     """
-  expect desk.hear("status", reading(6)) == [:page(expected)]
+  expect desk.hear("status", typed_at(6)) == [:page(expected)]
 }
 
 fn away_notice(name: Str) -> Notice {
@@ -82,17 +80,20 @@ fn away_notice(name: Str) -> Notice {
 
 test "a player who's away isn't called, even to a spare board, until they're back" {
   var desk = Desk.new(usual_rules(boards: 2), fixtures.parse("A vs B\nC & D vs A & E"))
-  for _ in 0..2 { expect desk.hear("away a", reading(0)) == [away_notice("A")] }
+  for _ in 0..2 {
+    expect desk.hear("away a", typed_at(0)) == [away_notice("A")]
+  }
+
   expect desk.call_matches(reading(0)).is_empty()
-  expect desk.hear("here a", reading(1))
+  expect desk.hear("here a", typed_at(1))
     == [:news("A is in the hall, and should check in again when called")]
   expect desk.call_matches(reading(1)) == [:news("Board 1: A vs B. Check in within 5m.")]
 }
 
 test "going away withdraws a call, and frees its board and its other players" {
   var desk = open_desk("A & B vs C & D\nA & B vs C & E")
-  _ = desk.hear("here {each("A", "D")}", reading(1))
-  expect desk.hear("away D", reading(2))
+  _ = desk.hear("here {each("A", "D")}", typed_at(1))
+  expect desk.hear("away D", typed_at(2))
     == [:news("Withdrawn: A & B vs C & D, D is away"), away_notice("D")]
   expect desk.call_matches(reading(2)) == [:news("Board 1: A & B vs C & E. Check in within 5m.")]
 }
@@ -100,7 +101,7 @@ test "going away withdraws a call, and frees its board and its other players" {
 test "a match that's withdrawn when it no longer fits is carried over at once" {
   var desk = Desk.new(usual_rules(), fixtures.parse("A vs B"))
   _ = desk.call_matches(reading(145))
-  expect desk.hear("away B", reading(146)) == [
+  expect desk.hear("away B", typed_at(146)) == [
     :news("Withdrawn: A vs B, B is away"),
     away_notice("B"),
     :news("Carried over: 1 fixture, too long for the time left"),
@@ -109,28 +110,28 @@ test "a match that's withdrawn when it no longer fits is carried over at once" {
 
 test "going away at the deadline is too late to stop a walkover" {
   var desk = open_desk("A vs B")
-  _ = desk.hear("here A", reading(1))
-  expect desk.hear("away B", reading(5))
+  _ = desk.hear("here A", typed_at(1))
+  expect desk.hear("away B", typed_at(5))
     == [:news("Forfeited: A vs B, walkover to A, B absent"), away_notice("B")]
 }
 
 test "a player can't go away from a match that's under way" {
   var desk = open_desk("A vs B")
   for line in ["here A", "here B", each("", "score A 25-12", "score B 12-25")] {
-    _ = desk.hear(line, reading(1))
+    _ = desk.hear(line, typed_at(1))
   }
 
   before = copy desk.night
-  expect desk.hear("away B", reading(2)) == [:refusal("B has a match under way")]
+  expect desk.hear("away B", typed_at(2)) == [:refusal("B has a match under way")]
   expect desk.night == before
 }
 
 test "status lists those who are away after the absent, and nobody as both" {
   var desk = open_desk("A & B vs C & D\nA vs E\nB vs C\nD vs E")
-  _ = desk.hear("here A", reading(1))
+  _ = desk.hear("here A", typed_at(1))
   _ = desk.pass_time(reading(5))
-  for line in ["away E", "away B"] { _ = desk.hear(line, reading(5)) }
-  expect desk.hear("status", reading(5))
+  for line in ["away E", "away B"] { _ = desk.hear(line, typed_at(5)) }
+  expect desk.hear("status", typed_at(5))
     == [:page("\nAbsent: C, D\nAway: B, E\nStill to call: 3\n\n")]
 }
 
@@ -166,20 +167,24 @@ fn Trial.new(boards: Int, rest: Int, closes: Int) -> Trial {
 
 fn Trial.reading_at(self, now: Moment) -> Reading { Reading { now, closes: minute(@club.closes) } }
 
+fn Trial.type_now(edit self, line: Str) {
+  _ = @desk.hear(line, exactly(@reading_at(minute(@club.now))))
+}
+
 fn Trial.here(edit self, name: Text) {
-  _ = @desk.hear("here {name}", @reading_at(minute(@club.now)))
+  @type_now("here {name}")
   @club.here(name)
   @call_and_compare()
 }
 
 fn Trial.away(edit self, name: Text) {
-  _ = @desk.hear("away {name}", @reading_at(minute(@club.now)))
+  @type_now("away {name}")
   @club.away(name)
   @call_and_compare()
 }
 
 fn Trial.score(edit self, name: Text, own: Int, other: Int) {
-  _ = @desk.hear("score {name} {own}-{other}", @reading_at(minute(@club.now)))
+  @type_now("score {name} {own}-{other}")
   @club.score(name, own, other)
   @call_and_compare()
 }

@@ -3,12 +3,12 @@
 import io
 import queue
 import tasks
-import ./arrivals { Arrival, Timekeeper, Watch }
+import ./arrivals { Timekeeper, Watch }
 import ./book { Book }
 import ./desk { Desk, Notice }
 import ./night { Night }
 import ./screen { Screen }
-import ./stopwatch { Reading, Stopwatch }
+import ./stopwatch { Arrival, Reading, Stopwatch }
 
 // A line carries the time that it arrived, so that it isn't late just because output was held up.
 data Line { text: List<u8>, arrived: Arrival }
@@ -55,7 +55,7 @@ pub fn run(edit desk: Desk, edit book: Book?, screen: Screen) -> io.Error? {
     if lost_output is some(e) {
       // These lines came in time, though nobody can be answered.
       while queue.try_pop(inbox) is :ok(line) {
-        _ = desk.hear(line.text, line.arrived.earliest, line.arrived.doubt)
+        _ = desk.hear(line.text, line.arrived)
         _ = record(edit book, desk)
       }
 
@@ -133,8 +133,7 @@ fn serve(edit desk: Desk, edit book: Book?, screen: Screen) {
     if desk.night.is_over() { break }
 
     (at, notices) = match next_line(desk.night.next_alarm(now)) {
-      :ok(line) =>
-        (line.arrived.earliest, desk.hear(line.text, line.arrived.earliest, line.arrived.doubt))
+      :ok(line) => (line.arrived.earliest, desk.hear(line.text, line.arrived))
       :not_yet if not tasks.is_canceled() => {
         woke = Watch.read()
         (woke, desk.pass_time(woke))

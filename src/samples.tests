@@ -2,6 +2,7 @@
 import ./fixtures
 import ./matches { Points, Rules }
 import ./night { Night }
+import ./stopwatch { Arrival, Reading }
 
 // The time that many minutes into the night.
 pub fn minute(count: Int) -> Moment { Moment.epoch() + 1m * count }
@@ -18,6 +19,17 @@ pub fn usual_rules(boards: Int = 1) -> Rules {
     doubles: 40m,
   }
 }
+
+// The stopwatch, that many minutes into a night with the usual rules.
+pub fn reading(count: Int) -> Reading {
+  Reading { now: minute(count), closes: usual_rules().closes }
+}
+
+// A line that was read as soon as it was typed.
+pub fn exactly(at: Reading) -> Arrival { Arrival { earliest: at, doubt: 0s } }
+
+// A line that's typed that many minutes into a night with the usual rules.
+pub fn typed_at(count: Int) -> Arrival { exactly(reading(count)) }
 
 pub fn night_of(list: Str, boards: Int = 1) -> Night {
   Night.new(usual_rules(boards), fixtures.parse(list).fixtures)

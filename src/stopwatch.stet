@@ -8,6 +8,9 @@ const longest_wait = 2s
 // Closing follows the computer's clock, so by the night's time it may move between two readings.
 pub data Reading { now: Moment, closes: Moment }
 
+// A typed line came at `earliest`, or up to `doubt` later.
+pub data Arrival { earliest: Reading, doubt: Duration }
+
 pub type Stopwatch { now: Moment, last_read: MonotonicTime, closes_by_clock: Moment }
 
 pub fn Stopwatch.start(closes_by_clock: Moment) -> Stopwatch {
