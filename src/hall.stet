@@ -1,31 +1,16 @@
 // Runs the night. One task reads what's typed, while another owns the desk, and waits for the next
-// line or the next deadline. A third keeps the stopwatch going.
+// line or the next deadline. A third keeps the stopwatch going. The first and the third are in
+// arrivals.stet, with all that decides when a line counts from.
+part arrivals
+
 import io
 import queue
 import tasks
-import ./arrivals { Timekeeper, Watch }
 import ./book { Book }
 import ./desk { Desk, Notice }
 import ./night { Night }
 import ./screen { Screen }
 import ./stopwatch { Arrival, Reading, Stopwatch }
-
-// A line carries the time that it arrived, so that it isn't late just because output was held up.
-data Line { text: List<u8>, arrived: Arrival }
-
-// When the input ended, broke or was canceled.
-data Stop { at: Reading, failure: io.Error? }
-
-// Lines can't be timed while the inbox is full, so it has room for a key that's held down for most
-// of an hour.
-const max_unanswered_lines = 100_000
-
-// This is ample for reading the lines that are already waiting.
-const last_lines_wait = 100ms
-
-shared port Inbox = queue.Queue<Line> { handle }
-
-fn inbox(take request: queue.Request<Line>) -> queue.Response<Line> { Inbox.handle(request) }
 
 // Runs until every fixture has ended, the input ends, the book can't be written or the task is
 // canceled, and then prints the summary. Returns the failure that ended the input, if that ended
@@ -35,15 +20,16 @@ pub fn run(edit desk: Desk, edit book: Book?, screen: Screen) -> io.Error? {
   claim desk.night.is_over()
 
   // Whatever a line, a deadline or closing has brought about goes to the book before the screen.
-  claim before Screen.show(_, _) {
+  claim before show(_, _) {
     (after Desk.hear returned _ { record called })
       and (after Desk.pass_time returned _ { record called })
       and (after Desk.close returned _ { record called })
   }
 
+  claim never uses Screen.write except [show]
   claim never uses Desk.mark_shown except [announce]
   claim never uses Night.mark_shown except [Desk.mark_shown]
-  claim never uses Clock.now except [Stopwatch.start, Stopwatch.read, Screen.show, Book.record]
+  claim never uses Clock.now except [Stopwatch.start, Stopwatch.read, Screen.write, Book.record]
 
   watch = Timekeeper.start(desk.night.rules.closes)
   with Inbox = queue.Queue<Line>.new(max_unanswered_lines), Watch = take watch {
@@ -68,7 +54,7 @@ pub fn run(edit desk: Desk, edit book: Book?, screen: Screen) -> io.Error? {
 
     // The desk may only get here much later, but nobody could check in once the input had stopped.
     notices = desk.close(stop.at)
-    screen.show(if record(edit book, desk) { notices } else { desk.farewell() })
+    show(screen, if record(edit book, desk) { notices } else { desk.farewell() })
     failure
   }
 }
@@ -82,49 +68,17 @@ fn record(edit book: Book?, desk: Desk) -> Bool {
   }
 
   edit kept = book else return true
-  Watch.fall_behind()
-  is_written = kept.record(desk.night.games)
-  arrivals.catch_up()
-  is_written
+  writing_book(() => kept.record(desk.night.games))
 }
 
-// The desk may be waiting for its output, which mustn't look as if the program had stopped.
-fn keep_time() {
-  while tasks.sleep(stopwatch.tick) is :woke { _ = Watch.read() }
-}
-
-fn read_input() -> Stop {
-  var failure: io.Error? = none
-  read_lines(() => Watch.time_line()) catch e {
-    if not tasks.is_canceled() { failure = e }
-  }
-
-  stopped = Watch.time_line()
-
-  // A signal that came during a write is noticed ahead of the lines that came before it.
-  if tasks.is_canceled() and Watch.is_behind() {
-    tasks.uncanceled(last_lines_wait, () => read_lines(() => stopped)) catch _ {}
-  }
-
-  queue.close(inbox)
-
-  // Returning would cancel the desk, which may have lines left to answer.
-  _ = tasks.sleep(forever)
-  Stop { at: stopped.earliest, failure }
-}
-
-fn read_lines(arrival: fn() -> Arrival) {
-  io.each_stdin_line(text => {
-    if not queue.put(inbox, Line { text, arrived: arrival() }) {
-      fail io.Error { path: "-", reason: :canceled }
-    }
-  })
+fn show(screen: Screen, notices: [Notice]) {
+  for notice in notices { writing_output(() => screen.write(notice)) }
 }
 
 fn serve(edit desk: Desk, edit book: Book?, screen: Screen) {
-  claim before Screen.show(_, _) { record never returned false }
+  claim before show(_, _) { record never returned false }
 
-  screen.show(desk.welcome(Watch.read()))
+  show(screen, desk.welcome(Watch.read()))
   loop {
     now = Watch.read().now
     call_matches(edit desk, screen)
@@ -147,13 +101,13 @@ fn serve(edit desk: Desk, edit book: Book?, screen: Screen) {
       break
     }
 
-    screen.show(notices)
+    show(screen, notices)
   }
 }
 
 fn call_matches(edit desk: Desk, screen: Screen) {
   while not tasks.is_canceled() and desk.call_next(Watch.read()) is some((index, announcement)) {
-    screen.show(announce(edit desk, screen, index, announcement))
+    show(screen, announce(edit desk, screen, index, announcement))
   }
 }
 
@@ -161,25 +115,11 @@ fn call_matches(edit desk: Desk, screen: Screen) {
 fn announce(edit desk: Desk, screen: Screen, index: Size, announcement: Notice) -> List<Notice> {
   claim before Desk.mark_shown(_, marked, shown) {
     marked == index
-      and (last Screen.show(_, notices) returned _ and notices == [announcement])
-      and (after Screen.show returned _ { Watch.read called })
+      and (last show(_, notices) returned _ and notices == [announcement])
+      and (after show returned _ { Watch.read called })
       and (last Watch.read returned latest and shown == latest)
   }
 
-  screen.show([announcement])
+  show(screen, [announcement])
   desk.mark_shown(index, Watch.read())
-}
-
-// A line that has already arrived comes before the alarm, and before a signal.
-fn next_line(alarm: Moment) -> tasks.Next<Line> {
-  // After a signal, the reader closes the inbox once it has put the last lines there.
-  if tasks.is_canceled() { return tasks.uncanceled(forever, () => queue.pop(inbox)) }
-
-  waiting = tasks.uncanceled(forever, () => queue.try_pop(inbox))
-  if waiting is not :not_yet { return waiting }
-
-  // A pause or a change of the clock moves the alarm, so it's only trusted for one tick.
-  wait = min(alarm - Watch.read().now, stopwatch.tick)
-  (_, next) = tasks.race(() => tasks.sleep(wait), () => queue.pop(inbox))
-  next
 }

@@ -6,7 +6,6 @@ import net
 import printf
 import tasks
 import zone { Zone }
-import ./arrivals { Watch }
 import ./desk { Notice }
 
 pub type Screen { local: Zone, errors: net.ConnId? }
@@ -15,17 +14,11 @@ pub fn Screen.open(local: Zone) -> Screen {
   Screen { local, errors: if Exec.standard_stream(:error) is :ok(id) { id } else { none } }
 }
 
-pub fn Screen.show(self, notices: [Notice]) {
-  for notice in notices {
-    match notice {
-      :news(line) => print("{@local.format("%H:%M:%S", Clock.now())} {line}\n")
-      :page(text) => print(text)
-      :refusal(message) => @print_error("? {printf.replace_control_chars(message)}")
-    }
-
-    // A write to a file does stop every task, and then the last reading is from before it.
-    Watch.fall_behind()
-    arrivals.catch_up()
+pub fn Screen.write(self, notice: Notice) {
+  match notice {
+    :news(line) => print("{@local.format("%H:%M:%S", Clock.now())} {line}\n")
+    :page(text) => print(text)
+    :refusal(message) => @print_error("? {printf.replace_control_chars(message)}")
   }
 }
 
