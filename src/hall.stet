@@ -12,6 +12,9 @@ import ./night { Night }
 import ./screen { Screen }
 import ./stopwatch { Arrival, Reading, Stopwatch }
 
+// Why the desk stopped answering. A write fails as of the line or the deadline that called for it.
+type Ending = all_ended | input_stopped | write_failed(Reading) | output_lost(io.Error)
+
 // Runs until every fixture has ended, the input ends, the book can't be written or the task is
 // canceled, and then prints the summary. Returns the failure that ended the input, if that ended
 // the night.
@@ -33,49 +36,21 @@ pub fn run(edit desk: Desk, edit book: Book?, screen: Screen) -> io.Error? {
 
   watch = Timekeeper.start(desk.night.rules.closes)
   with Inbox = queue.Queue<Line>.new(max_unanswered_lines), Watch = take watch {
-    (lost_output, stop, _) = tasks.race(() => {
-      serve(edit desk, edit book, screen) catch e { return some(e) }
-      none
-    }, read_input, keep_time)
+    (ending, stop, _) = tasks.race(
+      () => serve(edit desk, edit book, screen) catch e { Ending.output_lost(e) },
+      read_input,
+      keep_time,
+    )
 
-    if lost_output is some(e) {
-      // These lines came in time, though nobody can be answered.
-      while queue.try_pop(inbox) is :ok(line) {
-        _ = desk.hear(line.text, line.arrived)
-        _ = record(edit book, desk)
-      }
-
-      _ = desk.close(stop.at)
-      _ = record(edit book, desk)
-      fail e
-    }
-
-    failure = if desk.night.is_over() { none } else { stop.failure }
-
-    // The desk may only get here much later, but nobody could check in once the input had stopped.
-    notices = desk.close(stop.at)
-    show(screen, if record(edit book, desk) { notices } else { desk.farewell() })
+    failure = if ending is :input_stopped { stop.failure } else { none }
+    notices = close_night(edit desk, edit book, ending, stop)
+    if ending is :output_lost(e) { fail e }
+    show(screen, notices)
     failure
   }
 }
 
-// Returns false if there's a book and it's behind the night, whose news then mustn't be announced.
-fn record(edit book: Book?, desk: Desk) -> Bool {
-  claim if old book is not none {
-    last Book.record(_, games) returned is_written
-      and games == desk.night.games
-      and result == is_written
-  }
-
-  edit kept = book else return true
-  writing_book(() => kept.record(desk.night.games))
-}
-
-fn show(screen: Screen, notices: [Notice]) {
-  for notice in notices { writing_output(() => screen.write(notice)) }
-}
-
-fn serve(edit desk: Desk, edit book: Book?, screen: Screen) {
+fn serve(edit desk: Desk, edit book: Book?, screen: Screen) -> Ending {
   claim before show(_, _) { record never returned false }
 
   show(screen, desk.welcome(Watch.read()))
@@ -84,7 +59,7 @@ fn serve(edit desk: Desk, edit book: Book?, screen: Screen) {
     call_matches(edit desk, screen)
 
     // This comes after the calls, since one that's shown too late may end the last fixture.
-    if desk.night.is_over() { break }
+    if desk.night.is_over() { return :all_ended }
 
     (at, notices) = match next_line(desk.night.next_alarm(now)) {
       :ok(line) => (line.arrived.earliest, desk.hear(line.text, line.arrived))
@@ -92,15 +67,10 @@ fn serve(edit desk: Desk, edit book: Book?, screen: Screen) {
         woke = Watch.read()
         (woke, desk.pass_time(woke))
       }
-      :not_yet | :done => break
+      :not_yet | :done => return :input_stopped
     }
 
-    if not record(edit book, desk) {
-      // A later time could forfeit a player whose check-in came while the write was failing.
-      _ = desk.close(at)
-      break
-    }
-
+    if not record(edit book, desk) { return :write_failed(at) }
     show(screen, notices)
   }
 }
@@ -122,4 +92,41 @@ fn announce(edit desk: Desk, screen: Screen, index: Size, announcement: Notice) 
 
   show(screen, [announcement])
   desk.mark_shown(index, Watch.read())
+}
+
+// Ends every fixture that's left, and returns the notices that end the night.
+fn close_night(edit desk: Desk, edit book: Book?, ending: Ending, stop: Stop) -> List<Notice> {
+  if ending is :output_lost(_) {
+    // These lines came in time, though nobody can be answered.
+    while queue.try_pop(inbox) is :ok(line) {
+      _ = desk.hear(line.text, line.arrived)
+      _ = record(edit book, desk)
+    }
+  }
+
+  at = match ending {
+    // A later time could forfeit a player whose check-in came while the write was failing.
+    :write_failed(due) => due
+    // The desk may only get here much later, but nobody could check in once the input had stopped.
+    :all_ended | :input_stopped | :output_lost(_) => stop.at
+  }
+
+  notices = desk.close(at)
+  if record(edit book, desk) { notices } else { desk.farewell() }
+}
+
+// Returns false if there's a book and it's behind the night, whose news then mustn't be announced.
+fn record(edit book: Book?, desk: Desk) -> Bool {
+  claim if old book is not none {
+    last Book.record(_, games) returned is_written
+      and games == desk.night.games
+      and result == is_written
+  }
+
+  edit kept = book else return true
+  writing_book(() => kept.record(desk.night.games))
+}
+
+fn show(screen: Screen, notices: [Notice]) {
+  for notice in notices { writing_output(() => screen.write(notice)) }
 }
