@@ -4,8 +4,8 @@ import tasks
 import ./book_file { BookFile }
 import ./desk
 import ./entries
-import ./fixtures
 import ./matches { Match }
+import ./text_lines
 
 // The last line that the book has of a fixture.
 type Mark = nothing | under_way | result
@@ -99,7 +99,7 @@ pub fn Book.shortfall(self) -> Shortfall? {
     []
   }
 
-  lost = lost_lines(lines_in(@file.contents), lines_in(found))
+  lost = lost_lines(@file.contents.utf8_lossy(), found.utf8_lossy())
   if @failure is some(failure) {
     return Shortfall { cause: "couldn't be written: {failure.error}", lines: lost + failure.lines }
   }
@@ -107,17 +107,17 @@ pub fn Book.shortfall(self) -> Shortfall? {
   if lost.is_empty() { none } else { Shortfall { cause, lines: lost } }
 }
 
-fn lines_in(contents: [u8]) -> List<Text> {
-  fixtures.plain_lines(contents.utf8_lossy()).filter(line => not line.is_empty())
-}
-
 // A fixture that's listed twice can have the same line twice, so each that's found stands for one.
-fn lost_lines(had: [Text], found: [Text]) -> List<Text> {
+fn lost_lines(had: Str, found: Str) -> List<Text> {
   var unmatched = Map<Text, Int>(), lost = List<Text>()
-  for line in found { unmatched.increment(entries.packed(line)) }
-  for line in had {
-    edit copies = unmatched.get_or_insert(entries.packed(line), 0)
-    if copies > 0 { copies -= 1 } else { lost.push(line) }
+  for line in text_lines.split(found) {
+    if text_lines.book_key(line) is some(key) { unmatched.increment(key) }
+  }
+
+  for line in text_lines.split(had) {
+    key = text_lines.book_key(line) else continue
+    edit copies = unmatched.get_or_insert(key, 0)
+    if copies > 0 { copies -= 1 } else { lost.push(text_lines.plain(line)) }
   }
 
   lost

@@ -43,7 +43,7 @@ fn Parts.board(self) -> Board? {
   Board.of(try Int.of(try digits.to_u64()))
 }
 
-// Takes a line from `fixtures.plain_lines`.
+// Takes a line from `text_lines.plain`.
 pub fn parse(line: Str, roster: Roster) -> Entry {
   parts = split(line)
   at = parse_time(parts.time) else fail Problem.bad_time
@@ -69,17 +69,6 @@ pub fn parse(line: Str, roster: Roster) -> Entry {
 pub fn names_in(line: Str, roster: Roster) -> (Board?, List<Player>) {
   parts = split(line)
   (parts.board(), parts.title.replace(" vs ", "&").split('&').filter_map(name => roster.find(name)))
-}
-
-// Takes a line from `fixtures.plain_lines`, and drops the other spaces that don't count.
-pub fn packed(line: Str) -> Text {
-  (time_word, rest) = line.cut(' ')
-  var words = "{rest else ""}"
-  for mark in [":", ",", "&"] {
-    words = words.replace(" {mark}", mark).replace("{mark} ", mark)
-  }
-
-  "{time_word} {words}"
 }
 
 pub fn Entry.board(self) -> Board? {

@@ -1,5 +1,6 @@
 // Reads the night's fixture list.
 import unicode
+import ./text_lines
 
 // A player's name, as the fixture list first spells it.
 pub type Player = Text
@@ -62,7 +63,7 @@ fn Roster.enroll(edit self, name: Str) -> Player {
     fail Problem.bad_name
   }
 
-  copy @by_key.get_or_insert(name_key, single_spaced(name))
+  copy @by_key.get_or_insert(name_key, text_lines.single_spaced(name))
 }
 
 // As one player, "Asha and Dev" could be called while Asha is on another board.
@@ -78,8 +79,6 @@ fn is_mark(c: Char) -> Bool {
   unicode.category(c) is :nonspacing_mark | :spacing_mark | :enclosing_mark
 }
 
-fn single_spaced(text: Str) -> Text { unicode.words(text).join(" ") }
-
 // A pasted name may bring invisible characters, which mustn't make one person into two players.
 fn key(name: Str) -> Text {
   var visible = ""
@@ -89,7 +88,7 @@ fn key(name: Str) -> Text {
 
   // Accents go before case does, which turns one mark (U+0345) into a letter. They go again after
   // it, which turns ß and a few others into A to Z.
-  without_accents(unicode.name_key(without_accents(single_spaced(visible))))
+  without_accents(unicode.name_key(without_accents(text_lines.single_spaced(visible))))
 }
 
 // Marks on anything but A to Z are kept, since in other scripts they make a different name.
@@ -132,36 +131,15 @@ pub data FixtureList { roster: Roster, fixtures: List<Fixture> }
 
 pub fn parse(text: Str) -> FixtureList {
   var list = FixtureList { roster: Roster { by_key: Map() }, fixtures: [] }
-  for index, line in split_lines(text) {
+  for index, line in text_lines.split(text) {
     list.add_line(line) catch problem { fail BadLine { number: index + 1, problem } }
   }
 
   list
 }
 
-// Returns each line of a book, without its comment or its extra spaces.
-pub fn plain_lines(text: Str) -> List<Text> { split_lines(text).map(line => plain_line(line)) }
-
-fn plain_line(line: Str) -> Text { single_spaced(line.cut('#').0) }
-
-fn split_lines(text: Str) -> List<Text> {
-  // Files that were joined together may each have a byte-order mark.
-  with_lf_endings(text.replace("\u{feff}", "")).lines().map(line => "{line}")
-}
-
-// Any other ending would pass for a space, and a comment would run on over the next fixtures.
-fn with_lf_endings(text: Str) -> Text {
-  var plain = ""
-  for c in text.replace("\r\n", "\n").chars {
-    is_ending = c is '\r' | '\u{b}' | '\u{c}' | '\u{85}' | '\u{2028}' | '\u{2029}'
-    plain.push_char(if is_ending { '\n' } else { c })
-  }
-
-  plain
-}
-
 fn FixtureList.add_line(edit self, written: Str) {
-  line = plain_line(written)
+  line = text_lines.plain(written)
   if line.is_empty() { return }
 
   // As a comment, the # of "Raj #1" would drop the rest of a round robin.

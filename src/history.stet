@@ -3,6 +3,7 @@ import ./entries { Entry, Problem }
 import ./fairness
 import ./fixtures { Fixture, FixtureList, Player }
 import ./matches { Board, Call, Match }
+import ./text_lines
 
 pub data BadLine { number: Int, problem: Problem }
 
@@ -20,7 +21,7 @@ pub fn read(book: [u8], list: FixtureList, boards: Board?, now: Moment) -> List<
   var games = list.fixtures.map(fixture => Match { fixture }), unplayed = Unplayed()
   for index, fixture in reverse list.fixtures { unplayed.get_or_insert(fixture, []).push(index) }
 
-  lines = fixtures.plain_lines(book.utf8_lossy())
+  lines = text_lines.split(book.utf8_lossy()).map(line => text_lines.plain(line))
   garbled = first_garbled_line(book)
   var starts = List<Start>()
   for position, line in lines {
@@ -97,7 +98,7 @@ fn check_boards(starts: [Start], boards: Board?) {
 
 fn first_garbled_line(book: [u8]) -> Int? {
   at = try book.find_invalid_utf8()
-  fixtures.plain_lines(book[..=at].utf8_lossy()).size
+  text_lines.split(book[..=at].utf8_lossy()).size
 }
 
 // Returns the position of the fixture that a line is about, and the line with its sides in the
