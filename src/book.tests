@@ -2,7 +2,7 @@ import file_details
 import sim
 import system { FakeDisk }
 import ./desk { Desk }
-import ./fixtures
+import ./fixture_list
 import ./history
 import ./matches { Outcome }
 import ./samples { reading, typed_at, usual_rules }
@@ -38,7 +38,7 @@ fn results_of(games: [Match]) -> List<Outcome?> {
 }
 
 test "a book reads back as the night that wrote it" (steps: List<Step>) {
-  list = fixtures.parse(
+  list = fixture_list.parse(
     "{names[0]} & {names[1]} vs {names[2]} & {names[3]}\nround robin: {names.join(", ")}"
   )
   var desk = Desk.new(usual_rules(boards: 2), list), elapsed = 0
@@ -130,7 +130,7 @@ test "whatever names a list is accepted with, the book that its night writes ope
     "round robin:{name}{amp}ak,P{amp}Q",
   )
 
-  list = fixtures.parse(text) catch _ { return }
+  list = fixture_list.parse(text) catch _ { return }
   fixture = list.fixtures[0]
   all_here = fixture.players().map(player => "here {player}")
   typed = each(

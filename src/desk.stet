@@ -1,8 +1,10 @@
 // The desk applies requests and the passing of time to the night, and words what comes of them.
 import time
 import ./fairness
-import ./fixtures { FixtureList, Player, Roster, side_name }
+import ./fixture_list { FixtureList }
+import ./fixtures { Player, side_name }
 import ./matches { Match, Rules }
+import ./names { Roster }
 import ./night { Night }
 import ./requests { Refusal, Request }
 import ./stopwatch { Arrival, Reading }

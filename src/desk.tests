@@ -13,13 +13,13 @@ fn Desk.call_matches(edit self, at: Reading) -> List<Notice> {
 }
 
 fn open_desk(list: Str, boards: Int = 1) -> Desk {
-  var desk = Desk.new(usual_rules(boards), fixtures.parse(list))
+  var desk = Desk.new(usual_rules(boards), fixture_list.parse(list))
   _ = desk.call_matches(reading(0))
   desk
 }
 
 test "a match is announced at each step" {
-  var desk = Desk.new(usual_rules(), fixtures.parse("A vs B"))
+  var desk = Desk.new(usual_rules(), fixture_list.parse("A vs B"))
   expect desk.call_matches(reading(0)) == [:news("Board 1: A vs B. Check in within 5m.")]
   expect desk.hear("here b", typed_at(1)) == [:news("Board 1: A vs B, waiting for A")]
   expect desk.hear("score b 25-4", typed_at(1)) == [:refusal("B has no match under way")]
@@ -50,7 +50,7 @@ test "partners can't confirm each other's score" {
 }
 
 test "fixtures that no longer fit are announced together" {
-  var desk = Desk.new(usual_rules(), fixtures.parse("round robin: A, B, C\nA & B vs C & D"))
+  var desk = Desk.new(usual_rules(), fixture_list.parse("round robin: A, B, C\nA & B vs C & D"))
   expect desk.pass_time(reading(140))
     == [:news("Carried over: 1 fixture, too long for the time left")]
   expect desk.pass_time(reading(150))
@@ -79,7 +79,7 @@ fn away_notice(name: Str) -> Notice {
 }
 
 test "a player who's away isn't called, even to a spare board, until they're back" {
-  var desk = Desk.new(usual_rules(boards: 2), fixtures.parse("A vs B\nC & D vs A & E"))
+  var desk = Desk.new(usual_rules(boards: 2), fixture_list.parse("A vs B\nC & D vs A & E"))
   for _ in 0..2 {
     expect desk.hear("away a", typed_at(0)) == [away_notice("A")]
   }
@@ -99,7 +99,7 @@ test "going away withdraws a call, and frees its board and its other players" {
 }
 
 test "a match that's withdrawn when it no longer fits is carried over at once" {
-  var desk = Desk.new(usual_rules(), fixtures.parse("A vs B"))
+  var desk = Desk.new(usual_rules(), fixture_list.parse("A vs B"))
   _ = desk.call_matches(reading(145))
   expect desk.hear("away B", typed_at(146)) == [
     :news("Withdrawn: A vs B, B is away"),
@@ -157,7 +157,7 @@ const mixed_list = """
   """
 
 fn Trial.new(boards: Int, rest: Int, closes: Int) -> Trial {
-  list = fixtures.parse(mixed_list)
+  list = fixture_list.parse(mixed_list)
   entries = list.fixtures.map(fixture => Entry { sides: [fixture.home, fixture.away] })
   rules = Rules { ..usual_rules(boards), rest: 1m * rest, closes: minute(closes) }
   var trial = Trial { desk: Desk.new(rules, list), club: Club { entries, boards, rest, closes } }

@@ -1,8 +1,9 @@
 // Reads and writes one line of the results book, which is a time and the words of an announcement.
 import time { Timestamp }
 import ./fairness
-import ./fixtures { Fixture, Player, Roster }
+import ./fixtures { Fixture, Player }
 import ./matches { Board, End, Outcome, Report, Score }
+import ./names { Roster }
 import ./requests
 
 pub type Event = under_way(Board) | ended(Outcome)

@@ -1,7 +1,7 @@
-import ./fixtures
+import ./fixture_list
 
 fn entry_of(line: Str) -> Entry {
-  parse(line, fixtures.parse("round robin: Asha, Ben, Chitra, Zoë").roster)
+  parse(line, fixture_list.parse("round robin: Asha, Ben, Chitra, Zoë").roster)
 }
 
 fn entry_saying(words: Str) -> Entry { entry_of("2026-12-10T19:24:20Z {words}") }

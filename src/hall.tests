@@ -4,7 +4,7 @@ import sim
 import system { FakeDisk, FakeStdin }
 import zone { Zone }
 import ./book_file { BookFile }
-import ./fixtures
+import ./fixture_list
 import ./matches { Rules }
 import ./samples { usual_rules }
 
@@ -62,7 +62,7 @@ fn news_with_book(
   for (at, lines) in typed { Stdin.after(1m * at, "{lines}\n") }
 
   rules = Rules { ..usual_rules(), closes: Clock.now() + 3h }
-  var desk = Desk.new(rules, fixtures.parse(list))
+  var desk = Desk.new(rules, fixture_list.parse(list))
   expect run(edit desk, edit book, Screen.open(Zone.new_utc())) is none
   copy Stdout.lines[2..Stdout.lines.size - 1]
 }

@@ -1,7 +1,8 @@
 // Works out from the results book how far each fixture has got.
 import ./entries { Entry, Problem }
 import ./fairness
-import ./fixtures { Fixture, FixtureList, Player }
+import ./fixture_list { FixtureList }
+import ./fixtures { Fixture, Player }
 import ./matches { Board, Call, Match }
 import ./text_lines
 

@@ -7,7 +7,7 @@ fn clock(time_of_day: Str) -> Moment {
 
 // Reads the book at 20:00, in a hall with two boards.
 fn stages_of(list: Str, book: [u8]) -> List<Stage> {
-  parsed = fixtures.parse(list) catch _ { panic("the list is good") }
+  parsed = fixture_list.parse(list) catch _ { panic("the list is good") }
   read(book, parsed, 2, clock("20:00:00")).map(game => game.stage)
 }
 

@@ -13,7 +13,7 @@ import ./book { Book }
 import ./book_file { BookFile }
 import ./closing
 import ./desk { Desk }
-import ./fixtures { FixtureList }
+import ./fixture_list { FixtureList }
 import ./hall
 import ./history
 import ./matches { Allowance, Board, Match, Rest, Rules }
@@ -45,7 +45,7 @@ type CannotStart { message: Text }
 
 fn read_fixtures(file: cli.File) -> FixtureList {
   text = io.read_text(file.path()) catch e { fail CannotStart { message: "{e}" } }
-  list = fixtures.parse(text) catch e {
+  list = fixture_list.parse(text) catch e {
     fail CannotStart { message: "{file}, line {e.number}: {e.problem.message}" }
   }
 

@@ -1,7 +1,8 @@
 // Reads the lines that people type at the desk.
 import unicode
-import ./fixtures { Player, Roster }
+import ./fixtures { Player }
 import ./matches { Points }
+import ./names { Roster }
 
 pub type Request =
   | here(Player)

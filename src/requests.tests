@@ -1,6 +1,6 @@
-import ./fixtures
+import ./fixture_list
 
-fn request(line: [u8]) -> Request? { parse(line, fixtures.parse("Asha vs Ben Li").roster) }
+fn request(line: [u8]) -> Request? { parse(line, fixture_list.parse("Asha vs Ben Li").roster) }
 
 fn refusal(line: [u8]) -> Text? {
   _ = request(line) catch Refusal(e) { return e.message }

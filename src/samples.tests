@@ -1,5 +1,5 @@
 // Values that several modules' tests use.
-import ./fixtures
+import ./fixture_list
 import ./matches { Points, Rules }
 import ./night { Night }
 import ./stopwatch { Arrival, Reading }
@@ -32,7 +32,7 @@ pub fn exactly(at: Reading) -> Arrival { Arrival { earliest: at, doubt: 0s } }
 pub fn typed_at(count: Int) -> Arrival { exactly(reading(count)) }
 
 pub fn night_of(list: Str, boards: Int = 1) -> Night {
-  Night.new(usual_rules(boards), fixtures.parse(list).fixtures)
+  Night.new(usual_rules(boards), fixture_list.parse(list).fixtures)
 }
 
 // Calls the next match, in a hall that sees the call at once.

@@ -1,9 +1,10 @@
+import ./fixture_list
 import ./fixtures
 import ./matches { Outcome, Report, Score }
 import ./samples { minute }
 
 fn ended(line: Str, outcome: Outcome) -> Match {
-  Match { fixture: fixtures.parse(line).fixtures[0], stage: :ended(outcome, minute(0)) }
+  Match { fixture: fixture_list.parse(line).fixtures[0], stage: :ended(outcome, minute(0)) }
 }
 
 fn played(line: Str, home: Points, away: Points) -> Match {

@@ -1,4 +1,4 @@
-import ./fixtures
+import ./fixture_list
 import ./samples { call_and_show, minute, night_of, play }
 
 test "the summary accounts for each fixture" {
@@ -46,5 +46,5 @@ test "the fixtures that are carried over can be the next night's list" {
   night.close(minute(0))
   (_, some(rest)) = of_night(night.games).cut_text("Carried over\n") else panic("no such section")
   (list, _) = rest.cut_text("\n\n")
-  expect fixtures.parse(list).fixtures == night.games.map(game => game.fixture)
+  expect fixture_list.parse(list).fixtures == night.games.map(game => game.fixture)
 }
