@@ -13,14 +13,21 @@ type Mark = nothing | under_way | result
 // `lines` are those that may not be in the book, from the write that failed onward.
 data Failure { error: io.Error, lines: List<Text> }
 
-pub type Book { file: BookFile, marks: List<Mark>, failure: Failure? = none }
+pub type Book {
+  file: BookFile,
+  // How far each fixture had got when the book was opened.
+  pub readonly games_at_start: List<Match>,
+  marks: List<Mark>,
+  failure: Failure? = none,
+}
 
 // The lines to add to the book by hand, and why.
-pub data Shortfall { cause: Text, lines: List<Text> }
+pub data Shortfall { cause: Cause, lines: List<Text> }
+pub type Cause = changed | unreadable(io.Error) | unwritable(io.Error)
 
 // `games` are as the file has them.
-pub fn Book.new(take file: BookFile, games: [Match]) -> Book {
-  Book { file, marks: games.map(mark_for) }
+pub fn Book.new(take file: BookFile, take games: List<Match>) -> Book {
+  Book { file, marks: games.map(mark_for), games_at_start: games }
 }
 
 // Returns the kind of line that says how a match stands, if there is one.
@@ -91,20 +98,30 @@ fn take_due(edit marks: List<Mark>, games: [Match]) -> List<Size> {
 // Finds the lines that were read or written and are no longer in the book, and then those that
 // couldn't be written. It leaves the file as it is.
 pub fn Book.shortfall(self) -> Shortfall? {
-  var cause: Text = "was changed during the night"
+  var cause = Cause.changed
 
   // A signal closes the night, which still has to be checked.
   found = tasks.uncanceled(forever, () => @file.read_afresh()) catch error {
-    cause = "couldn't be read: {error}"
+    cause = :unreadable(error)
     []
   }
 
   lost = lost_lines(@file.contents.utf8_lossy(), found.utf8_lossy())
   if @failure is some(failure) {
-    return Shortfall { cause: "couldn't be written: {failure.error}", lines: lost + failure.lines }
+    return Shortfall { cause: :unwritable(failure.error), lines: lost + failure.lines }
   }
 
   if lost.is_empty() { none } else { Shortfall { cause, lines: lost } }
+}
+
+pub fn Shortfall.message(self) -> Text {
+  heading: Text = match @cause {
+    :changed => "the book was changed during the night"
+    :unreadable(error) => "the book couldn't be read: {error}"
+    :unwritable(error) => "the book couldn't be written: {error}"
+  }
+
+  (["{heading}. It may lack these lines:"] + @lines).join("\n")
 }
 
 // A fixture that's listed twice can have the same line twice, so each that's found stands for one.

@@ -72,7 +72,8 @@ test "a line that the book had twice has to be there twice" {
   book = Book.new(BookFile.open("book"), [])
   expect book.shortfall() is none
   io.save("book", played.replace(" & ", "&"))
-  expect book.shortfall() == Shortfall { cause: "was changed during the night", lines: [played] }
+  expect book.shortfall()?.message()
+    == "the book was changed during the night. It may lack these lines:\n{played}"
 }
 
 test "a book that can't be read has lost all of its lines, which may be none" {
@@ -89,7 +90,7 @@ test "a book that can't be read has lost all of its lines, which may be none" {
   }
 
   expect (book.shortfall()?.lines else []) == lines
-  expect book.shortfall()?.cause.starts_with("couldn't be read: ") else true
+  expect book.shortfall()?.message().starts_with("the book couldn't be read: ") else true
 }
 
 test "a copy that's saved in place of a link is what's checked" {

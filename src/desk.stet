@@ -15,7 +15,7 @@ pub type Notice =
   | page(Text)     // whole lines, in answer to a question
   | refusal(Text)  // one line for whoever is typing
 
-pub type Desk { pub readonly night: Night, roster: Roster, has_book: Bool = false }
+pub type Desk { pub readonly night: Night, roster: Roster }
 
 pub fn Desk.new(rules: Rules, list: FixtureList) -> Desk {
   Desk { night: Night.new(rules, list.fixtures), roster: list.roster }
@@ -24,22 +24,18 @@ pub fn Desk.new(rules: Rules, list: FixtureList) -> Desk {
 pub fn Desk.resume(rules: Rules, roster: Roster, games: [Match]) -> Desk {
   proved require fairness.can_begin(games, rules.boards)
 
-  Desk { night: Night.resume(rules, games), roster, has_book: true }
+  Desk { night: Night.resume(rules, games), roster }
 }
 
 pub fn Desk.welcome(self, at: Reading) -> List<Notice> {
   count = @night.games.size.with_noun("fixture", "fixtures")
   boards = @night.rules.boards.with_noun("board", "boards")
   left = time_left_text(at.closes - at.now)
-  var notices: List<Notice> = [
-    :news("{count} on {boards}. The hall closes in {left}."),
-    :news("Type {requests.usage}"),
-  ]
-  if @has_book { notices += @recap() }
-  notices
+  [:news("{count} on {boards}. The hall closes in {left}."), :news("Type {requests.usage}")]
 }
 
-fn Desk.recap(self) -> List<Notice> {
+// Says what a night has taken over from its book.
+pub fn Desk.recap(self) -> List<Notice> {
   results = @night.games.count(game => game.outcome() is not none)
   lines = ["{results.with_noun("result", "results")} in the book"] + @board_lines()
   lines.map(line => Notice.news(line))

@@ -54,6 +54,7 @@ fn serve(edit desk: Desk, edit book: Book?, screen: Screen) -> Ending {
   claim before show(_, _) { record never returned false }
 
   show(screen, desk.welcome(Watch.read()))
+  if book is not none { show(screen, desk.recap()) }
   loop {
     now = Watch.read().now
     call_matches(edit desk, screen)

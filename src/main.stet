@@ -10,13 +10,11 @@ import tasks
 import time { TimeOfDay }
 import zone { Zone }
 import ./book { Book }
-import ./book_file { BookFile }
 import ./closing
 import ./desk { Desk }
-import ./fixture_list { FixtureList }
 import ./hall
-import ./history
-import ./matches { Allowance, Board, Match, Rest, Rules }
+import ./inputs { CannotStart }
+import ./matches { Allowance, Board, Rest, Rules }
 import ./screen { Screen }
 import ./summary
 
@@ -40,38 +38,6 @@ Options is cli.Cli {
 
 const book_lacks_lines: u8 = 4
 
-// Why a night can't begin, or why --report has no summary to print.
-type CannotStart { message: Text }
-
-fn read_fixtures(file: cli.File) -> FixtureList {
-  text = io.read_text(file.path()) catch e { fail CannotStart { message: "{e}" } }
-  list = fixture_list.parse(text) catch e {
-    fail CannotStart { message: "{file}, line {e.number}: {e.problem.message}" }
-  }
-
-  if list.fixtures.is_empty() { fail CannotStart { message: "{file} has no fixtures" } }
-  list
-}
-
-fn read_history(file: cli.File, contents: [u8], list: FixtureList, boards: Board?) -> List<Match> {
-  history.read(contents, list, boards, Clock.now()) catch e {
-    fail CannotStart { message: "{file}, line {e.number}: {e.problem.message}" }
-  }
-}
-
-fn open_book(file: cli.File, list: FixtureList, boards: Board) -> (Book, List<Match>) {
-  var opened = BookFile.open(file.path()) catch e {
-    message = if e.reason is :busy { "another night is running on {file}" } else { "{e}" }
-    fail CannotStart { message }
-  }
-
-  games = read_history(file, opened.contents, list, boards)
-
-  // This shows that it can be written, and makes sure of any line that a killed night didn't sync.
-  opened.add([]) catch e { fail CannotStart { message: "{e}" } }
-  (Book.new(opened, games), games)
-}
-
 fn open_desk(
   options: Options,
   boards: Board,
@@ -86,8 +52,8 @@ fn open_desk(
   }
 
   Options { rest, check_in, confirm, singles, doubles, .. } = options
-  list = read_fixtures(options.fixtures)
-  opened = options.book.map(file => open_book(file, list, boards))
+  list = inputs.read_list(options.fixtures)
+  book = options.book.map(file => inputs.open_book(file, list, boards))
   now = Clock.now()
   closes = closing.next_time(closing_time, local, now)
   if closing.is_too_far(closes, local, now) {
@@ -98,8 +64,13 @@ fn open_desk(
   }
 
   rules = Rules { boards, closes, rest, check_in, confirm, singles, doubles }
-  some((book, games)) = take opened else return (Desk.new(rules, list), none)
-  (Desk.resume(rules, list.roster, games), book)
+  desk = if book is some(kept) {
+    Desk.resume(rules, list.roster, kept.games_at_start)
+  } else {
+    Desk.new(rules, list)
+  }
+
+  (desk, book)
 }
 
 fn complain(exit_code: u8, message: Str) -> u8 {
@@ -122,8 +93,7 @@ fn run(options: Options, boards: Board, closes: TimeOfDay) -> u8 {
   // This comes after the summary, since the book can be changed while that's held up.
   kept = book else return exit_code
   shortfall = kept.shortfall() else return exit_code
-  heading = "carrom: the book {shortfall.cause}. It may lack these lines:"
-  io.print_error(([heading] + shortfall.lines).join("\n"))
+  io.print_error("carrom: {shortfall.message()}")
   book_lacks_lines
 }
 
@@ -142,22 +112,13 @@ fn hold_night(edit desk: Desk, edit book: Book?, local: Zone) -> u8 {
   if input_failure is some(e) { complain(1, "the night closed early: {e}") } else { 0 }
 }
 
-fn summary_of_book(list_file: cli.File, file: cli.File) -> Text {
-  list = read_fixtures(list_file)
-  contents = io.read(file.path()) catch e { fail CannotStart { message: "{e}" } }
-  var games = read_history(file, contents, list, boards: none)
-  now = Clock.now()
-  for edit game in games {
-    if game.outcome() is none { game.stage = :ended(:carried_over(:not_played), now) }
-  }
-
-  summary.of_night(games)
-}
-
 fn print_book_summary(options: Options) -> u8 {
   file = options.book else return complain_of_missing("--book")
-  text = summary_of_book(options.fixtures, file) catch e { return complain(2, e.message) }
-  io.write_stdout(text) catch e { return complain(3, "output was lost: {e}") }
+  games = inputs.read_book(file, inputs.read_list(options.fixtures)) catch e {
+    return complain(2, e.message)
+  }
+
+  io.write_stdout(summary.of_book(games)) catch e { return complain(3, "output was lost: {e}") }
   0
 }
 

@@ -19,9 +19,18 @@ pub table section_of(outcome: Outcome) -> Section {
 }
 
 pub fn of_night(games: [Match]) -> Text {
+  account_for(games, game => game.outcome() else panic("the night is over"))
+}
+
+// A book has no line for a fixture that was carried over, so it doesn't say why.
+pub fn of_book(games: [Match]) -> Text {
+  account_for(games, game => game.outcome() else :carried_over(:not_played))
+}
+
+fn account_for(games: [Match], outcome_of: fn(Match) -> Outcome) -> Text {
   var text = standings_tables(games), counts = List<Text>()
   for section in Section.all {
-    rows = games.filter_map(game => row_in(section, game))
+    rows = games.filter_map(game => row_in(section, game, outcome_of(game)))
     counts.push("{rows.size.with_commas()} {section.title.lower_ascii()}")
     if not rows.is_empty() { text.add(titled_table(section.title, rows, [])) }
   }
@@ -29,8 +38,7 @@ pub fn of_night(games: [Match]) -> Text {
   text + "\n{games.size.with_noun("fixture", "fixtures")}: {counts.join(", ")}\n"
 }
 
-fn row_in(section: Section, game: Match) -> List<Text>? {
-  outcome = game.outcome() else panic("the night is over")
+fn row_in(section: Section, game: Match, outcome: Outcome) -> List<Text>? {
   if section_of(outcome) != section { return none }
 
   // The reason is a comment, so that these lines can be the next night's fixture list.
