@@ -12,6 +12,7 @@ import zone { Zone }
 import ./book { Book }
 import ./closing
 import ./desk { Desk }
+import ./exits { Exit, complain }
 import ./hall
 import ./inputs { CannotStart }
 import ./matches { Allowance, Board, Rest, Rules }
@@ -36,7 +37,46 @@ Options is cli.Cli {
   fixtures as "FIXTURES", closes as "--closes HH:MM", book as "--book FILE"
 }
 
-const book_lacks_lines: u8 = 4
+fn main() -> u8 {
+  options = cli.read<Options>("carrom") catch e { return cli.report(e) }
+  if options.report { return print_book_summary(options).code }
+  boards = options.boards else return complain_of_missing("--boards").code
+  closes = options.closes else return complain_of_missing("--closes").code
+
+  // A signal closes the night, which still has to print its summary.
+  (ways_ended, received) =
+    sockets.until_signal([:int, :term, :hup], 10s, () => run(options, boards, closes))
+  exits.finish(ways_ended, received)
+}
+
+fn complain_of_missing(option: Str) -> Exit {
+  complain(:cannot_start, "{option} is needed (see --help)")
+}
+
+fn print_book_summary(options: Options) -> Exit {
+  file = options.book else return complain_of_missing("--book")
+  games = inputs.read_book(file, inputs.read_list(options.fixtures)) catch e {
+    return complain(:cannot_start, e.message)
+  }
+
+  io.write_stdout(summary.of_book(games)) catch e {
+    return complain(:output_lost, "output was lost: {e}")
+  }
+
+  :fine
+}
+
+fn run(options: Options, boards: Board, closes: TimeOfDay) -> List<Exit> {
+  local = zone.local(system.time_zone()) catch e { return [complain(:cannot_start, "{e}")] }
+  var (desk, book) = open_desk(options, boards, closes, local) catch e {
+    return [complain(:cannot_start, e.message)]
+  }
+
+  night_exit = hold_night(edit desk, edit book, local)
+
+  // This comes after the summary, since the book can be changed while that's held up.
+  [night_exit, check_book(book)]
+}
 
 fn open_desk(
   options: Options,
@@ -73,35 +113,11 @@ fn open_desk(
   (desk, book)
 }
 
-fn complain(exit_code: u8, message: Str) -> u8 {
-  io.report(exit_code, "carrom: {system.unquoted_line(message)}")
-}
-
-// Without a book, this may be the only record of the night.
-fn rescue_summary(desk: Desk) {
-  io.print_error(summary.of_night(desk.night.games).trim_end())
-}
-
-fn run(options: Options, boards: Board, closes: TimeOfDay) -> u8 {
-  local = zone.local(system.time_zone()) catch e { return complain(2, "{e}") }
-  var (desk, book) = open_desk(options, boards, closes, local) catch e {
-    return complain(2, e.message)
-  }
-
-  exit_code = hold_night(edit desk, edit book, local)
-
-  // This comes after the summary, since the book can be changed while that's held up.
-  kept = book else return exit_code
-  shortfall = kept.shortfall() else return exit_code
-  io.print_error("carrom: {shortfall.message()}")
-  book_lacks_lines
-}
-
-fn hold_night(edit desk: Desk, edit book: Book?, local: Zone) -> u8 {
+fn hold_night(edit desk: Desk, edit book: Book?, local: Zone) -> Exit {
   input_failure = hall.run(edit desk, edit book, Screen.open(local)) catch e {
-    exit_code = complain(3, "output was lost: {e}")
+    exit = complain(:output_lost, "output was lost: {e}")
     rescue_summary(desk)
-    return exit_code
+    return exit
   }
 
   // Ctrl-C also ends the rest of a pipeline, which may take the summary and never pass it on.
@@ -109,30 +125,17 @@ fn hold_night(edit desk: Desk, edit book: Book?, local: Zone) -> u8 {
     rescue_summary(desk)
   }
 
-  if input_failure is some(e) { complain(1, "the night closed early: {e}") } else { 0 }
+  failure = input_failure else return :fine
+  complain(:input_broke, "the night closed early: {failure}")
 }
 
-fn print_book_summary(options: Options) -> u8 {
-  file = options.book else return complain_of_missing("--book")
-  games = inputs.read_book(file, inputs.read_list(options.fixtures)) catch e {
-    return complain(2, e.message)
-  }
-
-  io.write_stdout(summary.of_book(games)) catch e { return complain(3, "output was lost: {e}") }
-  0
+// Without a book, this may be the only record of the night.
+fn rescue_summary(desk: Desk) {
+  io.print_error(summary.of_night(desk.night.games).trim_end())
 }
 
-fn complain_of_missing(option: Str) -> u8 { complain(2, "{option} is needed (see --help)") }
-
-fn main() -> u8 {
-  options = cli.read<Options>("carrom") catch e { return cli.report(e) }
-  if options.report { return print_book_summary(options) }
-  boards = options.boards else return complain_of_missing("--boards")
-  closes = options.closes else return complain_of_missing("--closes")
-
-  // A signal closes the night, which still has to print its summary.
-  (exit_code, received) =
-    sockets.until_signal([:int, :term, :hup], 10s, () => run(options, boards, closes))
-  if received is some(signal) and exit_code != book_lacks_lines { Signals.exit_with_signal(signal) }
-  exit_code
+fn check_book(book: Book?) -> Exit {
+  shortfall = book?.shortfall() else return :fine
+  io.print_error("carrom: {shortfall.message()}")
+  :book_lacks_lines
 }
