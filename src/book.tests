@@ -5,7 +5,7 @@ import ./desk { Desk }
 import ./fixture_list
 import ./history
 import ./matches { Outcome }
-import ./samples { reading, typed_at, usual_rules }
+import ./samples { call_matches, reading, typed_at, usual_rules, without_time }
 
 with Fs, Disk, FileInfo, FileControl = FakeDisk.new()
 
@@ -45,9 +45,8 @@ test "a book reads back as the night that wrote it" (steps: List<Step>) {
   var book = Book.new(BookFile.open("book"), desk.night.games)
   for step in steps + [:all_here(none), :score(0, 2)] + steps + steps {
     if step is :wait { elapsed += 5 }
-    at = reading(elapsed)
     for line in typed_for(step) {
-      while desk.call_next(at) is some((index, _)) { _ = desk.mark_shown(index, at) }
+      _ = call_matches(edit desk, reading(elapsed))
       _ = desk.hear(line, typed_at(elapsed))
       expect book.record(desk.night.games)
     }
@@ -61,7 +60,7 @@ test "a book reads back as the night that wrote it" (steps: List<Step>) {
     }
   }
 
-  lines = io.read_text("book").lines().map(line => "{line[21..]}")
+  lines = io.read_text("book").lines().map(line => without_time(line))
   expect Set.of(lines).size == lines.size
 }
 
@@ -144,9 +143,7 @@ test "whatever names a list is accepted with, the book that its night writes ope
 
   var desk = Desk.new(usual_rules(), list)
   var book = Book.new(BookFile.open("book"), desk.night.games)
-  at = reading(0)
-  (index, _) = desk.call_next(at) else panic("the board is free")
-  _ = desk.mark_shown(index, at)
+  expect call_matches(edit desk, reading(0)).size == 1
   for line in typed {
     _ = desk.hear(line, typed_at(0))
     expect book.record(desk.night.games)

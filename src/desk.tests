@@ -1,26 +1,16 @@
 import ./model { Club, Entry, Status }
 import ./standings
-import ./samples { exactly, minute, reading, typed_at, usual_rules }
-
-// Makes the calls that are due, in a hall that sees each at once.
-fn Desk.call_matches(edit self, at: Reading) -> List<Notice> {
-  var notices = List<Notice>()
-  while @call_next(at) is some((index, announcement)) {
-    notices += [announcement] + @mark_shown(index, at)
-  }
-
-  notices
-}
+import ./samples { call_matches, exactly, minute, reading, typed_at, usual_rules }
 
 fn open_desk(list: Str, boards: Int = 1) -> Desk {
   var desk = Desk.new(usual_rules(boards), fixture_list.parse(list))
-  _ = desk.call_matches(reading(0))
+  _ = call_matches(edit desk, reading(0))
   desk
 }
 
 test "a match is announced at each step" {
   var desk = Desk.new(usual_rules(), fixture_list.parse("A vs B"))
-  expect desk.call_matches(reading(0)) == [:news("Board 1: A vs B. Check in within 5m.")]
+  expect call_matches(edit desk, reading(0)) == [:news("Board 1: A vs B. Check in within 5m.")]
   expect desk.hear("here b", typed_at(1)) == [:news("Board 1: A vs B, waiting for A")]
   expect desk.hear("score b 25-4", typed_at(1)) == [:refusal("B has no match under way")]
   expect desk.hear("here a", typed_at(2)) == [:news("Board 1: A vs B, under way")]
@@ -61,7 +51,7 @@ test "status lists the boards, the absent and what's left" {
   var desk = open_desk("A vs B\nC vs D\nE vs F\nG vs H", boards: 2)
   for line in ["here A", "here C", "here D"] { _ = desk.hear(line, typed_at(1)) }
   _ = desk.pass_time(reading(5))
-  _ = desk.call_matches(reading(5))
+  _ = call_matches(edit desk, reading(5))
   expected = """
 
     Board 1: E vs F, waiting for E & F
@@ -84,10 +74,10 @@ test "a player who's away isn't called, even to a spare board, until they're bac
     expect desk.hear("away a", typed_at(0)) == [away_notice("A")]
   }
 
-  expect desk.call_matches(reading(0)).is_empty()
+  expect call_matches(edit desk, reading(0)).is_empty()
   expect desk.hear("here a", typed_at(1))
     == [:news("A is in the hall, and should check in again when called")]
-  expect desk.call_matches(reading(1)) == [:news("Board 1: A vs B. Check in within 5m.")]
+  expect call_matches(edit desk, reading(1)) == [:news("Board 1: A vs B. Check in within 5m.")]
 }
 
 test "going away withdraws a call, and frees its board and its other players" {
@@ -95,12 +85,13 @@ test "going away withdraws a call, and frees its board and its other players" {
   _ = desk.hear("here {each("A", "D")}", typed_at(1))
   expect desk.hear("away D", typed_at(2))
     == [:news("Withdrawn: A & B vs C & D, D is away"), away_notice("D")]
-  expect desk.call_matches(reading(2)) == [:news("Board 1: A & B vs C & E. Check in within 5m.")]
+  expect call_matches(edit desk, reading(2))
+    == [:news("Board 1: A & B vs C & E. Check in within 5m.")]
 }
 
 test "a match that's withdrawn when it no longer fits is carried over at once" {
   var desk = Desk.new(usual_rules(), fixture_list.parse("A vs B"))
-  _ = desk.call_matches(reading(145))
+  _ = call_matches(edit desk, reading(145))
   expect desk.hear("away B", typed_at(146)) == [
     :news("Withdrawn: A vs B, B is away"),
     away_notice("B"),
@@ -197,7 +188,7 @@ fn Trial.wait_a_minute(edit self) {
     expect @desk.night.next_alarm(now) > now
     now = @desk.night.next_alarm(now)
     _ = @desk.pass_time(@reading_at(now))
-    _ = @desk.call_matches(@reading_at(now))
+    _ = call_matches(edit @desk, @reading_at(now))
   }
 
   @club.fill_boards()
@@ -205,7 +196,7 @@ fn Trial.wait_a_minute(edit self) {
 }
 
 fn Trial.call_and_compare(edit self) {
-  _ = @desk.call_matches(@reading_at(minute(@club.now)))
+  _ = call_matches(edit @desk, @reading_at(minute(@club.now)))
   @club.fill_boards()
   @compare()
 }

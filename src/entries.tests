@@ -1,4 +1,5 @@
 import ./fixture_list
+import ./samples { says }
 
 fn entry_of(line: Str) -> Entry {
   parse(line, fixture_list.parse("round robin: Asha, Ben, Chitra, Zoë").roster)
@@ -10,8 +11,6 @@ fn problem_with(words: Str) -> Problem? {
   _ = entry_saying(words) catch Problem(problem) { return problem }
   none
 }
-
-fn says(by: End, home: Int, away: Int) -> Report { Report { by, score: Score { home, away } } }
 
 test "each kind of line is read" {
   (words, event) = each<(Text, Event)>(

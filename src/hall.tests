@@ -6,7 +6,7 @@ import zone { Zone }
 import ./book_file { BookFile }
 import ./fixture_list
 import ./matches { Rules }
-import ./samples { usual_rules }
+import ./samples { night_of, usual_rules, without_time }
 
 // A write that begins from `held_from` to `held_until` isn't shown until then. Each line is kept
 // with the minute in which it was shown, in place of its printed time. These times are real ones,
@@ -25,8 +25,7 @@ Terminal is Stdout {
   fn write_unbuffered(edit self, data: [u8], _more_ms: Int) -> Stdout.write_unbuffered {
     began = Clock.monotonic() - (@opened else panic("the night has begun"))
     shown = if @held_from <= began < @held_until { @held_until } else { began }
-    (_, line) = data.utf8_lossy().trim().cut(' ')
-    @lines.push("{shown.seconds() / 60} {line else ""}")
+    @lines.push("{shown.seconds() / 60} {without_time(data.utf8_lossy().trim())}")
     Sim.delay((shown - began).ms())
     :done
   }
@@ -122,7 +121,7 @@ test "the night closes when the input ended, and not when that's noticed" {
 }
 
 test "a walkover that closing gives isn't announced, if the book can't take it" {
-  var book = some(Book.new(BookFile.open("book"), samples.night_of("Asha vs Ben").games))
+  var book = some(Book.new(BookFile.open("book"), night_of("Asha vs Ben").games))
 
   // The book is replaced by a copy of itself, so the next write fails.
   io.save("book", "")
@@ -134,7 +133,7 @@ test "a walkover that closing gives isn't announced, if the book can't take it" 
   expect news.last() == "10 The night is over" and not news.any(line => line.contains("Forfeited:"))
   expect Stdout.lines.last()?.ends_with("0 played, 1 forfeited, 0 disputed, 0 carried over") == true
   expect io.read_text("book") == ""
-  expect book?.shortfall()?.lines.map(line => "{line.cut(' ').1 else ""}")
+  expect book?.shortfall()?.lines.map(line => without_time(line))
     == ["Forfeited: Asha vs Ben, walkover to Asha, Ben absent"]
 }
 

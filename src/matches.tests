@@ -1,4 +1,4 @@
-import ./samples { minute, usual_rules }
+import ./samples { minute, says, usual_rules }
 
 fn called() -> Match {
   var game = Match { fixture: Fixture { home: ["A", "B"], away: ["C", "D"] } }
@@ -14,10 +14,6 @@ fn checked_in(players: [Player]) -> Match {
 }
 
 fn in_play() -> Match { checked_in(["A", "B", "C", "D"]) }
-
-fn says(by: End, home: Points, away: Points) -> Report {
-  Report { by, score: Score { home, away } }
-}
 
 test "play begins only when all four have checked in" {
   var game = checked_in(["A", "A", "B", "C", "X"])

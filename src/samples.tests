@@ -1,6 +1,7 @@
-// Values that several modules' tests use.
+// Values and helpers that several modules' tests use.
+import ./desk { Desk, Notice }
 import ./fixture_list
-import ./matches { Points, Rules }
+import ./matches { End, Points, Report, Rules, Score }
 import ./night { Night }
 import ./stopwatch { Arrival, Reading }
 
@@ -31,6 +32,13 @@ pub fn exactly(at: Reading) -> Arrival { Arrival { earliest: at, doubt: 0s } }
 // A line that's typed that many minutes into a night with the usual rules.
 pub fn typed_at(count: Int) -> Arrival { exactly(reading(count)) }
 
+pub fn says(by: End, home: Points, away: Points) -> Report {
+  Report { by, score: Score { home, away } }
+}
+
+// Takes a line of the output or of the book.
+pub fn without_time(line: Str) -> Text { line.cut(' ').1 else "" }
+
 pub fn night_of(list: Str, boards: Int = 1) -> Night {
   Night.new(usual_rules(boards), fixture_list.parse(list).fixtures)
 }
@@ -40,6 +48,16 @@ pub fn call_and_show(edit night: Night, now: Moment) -> Size? {
   index = try night.call_next(now)
   night.mark_shown(index, now)
   index
+}
+
+// Makes all the calls that are due, in a hall that sees each at once.
+pub fn call_matches(edit desk: Desk, at: Reading) -> List<Notice> {
+  var notices = List<Notice>()
+  while desk.call_next(at) is some((index, announcement)) {
+    notices += [announcement] + desk.mark_shown(index, at)
+  }
+
+  notices
 }
 
 // Checks in the players of a called match, and has each side report with its own points first.
