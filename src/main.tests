@@ -2,13 +2,13 @@
 import tasks
 import unix
 import server/scenarios { CommandResult, HostProcess, run_command, start_command }
+import ./samples { without_time }
 
 // Runs the scene at 19:00, with this fixture list in the file "night".
 fn with_fixtures(text: Str, scene: fn()) {
   scenarios.run(main, autostart: false, files: [("night", text.bytes)], () => {
     // Each step takes a few simulated milliseconds, which mustn't tip a printed time over a second.
-    seven = time.date(Clock.now()).start_of_day() + 24h + 19h + 500ms
-    scenarios.move_clock(seven - Clock.now())
+    scenarios.move_clock(24h + time_until(19h + 500ms))
     scene()
   })
 }
@@ -161,18 +161,16 @@ test "a night doesn't begin with an option that's out of range" with scenarios {
 }
 
 // Starts and ends a night, with the clock in UTC moved to that time of day.
-fn start_at(start: Str, arguments: Str) -> CommandResult {
-  time_of_day = TimeOfDay.parse(start) else panic("it's a time of day")
-  midnight = time.date(Clock.now()).start_of_day()
-  scenarios.move_clock(midnight + Duration.from_ms(time_of_day.ms_since_midnight()) - Clock.now())
+fn start_at(time_of_day: Duration, arguments: Str) -> CommandResult {
+  scenarios.move_clock(time_until(time_of_day))
   run_command(arguments)
 }
 
 test "a night doesn't begin if it would close tomorrow, over 12 hours away" with scenarios {
-  (start, closes, left) = each<(Text, Text, Text)>(
-    ("19:00", "10:00", "15h"),
-    ("21:59", "10:00", "12h1m"),
-    ("22:05", "22:00", "23h55m"),
+  (start, closes, left) = each<(Duration, Text, Text)>(
+    (19h, "10:00", "15h"),
+    (21h + 59m, "10:00", "12h1m"),
+    (22h + 5m, "22:00", "23h55m"),
   )
 
   with_fixtures("A vs B", () => {
@@ -183,11 +181,11 @@ test "a night doesn't begin if it would close tomorrow, over 12 hours away" with
 }
 
 test "a night may close later today, or within 12 hours" with scenarios {
-  (start, closes, left) = each<(Text, Text, Text)>(
-    ("22:00", "10:00", "12h"),
-    ("09:00", "10:00", "1h"),
-    ("08:00", "22:00", "14h"),
-    ("19:00", "01:00", "6h"),
+  (start, closes, left) = each<(Duration, Text, Text)>(
+    (22h, "10:00", "12h"),
+    (9h, "10:00", "1h"),
+    (8h, "22:00", "14h"),
+    (19h, "01:00", "6h"),
   )
 
   with_fixtures("A vs B", () => {
@@ -206,10 +204,8 @@ test "in any zone, a night is refused just if it closes tomorrow and over 12 hou
   with_fixtures("A vs B", () => {
     for closes in 0..24 {
       in_utc = (start - east).floor_mod(24)
-      result = start_at(
-        "{in_utc.zero_pad(2)}:00",
-        "TZ=HALL{-east} night --boards 1 --closes {closes.zero_pad(2)}:00",
-      )
+      result =
+        start_at(1h * in_utc, "TZ=HALL{-east} night --boards 1 --closes {closes.zero_pad(2)}:00")
       is_refused = closes <= start and 24 - start + closes > 12
       expect result.exit_code == if is_refused { 2 } else { 0 }
       expect result.stdout.is_empty() == is_refused
@@ -499,16 +495,17 @@ test "a report doesn't create a book" with scenarios {
 
 const with_book = "{usual} --book book"
 
+// Puts today's date before lines that begin with a time of day, as the book has them.
+fn dated(lines: [Str]) -> List<Text> { lines.map(line => "{time.date(Clock.now())}T{line}") }
+
 // Writes a book whose lines begin with a time of day, and are dated today.
-fn write_book(lines: [Str]) {
-  today = time.date(Clock.now())
-  scenarios.write_file("book", lines.map(line => "{today}T{line}\n").join(""))
-}
+fn write_book(lines: [Str]) { scenarios.write_file("book", "{dated(lines).join("\n")}\n") }
+
+fn lines_of(text: Str) -> List<Text> { text.lines().map(line => "{line}") }
+fn without_times(lines: [Text]) -> List<Text> { lines.map(line => without_time(line)) }
 
 // Returns the lines that come between the welcome and any summary.
-fn news_in(output: Str) -> List<Text> {
-  output.cut_text("\n\n").0.lines()[2..].map(line => "{line}")
-}
+fn news_in(output: Str) -> List<Text> { copy lines_of(output.cut_text("\n\n").0)[2..] }
 
 test "a night goes on from the results in the book" with scenarios {
   with_fixtures("round robin: A, B, C\nD vs E\nD vs F", () => {
@@ -628,10 +625,8 @@ test "a match goes back on its board, though its players are resting and it does
   })
 }
 
-// Returns the book's lines, with today's date left out.
 fn book_lines() -> List<Text> {
-  text = scenarios.read_file("book") else panic("there's no book")
-  text.lines().map(line => "{line.trim_prefix("{time.date(Clock.now())}T")}")
+  lines_of(scenarios.read_file("book") else panic("there's no book"))
 }
 
 const all_four_here = "here Asha\nhere Ben\nhere Chitra\nhere Dev\n"
@@ -650,11 +645,11 @@ fn kill_after_one_result() {
 test "a killed night is taken up where it stopped, and rests run on" with scenarios {
   with_fixtures(four_players, () => {
     kill_after_one_result()
-    three_lines: List<Text> = [
+    three_lines = dated([
       "19:00:01Z Board 1: Asha vs Ben, under way",
       "19:00:01Z Board 2: Chitra vs Dev, under way",
       "19:20:01Z Played: Asha vs Ben, 25-12",
-    ]
+    ])
 
     expect book_lines() == three_lines
     output = run_command(with_book, input: "score Chitra 25-3\nscore Dev 3-25\nclose\n").stdout
@@ -668,7 +663,7 @@ test "a killed night is taken up where it stopped, and rests run on" with scenar
     ]
 
     expect output.ends_with("6 fixtures: 2 played, 0 forfeited, 0 disputed, 4 carried over\n")
-    expect book_lines() == three_lines + ["19:21:01Z Played: Chitra vs Dev, 25-3"]
+    expect book_lines() == three_lines + dated(["19:21:01Z Played: Chitra vs Dev, 25-3"])
 
     _ = tasks.sleep(2m)
     caller = start_command(with_book)
@@ -715,20 +710,19 @@ test "however the night closes, one side's score is a dispute in the book" with 
     _ = tasks.sleep(1m)
     end_night(caller, each(Ending.all))
     expect caller.wait_for_exit(3h) is not none
-    expect book_lines().map(line => "{line[10..]}") == [
+    expect without_times(book_lines()) == [
       "Board 1: Asha vs Ben, under way",
       "Board 2: Chitra vs Dev, under way",
       "Disputed: Asha vs Ben, Asha reported 25-12, unconfirmed",
     ]
 
     scenarios.move_clock(24h * 7 - 2h)
-    expect news_in(run_command("night --book book --boards 2 --closes 23:00").stdout)
-        .map(line => "{line[9..]}")
-      == [
-        "1 result in the book",
-        "Board 1: Chitra vs Dev. Check in within 5m.",
-        "The night is over",
-      ]
+    next_week = run_command("night --book book --boards 2 --closes 23:00").stdout
+    expect without_times(news_in(next_week)) == [
+      "1 result in the book",
+      "Board 1: Chitra vs Dev. Check in within 5m.",
+      "The night is over",
+    ]
   })
 }
 
@@ -755,7 +749,7 @@ test "a write that fails closes the night, with its summary and no announcement"
     if is_signal { caller.signal(:term) } else { caller.type_text("score B 9-5\n") }
     expect caller.wait_for_exit(1s) == 4 and book_lines() == before
 
-    (output, errors) = (caller.stdout(), caller.stderr().lines().map(line => "{line}"))
+    (output, errors) = (caller.stdout(), lines_of(caller.stderr()))
     expect not output.contains("Played:") and not output.contains("Disputed:")
     counts = if is_signal { "0 played, 0 forfeited, 2" } else { "1 played, 0 forfeited, 1" }
     expect output.ends_with("3 fixtures: {counts} disputed, 1 carried over\n")
@@ -780,8 +774,7 @@ test "a slow disk costs nobody their check-in" with scenarios {
 
 fn results_in(lines: [Text]) -> List<Text> {
   labels = ["Played:", "Forfeited:", "Disputed:"]
-  words = lines.map(line => "{line.cut(' ').1 else ""}")
-  words.filter(line => labels.any(label => line.starts_with(label)))
+  without_times(lines).filter(line => labels.any(label => line.starts_with(label)))
 }
 
 // `simulate` tries a kill, a power cut and a failing disk at each file operation.
@@ -807,7 +800,7 @@ test "whatever fails, the book opens with each announced result once, and whole"
     }
 
     expect kept.size >= 1 and kept == whole.first_items(kept.size)
-    expect results_in(first.stdout.lines().map(line => "{line}")).all(line => kept.has(line))
+    expect results_in(lines_of(first.stdout)).all(line => kept.has(line))
 
     next = run_command("night --book book --boards 4 --closes 22:00")
     expect next.exit_code == 0 and next.stdout.contains("{kept.size} result")
@@ -838,7 +831,7 @@ test "however nights and a report overlap, each announced result is in the book"
     var announced = List<Text>()
     for night in runs[..2] {
       expect night.exit_code == 0 or night == refusal("another night is running on book")
-      announced += results_in(night.stdout.lines().map(line => "{line}"))
+      announced += results_in(lines_of(night.stdout))
     }
 
     expect results_in(book_lines()).sorted() == announced
@@ -958,7 +951,7 @@ test "being away ends an absence, stays out of the book and is forgotten" with s
 
       """)
 
-    expect book_lines() == ["19:05:01Z Forfeited: Asha vs Ben, walkover to Ben, Asha absent"]
+    expect book_lines() == dated(["19:05:01Z Forfeited: Asha vs Ben, walkover to Ben, Asha absent"])
     expect news_in(run_command(one_board).stdout)[1]
       == "19:06:00 Board 1: Asha vs Chitra. Check in within 5m."
   })
@@ -1040,10 +1033,9 @@ test "a player who goes away as the others check in either plays or is withdrawn
 
 const two_matches = "Asha vs Ben\nChitra vs Dev\n"
 
-// Returns the lines of the book that standard error lists, with today's date left out.
+// Returns the lines of the book that standard error lists.
 fn listed_lines(caller: HostProcess) -> List<Text> {
-  listed = caller.stderr().cut_text("these lines:\n").1 else ""
-  listed.lines().map(line => "{line.trim_prefix("{time.date(Clock.now())}T")}")
+  lines_of(caller.stderr().cut_text("these lines:\n").1 else "")
 }
 
 test "the lines of a book that's emptied or removed are listed, and it's left so" with scenarios {
@@ -1064,8 +1056,10 @@ test "the lines of a book that's emptied or removed are listed, and it's left so
     expect caller.wait_for_exit(1s) == 4 and scenarios.read_file("book") == left
     expect caller.stdout()
       .ends_with("2 fixtures: 1 played, 0 forfeited, 0 disputed, 1 carried over\n")
-    expect listed_lines(caller)
-      == ["19:00:01Z Board 1: Asha vs Ben, under way", "19:20:01Z Played: Asha vs Ben, 25-12"]
+    expect listed_lines(caller) == dated([
+      "19:00:01Z Board 1: Asha vs Ben, under way",
+      "19:20:01Z Played: Asha vs Ben, 25-12",
+    ])
   })
 }
 
@@ -1080,8 +1074,10 @@ test "lost lines are listed before those that couldn't be written" with scenario
     scenarios.write_file("book", stale)
     caller.type_text("here Chitra\nhere Dev\n")
     expect caller.wait_for_exit(1s) == 4
-    expect listed_lines(caller)
-      == ["19:20:01Z Played: Asha vs Ben, 25-12", "19:21:01Z Board 2: Chitra vs Dev, under way"]
+    expect listed_lines(caller) == dated([
+      "19:20:01Z Played: Asha vs Ben, 25-12",
+      "19:21:01Z Board 2: Chitra vs Dev, under way",
+    ])
 
     scenarios.write_file("book", stale + caller.stderr().lines()[1..].join("\n"))
     expect run_command("night --book book --report").stdout
@@ -1157,13 +1153,12 @@ test "whatever is saved over the book, and however the night ends, just what it 
     if is_result_due { caller.type_text("score Asha 25-14\n") }
     _ = tasks.sleep(1m)
 
-    tonight =
-      (scenarios.read_file("book") else panic("there's no book")).lines()[3..].map(line => "{line}")
+    tonight = copy book_lines()[3..]
     lines: List<Text> = ["{earlier_result}"] + tonight
     var pieces = List<Text>(), lacking = List<Text>()
     for index, line in lines {
       pieces.push(fates[index].applied_to(line))
-      if fates[index].is_lost { lacking.push(line[21..]) }
+      if fates[index].is_lost { lacking.push(without_time(line)) }
     }
 
     if is_reversed { pieces.reverse() }
@@ -1176,31 +1171,9 @@ test "whatever is saved over the book, and however the night ends, just what it 
     end_night(caller, ending)
     usual_code = if ending is :signal { 130 } else if ending is :lost_output { 3 } else { 0 }
     expect caller.wait_for_exit(5m) == if lacking.is_empty() { usual_code } else { 4 }
-    expect listed_lines(caller).map(line => "{line.cut(' ').1 else ""}") == lacking
+    expect without_times(listed_lines(caller)) == lacking
     expect scenarios.read_file("book") == saved
   })
-}
-
-// Types each line when that long has passed. The disk stops from when Ben checks in, at 2.5s, and
-// holds up the whole program meanwhile, and for up to a second more. Returns the output.
-fn with_stalled_write(caller: HostProcess, stall: Duration, typed: [(Duration, Text)]) -> Text {
-  caller.type_text("here Asha\nhere Chitra\n")
-  _ = tasks.all(
-    () => {
-      _ = tasks.sleep(2500ms)
-      scenarios.set_disk_fault(:stalled("book"))
-      caller.type_text("here Ben\n")
-      _ = tasks.sleep(stall)
-      scenarios.set_disk_fault(:ok)
-    },
-    () => tasks.map(typed, ((at, line)) => {
-      _ = tasks.sleep(at)
-      caller.type_text("{line}\n")
-    }),
-  )
-
-  _ = tasks.sleep(5s)
-  caller.stdout()
 }
 
 test "a line that comes in time during a stalled write counts" with scenarios {
@@ -1213,12 +1186,30 @@ test "a line that comes in time during a stalled write counts" with scenarios {
   )
 
   with_fixtures(two_matches, () => {
-    output = with_stalled_write(start_command("{with_book} --check-in 3s"), stall, [(2600ms, line)])
+    caller = start_command("{with_book} --check-in 3s")
+    caller.type_text("here Asha\nhere Chitra\n")
+    _ = tasks.sleep(2500ms)
+    stall_write(caller, "here Ben", stall, 100ms, () => caller.type_text("{line}\n"))
+    _ = tasks.sleep(5s)
+    output = caller.stdout()
     expect output.contains(news) and output.contains("Forfeited") == (line == "")
-    expect book_lines()[1..].map(written => "{written[10..]}")
-      == if line == "away Dev" { [] } else { [news] }
+    expect without_times(book_lines()[1..]) == if line == "away Dev" { [] } else { [news] }
   })
 }
+
+// Types `cause`, whose write to the book then takes `stall`, and does `act` that far into it. The
+// disk holds up the whole program meanwhile, and for up to a second more.
+fn stall_write(caller: HostProcess, cause: Str, stall: Duration, into_stall: Duration, act: fn()) {
+  scenarios.set_disk_fault(:stalled("book"))
+  caller.type_text("{cause}\n")
+  _ = tasks.sleep(into_stall)
+  act()
+  _ = tasks.sleep(stall - into_stall)
+  scenarios.set_disk_fault(:ok)
+}
+
+// This confirms Asha's score, and so starts a write.
+const bens_score = "score Ben 12-25"
 
 type Deadline = check_in | going_away | confirmation | closing
 type StallMillis = Int where 100 <= it <= 4000
@@ -1241,19 +1232,9 @@ fn lead_up_to(deadline: Deadline) -> HostProcess {
   caller
 }
 
-// Returns how long it is until that time today.
+// Returns how long it is until that time today, in UTC. It's negative if that has passed.
 fn time_until(time_of_day: Duration) -> Duration {
   time.date(Clock.now()).start_of_day() + time_of_day - Clock.now()
-}
-
-// Ben's score starts a write that takes `stall`, and the line is typed `part` of the way through.
-fn type_during_write(caller: HostProcess, line: Str, stall: Duration, part: Percent) {
-  scenarios.set_disk_fault(:stalled("book"))
-  caller.type_text("score Ben 12-25\n")
-  _ = tasks.sleep(stall * part / 100)
-  caller.type_text("{line}\n")
-  _ = tasks.sleep(stall - stall * part / 100)
-  scenarios.set_disk_fault(:ok)
 }
 
 test "however long a write stalls, a line that comes before any kind of deadline counts" (
@@ -1270,8 +1251,9 @@ test "however long a write stalls, a line that comes before any kind of deadline
 
   with_fixtures(two_matches, () => {
     caller = lead_up_to(deadline)
-    _ = tasks.sleep(time_until(19h + 1m) - 1ms * spare - 1ms * stall * part / 100)
-    type_during_write(caller, line, 1ms * stall, part)
+    into_stall = 1ms * stall * part / 100
+    _ = tasks.sleep(time_until(19h + 1m) - 1ms * spare - into_stall)
+    stall_write(caller, bens_score, 1ms * stall, into_stall, () => caller.type_text("{line}\n"))
     _ = tasks.sleep(10s)
     expect caller.stdout().contains(news)
   })
@@ -1281,7 +1263,7 @@ test "a line that comes after both a stalled write and its deadline is still lat
   with_fixtures(two_matches, () => {
     caller = lead_up_to(:check_in)
     _ = tasks.sleep(time_until(19h + each(58500ms, 59300ms)))
-    type_during_write(caller, "status", 900ms, 50)
+    stall_write(caller, bens_score, 900ms, 450ms, () => caller.type_text("status\n"))
     expect scenarios.becomes_true(2s, () => caller.stdout().contains("Still to call"))
     _ = tasks.sleep(max(time_until(19h + 60100ms), 10ms))
     caller.type_text("here Dev\n")
@@ -1300,8 +1282,15 @@ test "a score that comes during a stalled write shortens no time to confirm, and
     caller.type_text("{all_four_here}score Asha 25-12\n")
     if is_confirmation { caller.type_text("score Dev 3-25\n") }
     _ = tasks.sleep(1s)
-    ends = Clock.now() + 1ms * stall * part / 100 + 10s
-    type_during_write(caller, "score Chitra 25-3", 1ms * stall, part)
+    into_stall = 1ms * stall * part / 100
+    ends = Clock.now() + into_stall + 10s
+    stall_write(
+      caller,
+      bens_score,
+      1ms * stall,
+      into_stall,
+      () => caller.type_text("score Chitra 25-3\n"),
+    )
     _ = tasks.sleep(ends - Clock.now() - 50ms)
     expect caller.stdout().count("Chitra vs Dev. Check in") == 1
     expect not caller.stdout().contains("Disputed")
@@ -1312,12 +1301,8 @@ test "nobody forfeits if the night is closed in time, during a stalled write" wi
   with_fixtures(two_matches, () => {
     caller = lead_up_to(:check_in)
     _ = tasks.sleep(time_until(19h + 59500ms))
-    scenarios.set_disk_fault(:stalled("book"))
-    caller.type_text("score Ben 12-25\n")
-    _ = tasks.sleep(100ms)
-    end_night(caller, each(Ending.typed, :end_of_input, :signal))
-    _ = tasks.sleep(800ms)
-    scenarios.set_disk_fault(:ok)
+    ending = each(Ending.typed, :end_of_input, :signal)
+    stall_write(caller, bens_score, 900ms, 100ms, () => end_night(caller, ending))
     expect caller.wait_for_exit(2s) is not none
     expect caller.stdout().ends_with("1 played, 0 forfeited, 0 disputed, 1 carried over\n")
   })
