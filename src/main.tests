@@ -1,11 +1,16 @@
-// These tests run the real main on a simulated machine.
-import tasks
-import unix
+// Helpers for the tests in scenes/, which run the real main on a simulated machine. Each file there
+// has one subject.
 import server/scenarios { CommandResult, HostProcess, run_command, start_command }
 import ./samples { without_time }
 
+pub const usual = "night --boards 2 --closes 22:00"
+pub const with_book = "{usual} --book book"
+pub const two_matches = "Asha vs Ben\nChitra vs Dev\n"
+pub const four_players = "round robin: Asha, Ben, Chitra, Dev\n"
+pub const all_four_here = "here Asha\nhere Ben\nhere Chitra\nhere Dev\n"
+
 // Runs the scene at 19:00, with this fixture list in the file "night".
-fn with_fixtures(text: Str, scene: fn()) {
+pub fn with_fixtures(text: Str, scene: fn()) {
   scenarios.run(main, autostart: false, files: [("night", text.bytes)], () => {
     // Each step takes a few simulated milliseconds, which mustn't tip a printed time over a second.
     scenarios.move_clock(24h + time_until(19h + 500ms))
@@ -13,341 +18,16 @@ fn with_fixtures(text: Str, scene: fn()) {
   })
 }
 
-const usual = "night --boards 2 --closes 22:00"
+// Returns how long it is until that time today, in UTC. It's negative if that has passed.
+pub fn time_until(time_of_day: Duration) -> Duration {
+  time.date(Clock.now()).start_of_day() + time_of_day - Clock.now()
+}
 
-fn refusal(message: Str) -> CommandResult {
+pub fn refusal(message: Str) -> CommandResult {
   CommandResult { exit_code: 2, stderr: "carrom: {message}\n" }
 }
 
-// Plays a night that waits out every kind of time, and returns the lines that end those waits. A's
-// second match is never finished, so A's others wait until they no longer fit.
-fn timeline_with(options: Str) -> Text {
-  var output = ""
-  with_fixtures("A vs B\nC vs D\nA vs E\nA vs F\nA vs G\nA & H vs I & J", () => {
-    caller = start_command("{usual} {options}")
-    caller.type_text("here A\nhere B\nhere C\n")
-    _ = tasks.sleep(10m)
-    caller.type_text("score A 25-9\n")
-    _ = tasks.sleep(690s)
-    caller.type_text("here A\nhere E\n")
-    expect caller.wait_for_exit(3h) == 0
-    output = caller.stdout()
-  })
-
-  marks = ["Forfeited:", "Disputed:", "A vs E. Check in", "too long"]
-  output.lines().filter(line => marks.any(mark => line.contains(mark))).join("\n")
-}
-
-test "a night runs by itself between the lines that are typed" with scenarios {
-  with_fixtures("round robin: A, B, C", () => {
-    caller = start_command(usual)
-    _ = tasks.sleep(1m)
-    caller.type_text("here A\nhere B\n")
-    _ = tasks.sleep(20m)
-    caller.type_text("score A 25-9\nscore B 9-25\n")
-    _ = tasks.sleep(6m)
-    caller.type_text("here A\nhere Z\n")
-    expect caller.wait_for_exit(1h) == 0
-    expect caller.stderr() == "? Z has no fixtures tonight\n"
-    expect caller.stdout().lines().first_items(14).join("\n") == """
-      19:00:00 3 fixtures on 2 boards. The hall closes in 3h.
-      19:00:00 Type here NAME, away NAME, score NAME 25-12 (your own points first), status, standings or close
-      19:00:00 Board 1: A vs B. Check in within 5m.
-      19:01:00 Board 1: A vs B, waiting for B
-      19:01:00 Board 1: A vs B, under way
-      19:21:00 Board 1: A vs B, A reported 25-9, waiting for the other side
-      19:21:00 Played: A vs B, 25-9
-      19:26:00 Board 1: A vs C. Check in within 5m.
-      19:27:00 Board 1: A vs C, waiting for C
-      19:31:00 Forfeited: A vs C, walkover to A, C absent
-      19:31:00 Board 1: B vs C. Check in within 5m.
-      19:36:00 Carried over: B vs C, both sides were absent
-      19:36:00 The night is over
-
-      """
-  })
-}
-
-test "the hall closes on matches that are still being played" with scenarios {
-  with_fixtures("A vs B\nC vs D\nE vs F", () => {
-    caller = start_command(usual)
-    caller.type_text("here A\nhere B\nhere C\nhere D\n")
-    _ = tasks.sleep(179m)
-    caller.type_text("score C 25-0\n")
-    expect caller.wait_for_exit(2m) == 0
-    expect caller.stdout().contains("21:25:00 Carried over: 1 fixture, too long for the time left")
-    expect caller.stdout().contains("22:00:00 Carried over: A vs B, no score by closing")
-    expect caller.stdout().contains("22:00:00 Disputed: C vs D, C reported 25-0, unconfirmed")
-  })
-}
-
-test "close, or the end of the input, ends the night" with scenarios {
-  with_fixtures("round robin: A, B, C", () => {
-    ending = each("", "close\nhere A\n")
-    result = run_command(usual, input: "here A\nhere B\nscore A 5-9\nscore B 9-5\n{ending}")
-    expect result.exit_code == 0 and result.stderr == ""
-    expect result.stdout.ends_with("1 played, 0 forfeited, 0 disputed, 2 carried over\n")
-  })
-}
-
-test "a night doesn't begin without a good fixture list" with scenarios {
-  with_fixtures("# None yet\n", () => {
-    expect run_command(usual) == refusal("night has no fixtures")
-    scenarios.write_file("night", "A vs B\nA vs A\n")
-    expect run_command(usual) == refusal("night, line 2: a player can only be in a fixture once")
-    scenarios.remove_file("night")
-    expect run_command(usual) == refusal("\"night\": no such file or folder")
-  })
-}
-
-test "a night doesn't begin with a pair that's written without &" with scenarios {
-  (list, line) = each<(Text, Int)>(
-    ("Asha vs Ben\nAsha and Dev vs Chitra and Esi\n", 2),
-    ("round robin: Asha, Ben, Chitra AND Dev\n", 1),
-    ("round robin: Asha, Ben, and Chitra\n", 1),
-    ("Anand vs Sandra\nAndy K vs Roland\nAsha/Dev vs Chitra/Esi\n", 3),
-    ("A vs B  # singles and doubles, 7/1 + tea\n\nA + D vs B + E\nC and D vs A and B\n", 3),
-  )
-
-  advice = "pairs are written with &, and entrants are separated by commas"
-  with_fixtures(list, () => {
-    expect run_command(usual)
-      == refusal("night, line {line}: a name can't have /, + or \"and\": {advice}")
-  })
-}
-
-test "a player needn't type the accents in her name" with scenarios {
-  with_fixtures("Zoë vs José", () => {
-    result = run_command(usual, input: "here Zoe\nhere JOSE\nscore zoe 25-9\nscore Jose 9-25\n")
-    expect result.stderr == "" and result.stdout.contains("Played: Zoë vs José, 25-9\n")
-  })
-}
-
-test "a player who's listed with and without an accent is called to one board" with scenarios {
-  with_fixtures("Zoë vs Ben\nZoe vs Dev", () => {
-    output = run_command(usual).stdout
-    expect output.lines().filter(line => line.contains("Check in"))
-      == ["19:00:00 Board 1: Zoë vs Ben. Check in within 5m."]
-
-    (standings, _) = summary_in(output).cut_text("\n\n")
-    expect standings.lines()[1..].map(row => row.words().list()[1]) == ["Ben", "Dev", "Zoë"]
-  })
-}
-
-test "an accent doesn't let a player be in a fixture twice" with scenarios {
-  (list, line) = each<(Text, Int)>(
-    ("Asha vs Ben\nZoë vs ZOE\n", 2),
-    ("सुमन vs समन\nSøren vs Soren\nJosé & Ben vs Jose & Dev\n", 3),
-  )
-
-  with_fixtures(list, () => {
-    expect run_command(usual)
-      == refusal("night, line {line}: a player can only be in a fixture once")
-  })
-}
-
-test "a night doesn't begin with an option that's out of range" with scenarios {
-  with_fixtures("A vs B", () => {
-    for options in [
-      "--boards 0 --closes 22:00",
-      "--boards 1 --closes 10pm",
-      "--boards 1 --closes 22:00 --check-in 0s",
-      "--boards 1 --closes 22:00 --rest 25h",
-    ] {
-      result = run_command("night {options}")
-      expect result.exit_code == 2 and result.stdout == ""
-    }
-  })
-}
-
-// Starts and ends a night, with the clock in UTC moved to that time of day.
-fn start_at(time_of_day: Duration, arguments: Str) -> CommandResult {
-  scenarios.move_clock(time_until(time_of_day))
-  run_command(arguments)
-}
-
-test "a night doesn't begin if it would close tomorrow, over 12 hours away" with scenarios {
-  (start, closes, left) = each<(Duration, Text, Text)>(
-    (19h, "10:00", "15h"),
-    (21h + 59m, "10:00", "12h1m"),
-    (22h + 5m, "22:00", "23h55m"),
-  )
-
-  with_fixtures("A vs B", () => {
-    expect start_at(start, "night --boards 1 --closes {closes}") == refusal(
-      "the hall would close tomorrow, in {left}: --closes takes a 24-hour time, such as 22:00"
-    )
-  })
-}
-
-test "a night may close later today, or within 12 hours" with scenarios {
-  (start, closes, left) = each<(Duration, Text, Text)>(
-    (22h, "10:00", "12h"),
-    (9h, "10:00", "1h"),
-    (8h, "22:00", "14h"),
-    (19h, "01:00", "6h"),
-  )
-
-  with_fixtures("A vs B", () => {
-    result = start_at(start, "night --boards 1 --closes {closes}")
-    expect result.exit_code == 0 and result.stdout.contains("The hall closes in {left}.")
-  })
-}
-
-type Hour = Int where 0 <= it <= 23
-type HoursEast = Int where -12 <= it <= 14
-
-test "in any zone, a night is refused just if it closes tomorrow and over 12 hours away" (
-  start: Hour,
-  east: HoursEast,
-) with scenarios {
-  with_fixtures("A vs B", () => {
-    for closes in 0..24 {
-      in_utc = (start - east).floor_mod(24)
-      result =
-        start_at(1h * in_utc, "TZ=HALL{-east} night --boards 1 --closes {closes.zero_pad(2)}:00")
-      is_refused = closes <= start and 24 - start + closes > 12
-      expect result.exit_code == if is_refused { 2 } else { 0 }
-      expect result.stdout.is_empty() == is_refused
-    }
-  })
-}
-
-test "a bad list is reported ahead of a closing time that's too far away" with scenarios {
-  with_fixtures("A vs A", () => {
-    expect run_command("night --boards 1 --closes 10:00")
-      == refusal("night, line 1: a player can only be in a fixture once")
-  })
-}
-
-// Each option has a time of its own, which shows in a different line.
-test "each option sets its own time" with scenarios {
-  times = "--rest 7m --check-in 2m --confirm 3m --singles 11m --doubles 23m"
-  expect timeline_with(times) == """
-    19:02:00 Forfeited: C vs D, walkover to C, D absent
-    19:13:00 Disputed: A vs B, A reported 25-9, unconfirmed
-    19:20:00 Board 1: A vs E. Check in within 2m.
-    21:35:00 Carried over: 1 fixture, too long for the time left
-    21:47:00 Carried over: 2 fixtures, too long for the time left
-    """
-}
-
-test "an option that's left out has its default, whatever the others are" with scenarios {
-  (option, changes) = each<(Text, List<(Text, Text)>)>(
-    ("", []),
-    ("--rest 6m", [("19:20", "19:21")]),
-    ("--confirm 6m", [("19:20", "19:21"), ("19:15", "19:16")]),
-    ("--singles 31m", [("21:25", "21:24")]),
-    ("--doubles 41m", [("21:15", "21:14")]),
-  )
-
-  var expected = """
-    19:05:00 Forfeited: C vs D, walkover to C, D absent
-    19:15:00 Disputed: A vs B, A reported 25-9, unconfirmed
-    19:20:00 Board 1: A vs E. Check in within 5m.
-    21:15:00 Carried over: 1 fixture, too long for the time left
-    21:25:00 Carried over: 2 fixtures, too long for the time left
-    """
-  for (usual_time, changed_time) in changes {
-    expected = expected.replace(usual_time, changed_time)
-  }
-
-  expect timeline_with(option) == expected
-}
-
-test "a signal closes the night, with its summary" with scenarios {
-  (signal, exit_code) = each<(unix.SignalKind, Int)>((:int, 130), (:term, 143), (:hup, 129))
-  with_fixtures("round robin: A, B, C", () => {
-    caller = start_command(usual)
-    caller.type_text("here A\nhere B\nscore A 5-9\nscore B 9-5\n")
-    _ = tasks.sleep(6m)
-    caller.type_text("here A\n")
-    caller.signal(signal)
-    expect caller.wait_for_exit(1s) == exit_code
-    expect caller.stdout().ends_with("1 played, 0 forfeited, 0 disputed, 2 carried over\n")
-  })
-}
-
-test "the caller stops if nobody can see its calls" with scenarios {
-  with_fixtures("A vs B", () => {
-    caller = start_command(usual)
-    caller.close_output()
-    caller.type_text("here A\n")
-    expect caller.wait_for_exit(1s) == 3
-    expect caller.stderr().starts_with("carrom: output was lost")
-  })
-}
-
-// Ctrl-C does this to `carrom … | tee log`.
-test "the summary survives a signal that also ends the output's reader" with scenarios {
-  with_fixtures("A vs B\nA vs C", () => {
-    caller = start_command(usual)
-    caller.type_text("here A\nhere B\nscore A 5-9\nscore B 9-5\n")
-    _ = tasks.sleep(1m)
-    caller.close_output()
-    caller.signal(:int)
-    expect caller.wait_for_exit(1s) == 130
-    expect caller.stderr().contains("\nPlayed\nA vs B  5-9\n")
-  })
-}
-
-fn summary_in(output: Str) -> Text { output.cut_text("\nSingles standings\n").1 else "" }
-
-test "wherever the output is lost, the summary counts every line that was typed" with scenarios {
-  lines: List<Text> = ["here A\n", "here B\n", "score A 5-9\n", "score B 9-5\n"]
-  answered = each(0..5)
-  ending = each("", "close\n")
-  with_fixtures("A vs B\nA vs C", () => {
-    expected = summary_in(run_command(usual, input: lines.join("")).stdout)
-    caller = start_command(usual)
-    caller.type_text(lines[..answered].join(""))
-    _ = tasks.sleep(1s)
-    caller.close_output()
-    caller.type_text(lines[answered..].join("") + ending)
-    caller.close_input()
-    expect caller.wait_for_exit(1s) == 3
-    expect expected.contains("A vs B  5-9") and summary_in(caller.stderr()) == expected
-  })
-}
-
-test "players at several boards can type at the same time" with scenarios {
-  with_fixtures("A vs B\nC vs D\nA & C vs B & D", () => {
-    caller = start_command("{usual} --check-in 5s --rest 1s")
-    players: List<(Text, Text)> = [("A", "25-1"), ("B", "1-25"), ("C", "2-25"), ("D", "25-2")]
-    _ = simulate(only: [], () => tasks.map(players, ((name, score)) => {
-      caller.type_text("here {name}\n")
-      _ = tasks.sleep(2s)
-      caller.type_text("score {name} {score}\n")
-    }))
-
-    expect caller.wait_for_exit(1h) == 0
-    expect caller.stdout().contains("\nPlayed\nA vs B  25-1\nC vs D  2-25\n")
-    expect caller.stdout().count("Board 1: A & C vs B & D. Check in") == 1
-  })
-}
-
-test "a refusal doesn't repeat control characters to the terminal" with scenarios {
-  with_fixtures("A vs B", () => {
-    result = run_command(usual, input: "here \u{1b}[2J\n")
-    expect result.stderr == "? \u{fffd}[2J has no fixtures tonight\n"
-  })
-}
-
-test "a night needs its boards and its closing time, and a report needs its book" with scenarios {
-  (options, missing) = each<(Text, Text)>(
-    ("--closes 22:00", "--boards"),
-    ("--book book --boards 2", "--closes"),
-    ("--report", "--book"),
-  )
-
-  with_fixtures("A vs B", () => {
-    expect run_command("night {options}") == refusal("{missing} is needed (see --help)")
-  })
-}
-
-const four_players = "round robin: Asha, Ben, Chitra, Dev\n"
-
-fn report_on(list: Str, book: Str) -> CommandResult {
+pub fn report_on(list: Str, book: Str) -> CommandResult {
   var result = CommandResult {}
   with_fixtures(list, () => {
     scenarios.write_file("book", book)
@@ -356,6 +36,132 @@ fn report_on(list: Str, book: Str) -> CommandResult {
   })
 
   result
+}
+
+pub type Ending = typed | end_of_input | signal | lost_output | closing_time
+
+pub fn end_night(caller: HostProcess, ending: Ending) {
+  match ending {
+    :typed => caller.type_text("close\n")
+    :end_of_input => caller.close_input()
+    :signal => caller.signal(:int)
+    :lost_output => {
+      caller.close_output()
+      caller.type_text("status\n")
+    }
+    :closing_time => {}
+  }
+}
+
+pub fn lines_of(text: Str) -> List<Text> { text.lines().map(line => "{line}") }
+
+pub fn without_times(lines: [Text]) -> List<Text> { lines.map(line => without_time(line)) }
+
+// Returns the lines that come between the welcome and any summary.
+pub fn news_in(output: Str) -> List<Text> { copy lines_of(output.cut_text("\n\n").0)[2..] }
+
+pub fn summary_in(output: Str) -> Text { output.cut_text("\nSingles standings\n").1 else "" }
+
+// Puts today's date before lines that begin with a time of day, as the book has them.
+pub fn dated(lines: [Str]) -> List<Text> { lines.map(line => "{time.date(Clock.now())}T{line}") }
+
+// Writes a book whose lines begin with a time of day, and are dated today.
+pub fn write_book(lines: [Str]) { scenarios.write_file("book", "{dated(lines).join("\n")}\n") }
+
+pub fn book_lines() -> List<Text> {
+  lines_of(scenarios.read_file("book") else panic("there's no book"))
+}
+
+// Leaves a book of three lines, a minute after the kill.
+fn kill_after_one_result() {
+  caller = start_command(with_book)
+  caller.type_text(all_four_here)
+  _ = tasks.sleep(20m)
+  caller.type_text("score Asha 25-12\nscore Ben 12-25\n")
+  expect scenarios.becomes_true(1s, () => caller.stdout().contains("Played: Asha vs Ben, 25-12"))
+  caller.signal(:kill)
+  _ = tasks.sleep(1m)
+}
+
+fn results_in(lines: [Text]) -> List<Text> {
+  labels = ["Played:", "Forfeited:", "Disputed:"]
+  without_times(lines).filter(line => labels.any(label => line.starts_with(label)))
+}
+
+type Millis = Int where 0 <= it <= 400_000
+
+fn away_notice(name: Str) -> Text { "{name} is away, and won't be called until they type here" }
+
+fn back_notice(name: Str) -> Text {
+  "{name} is in the hall, and should check in again when called"
+}
+
+// Returns the lines of the book that standard error lists.
+fn listed_lines(caller: HostProcess) -> List<Text> {
+  lines_of(caller.stderr().cut_text("these lines:\n").1 else "")
+}
+
+const earlier_result = "2026-12-10T19:24:20Z Played: Asha vs Ben, 25-12"
+
+// What an editor does to one line of the book.
+table Fate      | is_lost: Bool {
+  kept          | false
+  doubled       | false
+  spaced_out    | false
+  annotated     | false
+  dropped       | true
+  commented_out | true
+  cut_short     | true
+  capitalized   | true
+}
+
+fn Fate.applied_to(self, line: Str) -> Text {
+  match self {
+    :kept => "{line}\n"
+    :doubled => "{line}\r{line}\r"
+    :spaced_out => "\n\t{line.replace(" ", "  ").replace(",", " ,")} \r\n"
+    :annotated => "{line}#2nd try\n"
+    :dropped => ""
+    :commented_out => "# {line}\n"
+    :cut_short => "{line[..line.size - 1]}\n"
+    :capitalized => "{line.replace("Asha", "ASHA")}\n"
+  }
+}
+
+// Types `cause`, whose write to the book then takes `stall`, and does `act` that far into it. The
+// disk holds up the whole program meanwhile, and for up to a second more.
+fn stall_write(caller: HostProcess, cause: Str, stall: Duration, into_stall: Duration, act: fn()) {
+  scenarios.set_disk_fault(:stalled("book"))
+  caller.type_text("{cause}\n")
+  _ = tasks.sleep(into_stall)
+  act()
+  _ = tasks.sleep(stall - into_stall)
+  scenarios.set_disk_fault(:ok)
+}
+
+// This confirms Asha's score, and so starts a write.
+const bens_score = "score Ben 12-25"
+
+type Deadline = check_in | going_away | confirmation | closing
+
+type StallMillis = Int where 100 <= it <= 4000
+type Percent = Int where 1 <= it <= 99
+
+// In each of these nights, Dev's line is due at 19:01:00.
+fn lead_up_to(deadline: Deadline) -> HostProcess {
+  closes = if deadline is :closing { "19:01" } else { "22:00" }
+  scenarios.move_clock(500ms)
+  caller = start_command(
+    "night --book book --boards 2 --closes {closes} --singles 1s --confirm 59s "
+      + if deadline is :closing { "--check-in 1s" } else { "--check-in 59s" }
+  )
+  caller.type_text("here Asha\nhere Ben\nhere Chitra\n")
+  if deadline is :confirmation | :closing { caller.type_text("here Dev\n") }
+  if deadline is :closing { _ = tasks.sleep(10s) }
+  if deadline is :confirmation | :closing { caller.type_text("score Chitra 25-3\n") }
+  _ = tasks.sleep(10s)
+  caller.type_text("score Asha 25-12\n")
+  caller
 }
 
 test "a report is the summary of every night in the book" with scenarios {
@@ -493,20 +299,6 @@ test "a report doesn't create a book" with scenarios {
   })
 }
 
-const with_book = "{usual} --book book"
-
-// Puts today's date before lines that begin with a time of day, as the book has them.
-fn dated(lines: [Str]) -> List<Text> { lines.map(line => "{time.date(Clock.now())}T{line}") }
-
-// Writes a book whose lines begin with a time of day, and are dated today.
-fn write_book(lines: [Str]) { scenarios.write_file("book", "{dated(lines).join("\n")}\n") }
-
-fn lines_of(text: Str) -> List<Text> { text.lines().map(line => "{line}") }
-fn without_times(lines: [Text]) -> List<Text> { lines.map(line => without_time(line)) }
-
-// Returns the lines that come between the welcome and any summary.
-fn news_in(output: Str) -> List<Text> { copy lines_of(output.cut_text("\n\n").0)[2..] }
-
 test "a night goes on from the results in the book" with scenarios {
   with_fixtures("round robin: A, B, C\nD vs E\nD vs F", () => {
     write_book([
@@ -625,23 +417,6 @@ test "a match goes back on its board, though its players are resting and it does
   })
 }
 
-fn book_lines() -> List<Text> {
-  lines_of(scenarios.read_file("book") else panic("there's no book"))
-}
-
-const all_four_here = "here Asha\nhere Ben\nhere Chitra\nhere Dev\n"
-
-// Leaves a book of three lines, a minute after the kill.
-fn kill_after_one_result() {
-  caller = start_command(with_book)
-  caller.type_text(all_four_here)
-  _ = tasks.sleep(20m)
-  caller.type_text("score Asha 25-12\nscore Ben 12-25\n")
-  expect scenarios.becomes_true(1s, () => caller.stdout().contains("Played: Asha vs Ben, 25-12"))
-  caller.signal(:kill)
-  _ = tasks.sleep(1m)
-}
-
 test "a killed night is taken up where it stopped, and rests run on" with scenarios {
   with_fixtures(four_players, () => {
     kill_after_one_result()
@@ -686,21 +461,6 @@ test "a match that was under way needs its board a minute later, but not in a we
     expect news_in(run_command(one_board).stdout)[1]
       == "19:21:00 Board 1: Chitra vs Dev. Check in within 5m."
   })
-}
-
-type Ending = typed | end_of_input | signal | lost_output | closing_time
-
-fn end_night(caller: HostProcess, ending: Ending) {
-  match ending {
-    :typed => caller.type_text("close\n")
-    :end_of_input => caller.close_input()
-    :signal => caller.signal(:int)
-    :lost_output => {
-      caller.close_output()
-      caller.type_text("status\n")
-    }
-    :closing_time => {}
-  }
 }
 
 test "however the night closes, one side's score is a dispute in the book" with scenarios {
@@ -772,11 +532,6 @@ test "a slow disk costs nobody their check-in" with scenarios {
   })
 }
 
-fn results_in(lines: [Text]) -> List<Text> {
-  labels = ["Played:", "Forfeited:", "Disputed:"]
-  without_times(lines).filter(line => labels.any(label => line.starts_with(label)))
-}
-
 // `simulate` tries a kill, a power cut and a failing disk at each file operation.
 test "whatever fails, the book opens with each announced result once, and whole" with scenarios {
   with_fixtures("A vs B\nC vs D\nE vs F\nG vs H", () => {
@@ -838,8 +593,6 @@ test "however nights and a report overlap, each announced result is in the book"
   })
 }
 
-type Millis = Int where 0 <= it <= 400_000
-
 test "whenever a night is killed and begun again, nobody's rest is shorter" (
   finished: Millis,
   killed: Millis,
@@ -861,12 +614,6 @@ test "whenever a night is killed and begun again, nobody's rest is shorter" (
     _ = tasks.sleep(1200ms)
     expect second.stdout().contains("A vs C. Check in")
   })
-}
-
-fn away_notice(name: Str) -> Text { "{name} is away, and won't be called until they type here" }
-
-fn back_notice(name: Str) -> Text {
-  "{name} is in the hall, and should check in again when called"
 }
 
 test "a withdrawn match is called afresh when its player is back" with scenarios {
@@ -1031,13 +778,6 @@ test "a player who goes away as the others check in either plays or is withdrawn
   })
 }
 
-const two_matches = "Asha vs Ben\nChitra vs Dev\n"
-
-// Returns the lines of the book that standard error lists.
-fn listed_lines(caller: HostProcess) -> List<Text> {
-  lines_of(caller.stderr().cut_text("these lines:\n").1 else "")
-}
-
 test "the lines of a book that's emptied or removed are listed, and it's left so" with scenarios {
   left = each<Text?>("", none)
   with_fixtures(two_matches, () => {
@@ -1085,8 +825,6 @@ test "lost lines are listed before those that couldn't be written" with scenario
   })
 }
 
-const earlier_result = "2026-12-10T19:24:20Z Played: Asha vs Ben, 25-12"
-
 test "an earlier night's line that's lost is listed, even after Ctrl-C" with scenarios {
   with_fixtures(two_matches, () => {
     scenarios.write_file("book", "{earlier_result}\n")
@@ -1109,31 +847,6 @@ test "a copy of the book that loses nothing is kept, with no warning" with scena
     expect caller.wait_for_exit(1s) == 0 and caller.stderr() == ""
     expect scenarios.read_file("book") == edited
   })
-}
-
-// What an editor does to one line of the book.
-table Fate      | is_lost: Bool {
-  kept          | false
-  doubled       | false
-  spaced_out    | false
-  annotated     | false
-  dropped       | true
-  commented_out | true
-  cut_short     | true
-  capitalized   | true
-}
-
-fn Fate.applied_to(self, line: Str) -> Text {
-  match self {
-    :kept => "{line}\n"
-    :doubled => "{line}\r{line}\r"
-    :spaced_out => "\n\t{line.replace(" ", "  ").replace(",", " ,")} \r\n"
-    :annotated => "{line}#2nd try\n"
-    :dropped => ""
-    :commented_out => "# {line}\n"
-    :cut_short => "{line[..line.size - 1]}\n"
-    :capitalized => "{line.replace("Asha", "ASHA")}\n"
-  }
 }
 
 test "whatever is saved over the book, and however the night ends, just what it lacks is listed" (
@@ -1195,46 +908,6 @@ test "a line that comes in time during a stalled write counts" with scenarios {
     expect output.contains(news) and output.contains("Forfeited") == (line == "")
     expect without_times(book_lines()[1..]) == if line == "away Dev" { [] } else { [news] }
   })
-}
-
-// Types `cause`, whose write to the book then takes `stall`, and does `act` that far into it. The
-// disk holds up the whole program meanwhile, and for up to a second more.
-fn stall_write(caller: HostProcess, cause: Str, stall: Duration, into_stall: Duration, act: fn()) {
-  scenarios.set_disk_fault(:stalled("book"))
-  caller.type_text("{cause}\n")
-  _ = tasks.sleep(into_stall)
-  act()
-  _ = tasks.sleep(stall - into_stall)
-  scenarios.set_disk_fault(:ok)
-}
-
-// This confirms Asha's score, and so starts a write.
-const bens_score = "score Ben 12-25"
-
-type Deadline = check_in | going_away | confirmation | closing
-type StallMillis = Int where 100 <= it <= 4000
-type Percent = Int where 1 <= it <= 99
-
-// In each of these nights, Dev's line is due at 19:01:00.
-fn lead_up_to(deadline: Deadline) -> HostProcess {
-  closes = if deadline is :closing { "19:01" } else { "22:00" }
-  scenarios.move_clock(500ms)
-  caller = start_command(
-    "night --book book --boards 2 --closes {closes} --singles 1s --confirm 59s "
-      + if deadline is :closing { "--check-in 1s" } else { "--check-in 59s" }
-  )
-  caller.type_text("here Asha\nhere Ben\nhere Chitra\n")
-  if deadline is :confirmation | :closing { caller.type_text("here Dev\n") }
-  if deadline is :closing { _ = tasks.sleep(10s) }
-  if deadline is :confirmation | :closing { caller.type_text("score Chitra 25-3\n") }
-  _ = tasks.sleep(10s)
-  caller.type_text("score Asha 25-12\n")
-  caller
-}
-
-// Returns how long it is until that time today, in UTC. It's negative if that has passed.
-fn time_until(time_of_day: Duration) -> Duration {
-  time.date(Clock.now()).start_of_day() + time_of_day - Clock.now()
 }
 
 test "however long a write stalls, a line that comes before any kind of deadline counts" (
@@ -1308,101 +981,6 @@ test "nobody forfeits if the night is closed in time, during a stalled write" wi
   })
 }
 
-test "a list is refused if a name has the word vs, even with no space beside the &" with scenarios {
-  advice = "expected a fixture, such as Asha vs Ben"
-  expect report_on("Asha vs Ben\nround robin: ak&pj, rm&vs kumar\n", "")
-    == refusal("night, line 2: {advice}")
-  with_fixtures("ak&vs vs pj&rm\n", () => {
-    expect run_command(usual) == refusal("night, line 1: {advice}")
-  })
-}
-
-test "VS is still a name" with scenarios {
-  stdout = """
-
-    Doubles standings
-    #  Name     Points  Won  Drawn  Lost  For  Against
-    1  ak & VS       2    1      0     0   25       12
-    2  pj & rm       0    0      0     1   12       25
-
-    Played
-    ak & VS vs pj & rm  25-12
-
-    1 fixture: 1 played, 0 forfeited, 0 disputed, 0 carried over
-
-    """
-  expect report_on("ak&VS vs pj&rm\n", "2026-12-10T19:24:20Z Played: ak & VS vs pj & rm, 25-12\n")
-    == CommandResult { stdout }
-}
-
-test "a list is refused if a name has # before a digit" with scenarios {
-  advice = "a name can't have #, and a comment can begin with # and a space"
-  list = "  #1 seed is Asha\nAsha vs Ben # 2nd leg, board #3\nBen vs Raj#2\nAsha and Dev vs Ben\n"
-  expect report_on(list, "") == refusal("night, line 3: {advice}")
-  with_fixtures("round robin: Asha, Ben, Raj #1, Raj #2, Dev\n", () => {
-    expect run_command(usual) == refusal("night, line 1: {advice}")
-  })
-}
-
-test "other comments in a list, and all of a book's, may have # before a digit" with scenarios {
-  book = "2026-12-10T19:24:20Z Played: Asha vs Ben, 25-12 #2nd try\n"
-  stdout = """
-
-    Singles standings
-    #  Name  Points  Won  Drawn  Lost  For  Against
-    1  Asha       2    1      0     0   25       12
-    2  Ben        0    0      0     1   12       25
-
-    Played
-    Asha vs Ben  25-12
-
-    1 fixture: 1 played, 0 forfeited, 0 disputed, 0 carried over
-
-    """
-  expect report_on("#1 seed is Asha\nAsha vs Ben #final, board #3\n", book)
-    == CommandResult { stdout }
-}
-
-const two_rajs = "Raj „Striker“ Rao vs Ben\nRaj \"Striker\" Rao vs Dev\n"
-
-test "a player who's listed with two styles of quote is called to one board" with scenarios {
-  with_fixtures(two_rajs, () => {
-    result = run_command(usual, input: "here Raj «Striker» Rao\n")
-    expect result.stderr == "" and result.stdout.count("Check in") == 1
-    expect result.stdout.contains("Board 1: Raj „Striker“ Rao vs Ben, waiting for Ben\n")
-  })
-}
-
-test "a book may have other styles of quote than the list" with scenarios {
-  book = """
-    2026-12-10T19:24:20Z Played: Raj «Striker» Rao vs Ben, 25-12
-    2026-12-10T19:58:00Z Played: Raj \u{201f}Striker\u{ff02} Rao vs Dev, 25-20
-
-    """
-  stdout = """
-
-    Singles standings
-    #  Name               Points  Won  Drawn  Lost  For  Against
-    1  Raj „Striker“ Rao       4    2      0     0   50       32
-    2  Dev                     0    0      0     1   20       25
-    3  Ben                     0    0      0     1   12       25
-
-    Played
-    Raj „Striker“ Rao vs Ben  25-12
-    Raj „Striker“ Rao vs Dev  25-20
-
-    2 fixtures: 2 played, 0 forfeited, 0 disputed, 0 carried over
-
-    """
-  expect report_on(two_rajs, book) == CommandResult { stdout }
-}
-
-test "a style of quote or dash doesn't let a player be in a fixture twice" with scenarios {
-  with_fixtures("Ann ‚Ace‛ D＇Souza―Rao−Lee vs Ann ‹Ace› D'Souza－Rao-Lee\n", () => {
-    expect run_command(usual) == refusal("night, line 1: a player can only be in a fixture once")
-  })
-}
-
 test "sides that tie on points, difference and points scored share a place" with scenarios {
   book = """
     2026-12-10T19:24:20Z Played: Asha vs Ben, 20-10
@@ -1430,50 +1008,6 @@ test "sides that tie on points, difference and points scored share a place" with
 
     """
   expect report_on("Asha vs Ben\nChitra vs Dev\nEsi vs Farid\n", book) == CommandResult { stdout }
-}
-
-test "a pair is in alphabetical order, whatever its case and accents" with scenarios {
-  book = """
-    2026-12-10T19:24:20Z Played: Ben & Asha vs Zed & Emile, 25-7
-    2026-12-10T19:35:00Z Forfeited: Emile & Zed vs Chitra & Dev, walkover to Zed & Emile, Dev & Chitra absent
-
-    """
-  stdout = """
-
-    Doubles standings
-    #  Name          Points  Won  Drawn  Lost  For  Against
-    1  asha & Ben         2    1      0     0   25        7
-    2  Émile & zed        2    1      0     1    7       25
-    3  Chitra & Dev       0    0      0     1    0        0
-
-    Played
-    Émile & zed vs asha & Ben  7-25
-
-    Forfeited
-    Émile & zed vs Chitra & Dev  walkover to Émile & zed, Chitra & Dev absent
-
-    Carried over
-    asha & Ben vs Chitra & Dev  # not played yet
-
-    3 fixtures: 1 played, 1 forfeited, 0 disputed, 1 carried over
-
-    """
-  expect report_on("Round Robin: zed & Émile, Ben&asha, Dev & Chitra\n", book)
-    == CommandResult { stdout }
-}
-
-test "a list's bad line is counted by any line ending, and is reported before the book's"
-    with scenarios {
-  list = "\u{feff}# week 1\rAsha vs Ben  # replay\r\nChitra vs Dev\u{2028}Asha & Ben vs Esi\n"
-  with_fixtures(list, () => {
-    scenarios.write_file("book", "nonsense\n")
-    expect run_command(with_book)
-      == refusal("night, line 4: a fixture has one player on each side, or two on each")
-  })
-}
-
-test "a report needs a list with fixtures" with scenarios {
-  expect report_on("# nobody yet\n\n", "") == refusal("night has no fixtures")
 }
 
 test "a board beyond --boards stops a night, but not a report" with scenarios {
