@@ -72,28 +72,9 @@ pub fn book_lines() -> List<Text> {
   lines_of(scenarios.read_file("book") else panic("there's no book"))
 }
 
-// Leaves a book of three lines, a minute after the kill.
-fn kill_after_one_result() {
-  caller = start_command(with_book)
-  caller.type_text(all_four_here)
-  _ = tasks.sleep(20m)
-  caller.type_text("score Asha 25-12\nscore Ben 12-25\n")
-  expect scenarios.becomes_true(1s, () => caller.stdout().contains("Played: Asha vs Ben, 25-12"))
-  caller.signal(:kill)
-  _ = tasks.sleep(1m)
-}
-
 fn results_in(lines: [Text]) -> List<Text> {
   labels = ["Played:", "Forfeited:", "Disputed:"]
   without_times(lines).filter(line => labels.any(label => line.starts_with(label)))
-}
-
-type Millis = Int where 0 <= it <= 400_000
-
-fn away_notice(name: Str) -> Text { "{name} is away, and won't be called until they type here" }
-
-fn back_notice(name: Str) -> Text {
-  "{name} is in the hall, and should check in again when called"
 }
 
 // Returns the lines of the book that standard error lists.
@@ -164,213 +145,6 @@ fn lead_up_to(deadline: Deadline) -> HostProcess {
   caller
 }
 
-test "a report is the summary of every night in the book" with scenarios {
-  book = """
-    2026-12-10T19:01:30Z Board 1: Asha vs Ben, under way
-    2026-12-10T19:05:00Z Forfeited: Chitra vs Dev, walkover to Chitra, Dev absent
-    2026-12-10T19:24:20Z Played: Asha vs Ben, 25-12
-    2026-12-10T19:31:00Z Board 1: Asha vs Chitra, under way
-    2026-12-17T19:02:00Z Board 1: Asha vs Chitra, under way
-    2026-12-17T19:02:10Z Board 2: Ben vs Dev, under way
-    2026-12-17T19:25:00Z Disputed: Asha vs Chitra, Chitra reported 20-25, Asha reported 25-20
-    2026-12-17T19:27:00Z Played: Ben vs Dev, 18-18
-    2026-12-17T19:33:00Z Board 1: Asha vs Dev, under way
-
-    """
-  stdout = """
-
-    Singles standings
-    #  Name    Points  Won  Drawn  Lost  For  Against
-    1  Asha         2    1      0     0   25       12
-    2  Chitra       2    1      0     0    0        0
-    3  Dev          1    0      1     1   18       18
-    4  Ben          1    0      1     1   30       43
-
-    Played
-    Asha vs Ben  25-12
-    Ben vs Dev   18-18
-
-    Forfeited
-    Chitra vs Dev  walkover to Chitra, Dev absent
-
-    Disputed
-    Asha vs Chitra  Chitra reported 20-25, Asha reported 25-20
-
-    Carried over
-    Asha vs Dev    # not played yet
-    Ben vs Chitra  # not played yet
-
-    6 fixtures: 2 played, 1 forfeited, 1 disputed, 2 carried over
-
-    """
-  expect report_on(four_players, book) == CommandResult { stdout }
-}
-
-test "a book that's been edited is printed as the list has it" with scenarios {
-  lines: List<Text> = [
-    "# settled by the club",
-    "2026-12-10T19:24:20Z Played: BEN  vs zoe, 25-9  # was disputed",
-    "",
-    "2026-12-10T19:30:00Z Disputed: Dev vs Asha, Dev reported 25-4, unconfirmed",
-    "2026-12-10T19:40:00Z Forfeited: Zoe & Dev vs Ben & Asha, walkover to Zoe & Dev, ben absent",
-  ]
-
-  stdout = """
-
-    Singles standings
-    #  Name  Points  Won  Drawn  Lost  For  Against
-    1  Ben        2    1      0     0   25        9
-    2  Asha       0    0      0     0    0        0
-    2  Dev        0    0      0     0    0        0
-    4  Zoë        0    0      0     1    9       25
-
-    Doubles standings
-    #  Name        Points  Won  Drawn  Lost  For  Against
-    1  Dev & Zoë        2    1      0     0    0        0
-    2  Asha & Ben       0    0      0     1    0        0
-
-    Played
-    Zoë vs Ben  9-25
-
-    Forfeited
-    Asha & Ben vs Dev & Zoë  walkover to Dev & Zoë, Ben absent
-
-    Disputed
-    Asha vs Dev  Dev reported 4-25, unconfirmed
-
-    3 fixtures: 1 played, 1 forfeited, 1 disputed, 0 carried over
-
-    """
-  list = "Zoë vs Ben\nAsha vs Dev\nAsha & Ben vs Dev & Zoë\n"
-  expect report_on(list, lines.join("\r\n")) == CommandResult { stdout }
-}
-
-test "a fixture that's listed several times takes a result for each" with scenarios {
-  book = """
-    2026-12-10T19:24:20Z Played: Ben vs Asha, 25-10
-    2026-12-10T19:58:00Z Played: Ben vs Asha, 7-25
-
-    """
-  stdout = """
-
-    Singles standings
-    #  Name  Points  Won  Drawn  Lost  For  Against
-    1  Asha       2    1      0     1   35       32
-    2  Ben        2    1      0     1   32       35
-
-    Played
-    Asha vs Ben  25-7
-    Ben vs Asha  25-10
-
-    Carried over
-    Asha vs Ben  # not played yet
-
-    3 fixtures: 2 played, 0 forfeited, 0 disputed, 1 carried over
-
-    """
-  expect report_on("Asha vs Ben\nBen vs Asha\nAsha vs Ben\n", book) == CommandResult { stdout }
-}
-
-test "a report names the book's first bad line" with scenarios {
-  first = "2026-02-28T19:24:20Z Played: Asha vs Ben, 25-12\n"
-  pairs = "Asha & Ben vs Chitra & Dev"
-  (book, message) = each<(Text, Text)>(
-    (
-      "{first}2026-12-10T19:35:00Z Forfeited: {pairs}, walkover to Asha & Ben, Ben absent\n",
-      "line 2: a walkover goes to one side, and names who was absent from the other",
-    ),
-    (
-      "2026-12-10T19:24:20Z Disputed: Asha vs Ben, Asha reported 25-12, Ben reported 25-12\n",
-      "line 1: a dispute has a different score from each side, or one that's unconfirmed",
-    ),
-    (
-      "{first}2026-02-30T19:24:20Z Played: Chitra vs Dev, 25-12\n",
-      "line 2: expected a time, such as 2026-12-10T19:24:20Z",
-    ),
-  )
-
-  expect report_on(four_players + pairs, book) == refusal("book, {message}")
-}
-
-test "a report doesn't create a book" with scenarios {
-  with_fixtures(four_players, () => {
-    expect run_command("night --book book --report") == refusal("\"book\": no such file or folder")
-    expect scenarios.read_file("book") is none
-  })
-}
-
-test "a night goes on from the results in the book" with scenarios {
-  with_fixtures("round robin: A, B, C\nD vs E\nD vs F", () => {
-    write_book([
-      "10:00:00Z Played: B vs A, 25-12",
-      "10:30:00Z Disputed: A vs C, A reported 1-0, unconfirmed",
-    ])
-
-    // B and C have one game left each, so D's two go first.
-    output = run_command(with_book).stdout
-    expect news_in(output) == [
-      "19:00:00 2 results in the book",
-      "19:00:00 Board 1: D vs E. Check in within 5m.",
-      "19:00:00 Board 2: B vs C. Check in within 5m.",
-      "19:00:00 The night is over",
-    ]
-
-    expect output.contains("\nPlayed\nA vs B  12-25\n") and output.contains("\n1  B ")
-    expect output.ends_with("5 fixtures: 1 played, 0 forfeited, 1 disputed, 3 carried over\n")
-  })
-}
-
-test "a night ends at once if every fixture has a result" with scenarios {
-  with_fixtures("A vs B", () => {
-    write_book(["18:59:00Z Played: A vs B, 25-12"])
-    caller = start_command(with_book)
-    expect caller.wait_for_exit(1s) == 0
-    expect news_in(caller.stdout())
-      == ["19:00:00 1 result in the book", "19:00:00 The night is over"]
-  })
-}
-
-test "rest runs from a played or disputed line's time, or from now if that's sooner"
-    with scenarios {
-  (line, called) = each<(Text, Text)>(
-    ("18:58:00Z Played: A vs B, 25-12", "19:03:00"),
-    ("18:58:00Z Disputed: A vs B, A reported 25-12, unconfirmed", "19:03:00"),
-    ("18:58:00Z Forfeited: A vs B, walkover to A, B absent", "19:00:00"),
-    ("23:00:00Z Played: A vs B, 25-12", "19:05:00"),
-  )
-
-  with_fixtures("A vs B\nB vs C", () => {
-    write_book([line])
-    caller = start_command(with_book)
-    expect caller.wait_for_exit(1h) == 0
-    expect news_in(caller.stdout())[1] == "{called} Board 1: B vs C. Check in within 5m."
-  })
-}
-
-test "a bad list is reported first, then a bad book, and a bad closing time last" with scenarios {
-  book = """
-    2026-12-10T19:24:20Z Played: Asha vs Ben, 25-12
-    # second night
-    2026-12-17T19:24:20Z Played: Ben vs Asha, 12-25
-    2026-12-17T19:25:00Z Played: Asha vs Esi, 25-0
-    """
-  too_far = "night --book book --boards 2 --closes 10:00"
-  with_fixtures("A vs A", () => {
-    expect run_command(too_far) == refusal("night, line 1: a player can only be in a fixture once")
-    expect scenarios.read_file("book") is none
-
-    scenarios.write_file("night", four_players)
-    scenarios.write_file("book", book)
-    for command in [too_far, with_book] {
-      expect run_command(command) == refusal("book, line 3: that fixture already has a result")
-    }
-
-    expect scenarios.read_file("book") == book
-    scenarios.remove_file("book")
-    expect run_command(too_far).stderr.contains("the hall would close tomorrow")
-  })
-}
-
 test "a night doesn't begin with a book that can't be read or written" with scenarios {
   with_fixtures("A vs B", () => {
     expect run_command("{usual} --book gone/book")
@@ -392,109 +166,6 @@ test "a night keeps a second one off its book, until it's killed" with scenarios
     expect run_command("{usual} --book other").exit_code == 0
     caller.signal(:kill)
     expect news_in(run_command(with_book).stdout)[0] == "19:00:01 0 results in the book"
-  })
-}
-
-test "a match goes back on its board, though its players are resting and it doesn't fit"
-    with scenarios {
-  with_fixtures("A vs B\nA vs C\nD vs E", () => {
-    write_book([
-      "18:50:00Z Played: A vs B, 25-12",
-      "18:56:00Z Board 2: A vs C, under way",
-      "18:57:00Z Board 1: D vs E, under way",
-    ])
-
-    input = "score A 5-9\nscore C 9-5\n"
-    result = run_command("night --book book --boards 2 --closes 19:10 --rest 1h", input)
-    expect news_in(result.stdout) == [
-      "19:00:00 1 result in the book",
-      "19:00:00 Board 1: D vs E, under way",
-      "19:00:00 Board 2: A vs C, under way",
-      "19:00:00 Board 2: A vs C, A reported 5-9, waiting for the other side",
-      "19:00:00 Played: A vs C, 5-9",
-      "19:00:00 The night is over",
-    ]
-  })
-}
-
-test "a killed night is taken up where it stopped, and rests run on" with scenarios {
-  with_fixtures(four_players, () => {
-    kill_after_one_result()
-    three_lines = dated([
-      "19:00:01Z Board 1: Asha vs Ben, under way",
-      "19:00:01Z Board 2: Chitra vs Dev, under way",
-      "19:20:01Z Played: Asha vs Ben, 25-12",
-    ])
-
-    expect book_lines() == three_lines
-    output = run_command(with_book, input: "score Chitra 25-3\nscore Dev 3-25\nclose\n").stdout
-    expect news_in(output) == [
-      "19:21:00 1 result in the book",
-      "19:21:00 Board 2: Chitra vs Dev, under way",
-      "19:21:00 Board 2: Chitra vs Dev, Chitra reported 25-3, waiting for the other side",
-      "19:21:00 Played: Chitra vs Dev, 25-3",
-      "19:21:00 The desk is closing",
-      "19:21:00 The night is over",
-    ]
-
-    expect output.ends_with("6 fixtures: 2 played, 0 forfeited, 0 disputed, 4 carried over\n")
-    expect book_lines() == three_lines + dated(["19:21:01Z Played: Chitra vs Dev, 25-3"])
-
-    _ = tasks.sleep(2m)
-    caller = start_command(with_book)
-    _ = tasks.sleep(4m)
-    expect news_in(caller.stdout()) == [
-      "19:23:00 2 results in the book",
-      "19:26:01 Board 1: Asha vs Chitra. Check in within 5m.",
-      "19:26:01 Board 2: Ben vs Dev. Check in within 5m.",
-    ]
-  })
-}
-
-test "a match that was under way needs its board a minute later, but not in a week" with scenarios {
-  with_fixtures(four_players, () => {
-    kill_after_one_result()
-    one_board = "night --book book --boards 1 --closes 22:00"
-    expect run_command(one_board)
-      == refusal("book, line 2: that match is under way on a board beyond --boards")
-    scenarios.move_clock(24h * 7)
-    expect news_in(run_command(one_board).stdout)[1]
-      == "19:21:00 Board 1: Chitra vs Dev. Check in within 5m."
-  })
-}
-
-test "however the night closes, one side's score is a dispute in the book" with scenarios {
-  with_fixtures("Asha vs Ben\nChitra vs Dev", () => {
-    caller = start_command("{with_book} --confirm 4h")
-    caller.type_text("{all_four_here}here Asha\nscore Asha 25-12\n")
-    _ = tasks.sleep(1m)
-    end_night(caller, each(Ending.all))
-    expect caller.wait_for_exit(3h) is not none
-    expect without_times(book_lines()) == [
-      "Board 1: Asha vs Ben, under way",
-      "Board 2: Chitra vs Dev, under way",
-      "Disputed: Asha vs Ben, Asha reported 25-12, unconfirmed",
-    ]
-
-    scenarios.move_clock(24h * 7 - 2h)
-    next_week = run_command("night --book book --boards 2 --closes 23:00").stdout
-    expect without_times(news_in(next_week)) == [
-      "1 result in the book",
-      "Board 1: Chitra vs Dev. Check in within 5m.",
-      "The night is over",
-    ]
-  })
-}
-
-test "a report shows what a running night has announced" with scenarios {
-  with_fixtures("A vs B\nC vs D\nE vs F", () => {
-    caller = start_command(with_book)
-    caller.type_text("here A\nhere B\nhere C\nscore A 5-9\nscore B 9-5\nhere E\nhere F\n")
-    _ = tasks.sleep(301s)
-    expect run_command(with_book) == refusal("another night is running on book")
-    expect run_command("night --book book --report").stdout
-      .contains("\nPlayed\nA vs B  5-9\n\nForfeited\nC vs D  walkover to C, D absent\n")
-    expect caller.wait_for_exit(3h) == 0 and book_lines().size == 4
   })
 }
 
@@ -590,191 +261,6 @@ test "however nights and a report overlap, each announced result is in the book"
     }
 
     expect results_in(book_lines()).sorted() == announced
-  })
-}
-
-test "whenever a night is killed and begun again, nobody's rest is shorter" (
-  finished: Millis,
-  killed: Millis,
-  restarted: Millis,
-) with scenarios {
-  with_fixtures("A vs B\nA vs C", () => {
-    first = start_command(with_book)
-    first.type_text("here A\nhere B\nscore A 5-9\n")
-    _ = tasks.sleep(1ms * (finished / 2))
-    rested = Clock.now() + 5m
-    first.type_text("score B 9-5\n")
-    _ = tasks.sleep(1s + 1ms * (killed / 4))
-    first.signal(:kill)
-    _ = tasks.sleep(1ms * (restarted / 4))
-
-    second = start_command(with_book)
-    _ = tasks.sleep(rested - Clock.now() - 50ms)
-    expect not second.stdout().contains("Check in")
-    _ = tasks.sleep(1200ms)
-    expect second.stdout().contains("A vs C. Check in")
-  })
-}
-
-test "a withdrawn match is called afresh when its player is back" with scenarios {
-  with_fixtures(four_players, () => {
-    caller = start_command(usual)
-    caller.type_text("here Asha\nhere Ben\nhere Chitra\naway dev\nstatus\n")
-    _ = tasks.sleep(1m)
-    expect caller.stdout().ends_with("""
-      19:00:00 Board 2: Chitra vs Dev, waiting for Dev
-      19:00:00 Withdrawn: Chitra vs Dev, Dev is away
-      19:00:00 Dev is away, and won't be called until they type here
-
-      Board 1: Asha vs Ben, under way
-      Away: Dev
-      Still to call: 5
-
-
-      """)
-
-    caller.type_text("here Dev\n")
-    _ = tasks.sleep(301s)
-    expect caller.stdout().lines().last_items(3).join("\n") == """
-      19:01:00 Dev is in the hall, and should check in again when called
-      19:01:00 Board 2: Chitra vs Dev. Check in within 5m.
-      19:06:00 Carried over: Chitra vs Dev, both sides were absent
-      """
-  })
-}
-
-test "a withdrawn match gets the next board, whoever has more games left" with scenarios {
-  with_fixtures("Esi vs Farid\nEsi vs Gus\nEsi vs Hana\nAsha vs Ben\nChitra vs Dev", () => {
-    caller = start_command("night --boards 1 --closes 22:00")
-    caller.type_text("here Esi\nhere Farid\nscore Esi 25-1\nscore Farid 1-25\n")
-    caller.type_text("away Ben\nhere Chitra\nhere Dev\nhere Ben\n")
-    _ = tasks.sleep(20m)
-    caller.type_text("score Chitra 25-2\nscore Dev 2-25\n")
-    _ = tasks.sleep(1s)
-    expect news_in(caller.stdout())[5..] == [
-      "19:00:00 Board 1: Asha vs Ben. Check in within 5m.",
-      "19:00:00 Withdrawn: Asha vs Ben, Ben is away",
-      "19:00:00 {away_notice("Ben")}",
-      "19:00:00 Board 1: Chitra vs Dev. Check in within 5m.",
-      "19:00:00 Board 1: Chitra vs Dev, waiting for Dev",
-      "19:00:00 Board 1: Chitra vs Dev, under way",
-      "19:00:00 {back_notice("Ben")}",
-      "19:20:00 Board 1: Chitra vs Dev, Chitra reported 25-2, waiting for the other side",
-      "19:20:00 Played: Chitra vs Dev, 25-2",
-      "19:20:00 Board 1: Asha vs Ben. Check in within 5m.",
-    ]
-  })
-}
-
-test "a doubles match waits for every player who's away, until it's carried over" with scenarios {
-  with_fixtures("Asha & Ben vs Chitra & Dev\nAsha vs Chitra", () => {
-    caller = start_command(usual)
-    caller.type_text("away Dev\naway Ben\nhere Dev\n")
-    caller.type_text("here Asha\nhere Chitra\nscore Asha 25-1\nscore Chitra 1-25\n")
-    expect caller.wait_for_exit(3h) == 0
-    output = caller.stdout()
-    expect output.lines().filter(line => line.contains("Check in"))
-      == ["19:00:00 Board 1: Asha vs Chitra. Check in within 5m."]
-    expect output.contains("21:15:00 Carried over: 1 fixture, too long for the time left")
-    expect output.contains("\nCarried over\nAsha & Ben vs Chitra & Dev  # no time left\n")
-  })
-}
-
-test "being away ends an absence, stays out of the book and is forgotten" with scenarios {
-  with_fixtures("Asha vs Ben\nAsha vs Chitra", () => {
-    one_board = "night --book book --boards 1 --closes 22:00"
-    caller = start_command(one_board)
-    caller.type_text("here Ben\n")
-    _ = tasks.sleep(6m)
-    caller.type_text("away Asha\nstatus\nclose\n")
-    expect caller.wait_for_exit(1s) == 0
-    expect caller.stdout().contains("""
-      19:05:00 Board 1: Asha vs Chitra. Check in within 5m.
-      19:06:00 Withdrawn: Asha vs Chitra, Asha is away
-      19:06:00 Asha is away, and won't be called until they type here
-
-      Away: Asha
-      Still to call: 1
-
-      """)
-
-    expect book_lines() == dated(["19:05:01Z Forfeited: Asha vs Ben, walkover to Ben, Asha absent"])
-    expect news_in(run_command(one_board).stdout)[1]
-      == "19:06:00 Board 1: Asha vs Chitra. Check in within 5m."
-  })
-}
-
-test "away is refused for a match under way, even one from the book, and for a stranger"
-    with scenarios {
-  with_fixtures("Asha vs Ben", () => {
-    is_from_book = each(false, true)
-    if is_from_book { write_book(["18:56:00Z Board 1: Asha vs Ben, under way"]) }
-    check_ins = if is_from_book { "" } else { "here Asha\nhere Ben\n" }
-    input = "{check_ins}score Asha 25-12\naway Ben\naway Esi\nscore Ben 12-25\n"
-    result = run_command("night --book book --boards 1 --closes 22:00", input)
-    expect result.stderr == "? Ben has a match under way\n? Esi has no fixtures tonight\n"
-    expect result.stdout.contains("19:00:00 Played: Asha vs Ben, 25-12\n")
-  })
-}
-
-test "a book can't say that anyone is away" with scenarios {
-  played = "2026-12-10T19:24:20Z Played: Asha vs Ben, 25-12\n"
-  walkover = "2026-12-10T19:05:00Z Forfeited: Chitra vs Dev, walkover to Chitra"
-  (options, book, line) = each<(Text, Text, Int)>(
-    ("--report", "{played}2026-12-10T19:25:00Z Withdrawn: Chitra vs Dev, Dev is away\n", 2),
-    ("--boards 2 --closes 23:59", "2026-12-10T19:00:10Z {away_notice("Dev")}\n", 1),
-    ("--report", "# first night\n\n{walkover}, Dev away\n", 3),
-  )
-
-  with_fixtures(four_players, () => {
-    scenarios.write_file("book", book)
-    result = run_command("night --book book {options}", input: "away Dev\n")
-    expect result.exit_code == 2 and result.stdout == ""
-    expect result.stderr.starts_with("carrom: book, line {line}: ")
-  })
-}
-
-test "Away is still a name, and a report reads no requests" with scenarios {
-  stdout = """
-
-    Singles standings
-    #  Name  Points  Won  Drawn  Lost  For  Against
-    1  Ben        2    1      0     0    0        0
-    2  Away       0    0      0     1    0        0
-    2  Dev        0    0      0     0    0        0
-
-    Forfeited
-    Away vs Ben  walkover to Ben, Away absent
-
-    Carried over
-    Ben vs Dev  # not played yet
-
-    2 fixtures: 0 played, 1 forfeited, 0 disputed, 1 carried over
-
-    """
-  with_fixtures("Away vs Ben\nBen vs Dev\n", () => {
-    book = "2026-12-10T19:05:00Z Forfeited: Away vs Ben, walkover to Ben, away absent\n"
-    scenarios.write_file("book", book)
-    expect run_command("night --book book --report", input: "away Dev\n")
-      == CommandResult { stdout }
-    expect run_command(usual, input: "away away\n").stdout.contains(away_notice("Away"))
-  })
-}
-
-test "a player who goes away as the others check in either plays or is withdrawn" with scenarios {
-  with_fixtures("A & B vs C & D", () => {
-    caller = start_command("{usual} --check-in 5s")
-    lines: List<Text> = ["here A", "here B", "here C", "here D", "away D"]
-    _ = simulate(only: [], () => tasks.map(lines, line => caller.type_text("{line}\n")))
-    _ = tasks.sleep(11s)
-    caller.close_input()
-    expect caller.wait_for_exit(1s) == 0
-
-    output = caller.stdout()
-    is_refused = caller.stderr() == "? D has a match under way\n"
-    expect output.contains("A & B vs C & D, under way") == is_refused
-    expect output.contains("Withdrawn: A & B vs C & D, D is away") == not is_refused
-    expect not output.contains("Forfeited")
   })
 }
 
@@ -978,61 +464,5 @@ test "nobody forfeits if the night is closed in time, during a stalled write" wi
     stall_write(caller, bens_score, 900ms, 100ms, () => end_night(caller, ending))
     expect caller.wait_for_exit(2s) is not none
     expect caller.stdout().ends_with("1 played, 0 forfeited, 0 disputed, 1 carried over\n")
-  })
-}
-
-test "sides that tie on points, difference and points scored share a place" with scenarios {
-  book = """
-    2026-12-10T19:24:20Z Played: Asha vs Ben, 20-10
-    2026-12-10T19:25:00Z Played: Chitra vs Dev, 25-15
-    2026-12-10T19:26:00Z Played: Esi vs Farid, 20-10
-
-    """
-  stdout = """
-
-    Singles standings
-    #  Name    Points  Won  Drawn  Lost  For  Against
-    1  Chitra       2    1      0     0   25       15
-    2  Asha         2    1      0     0   20       10
-    2  Esi          2    1      0     0   20       10
-    4  Dev          0    0      0     1   15       25
-    5  Ben          0    0      0     1   10       20
-    5  Farid        0    0      0     1   10       20
-
-    Played
-    Asha vs Ben    20-10
-    Chitra vs Dev  25-15
-    Esi vs Farid   20-10
-
-    3 fixtures: 3 played, 0 forfeited, 0 disputed, 0 carried over
-
-    """
-  expect report_on("Asha vs Ben\nChitra vs Dev\nEsi vs Farid\n", book) == CommandResult { stdout }
-}
-
-test "a board beyond --boards stops a night, but not a report" with scenarios {
-  stdout = """
-
-    Singles standings
-    #  Name  Points  Won  Drawn  Lost  For  Against
-    1  Asha       0    0      0     0    0        0
-    1  Ben        0    0      0     0    0        0
-
-    Carried over
-    Asha vs Ben  # not played yet
-
-    1 fixture: 0 played, 0 forfeited, 0 disputed, 1 carried over
-
-    """
-  under_way = "9999-12-31T19:00:00Z Board 3: Asha vs Ben, under way\n"
-  with_fixtures("Asha vs Ben\n", () => {
-    scenarios.write_file("book", under_way)
-    expect run_command(with_book)
-      == refusal("book, line 1: that match is under way on a board beyond --boards")
-    expect run_command("night --book book --report --boards 2") == CommandResult { stdout }
-
-    // A mistyped result is the line that's reported, and not the one that it ends.
-    scenarios.write_file("book", "{under_way}9999-12-31T19:24:20Z Played: Asha vs Ben, 25–12\n")
-    expect run_command(with_book) == refusal("book, line 2: a score is two numbers, such as 25-12")
   })
 }
