@@ -23,10 +23,12 @@ pub fn time_until(time_of_day: Duration) -> Duration {
   time.date(Clock.now()).start_of_day() + time_of_day - Clock.now()
 }
 
+// What a command gives if it can't start.
 pub fn refusal(message: Str) -> CommandResult {
   CommandResult { exit_code: 2, stderr: "carrom: {message}\n" }
 }
 
+// Runs --report, and checks that it leaves the book as it was.
 pub fn report_on(list: Str, book: Str) -> CommandResult {
   var result = CommandResult {}
   with_fixtures(list, () => {

@@ -10,6 +10,8 @@ import signal
 import subprocess
 import time
 
+from helpers import start_night
+
 HOLD, RELEASE, END_OF_INPUT = "\x13", "\x11", "\x04"
 CHECK_IN = 3  # seconds
 
@@ -34,12 +36,10 @@ class Terminal:
 def night(fixtures, options="", stdout=None):
     with open("night", "w") as file:
         file.write(fixtures)
-    closes = time.strftime("%H:%M", time.gmtime(time.time() + 7200))
-    options = f"night --boards 1 --closes {closes} --check-in {CHECK_IN}s --rest 2s {options}".split()
     ours, theirs = pty.openpty()
-    caller = subprocess.Popen(
-        [os.environ["PROGRAM"], *options],
-        stdin=theirs, stdout=stdout or theirs, stderr=theirs, env={**os.environ, "TZ": "UTC"},
+    caller = start_night(
+        f"--boards 1 --check-in {CHECK_IN}s --rest 2s {options}",
+        stdin=theirs, stdout=stdout or theirs, stderr=theirs,
     )
     try:
         terminal = Terminal(ours, caller)
@@ -91,8 +91,8 @@ with night("A vs B\n", stdout=subprocess.PIPE) as terminal:
     terminal.caller.send_signal(signal.SIGINT)
     terminal.wait_for("1 fixture: 0 played, 0 forfeited, 0 disputed, 1 carried over")
 
-# The input ends after the deadline, while the desk is stuck, so closing gives the walkover. It isn't
-# announced, since the book has been replaced and the write fails.
+# The input ends after the deadline, while the desk is stuck, so closing gives the walkover. It
+# isn't announced, since the book has been replaced and the write fails.
 with night("A vs B\n", "--book book") as terminal:
     terminal.type("here A\n")
     terminal.wait_for("Board 1: A vs B, waiting for B")

@@ -9,17 +9,16 @@ import resource
 import subprocess
 import time
 
+from helpers import start_night
+
 PLAYERS = int(os.environ.get("PLAYERS", 24))
 FIXTURES = PLAYERS * (PLAYERS - 1) // 2
 LINE = re.compile(r"[-\d]{10}T[:\d]{8}Z (Board \d: \d+ vs \d+, under way|Played: .*, 25-12)")
-os.environ["TZ"] = "UTC"
 
 
 def start(book="book", **options):
-    closes = time.strftime("%H:%M", time.gmtime(time.time() + 7200))
-    arguments = f"night --book {book} --boards 4 --closes {closes} --rest 0s".split()
-    return subprocess.Popen(
-        [os.environ["PROGRAM"], *arguments],
+    return start_night(
+        f"--book {book} --boards 4 --rest 0s",
         stdin=subprocess.PIPE, stdout=subprocess.PIPE, stderr=subprocess.PIPE, text=True, **options,
     )
 

@@ -13,9 +13,14 @@ import subprocess
 import sys
 import time
 
+from helpers import start_night
+
 CHECK_IN, BEN_COMES, STALL = 4, 2.5, 1.8  # seconds
 FILE_CALLS = "%file,%fstat,%fstatfs,pwrite64,preadv2,flock,fchmod,close"
-os.environ["TZ"] = "UTC"
+
+# The caller's reader gives way to its other tasks after some number of lines. With these ahead of
+# Dev's, it needs several turns to reach that, and the desk has to wait for them all.
+BLANK_LINES = b"\n" * 3000
 
 
 def night(name, tracing, is_signaled=False):
@@ -23,10 +28,9 @@ def night(name, tracing, is_signaled=False):
     folder = pathlib.Path(name)
     folder.mkdir()
     (folder / "night").write_text("Asha vs Ben\nChitra vs Dev\n")
-    closes = time.strftime("%H:%M", time.gmtime(time.time() + 7200))
-    options = f"night --book book --boards 2 --closes {closes} --check-in {CHECK_IN}s".split()
-    with open(folder / "out", "w") as out, subprocess.Popen(
-        ["strace", "-D", "-o", "calls", *tracing, os.environ["PROGRAM"], *options],
+    with open(folder / "out", "w") as out, start_night(
+        f"--book book --boards 2 --check-in {CHECK_IN}s",
+        under=["strace", "-D", "-o", "calls", *tracing],
         stdin=subprocess.PIPE, stdout=out, cwd=folder, bufsize=0,
     ) as caller:
         while caller.poll() is None and "Dev. Check in" not in (folder / "out").read_text():
@@ -35,7 +39,7 @@ def night(name, tracing, is_signaled=False):
         time.sleep(BEN_COMES)
         caller.stdin.write(b"here Ben\n")
         time.sleep(0.2)
-        caller.stdin.write(b"\n" * 3000 + b"here Dev\n")
+        caller.stdin.write(BLANK_LINES + b"here Dev\n")
         if is_signaled:
             time.sleep(0.5)
             caller.terminate()
