@@ -1,15 +1,105 @@
 # Carrom Club Night Caller
-Calls a round robin's matches to free boards as results arrive. It looks after check-ins, rest,
-absences and disputed scores, and ends the night with the standings and an account of every fixture.
+This program runs a carrom club's night, when there are more matches to play than boards. You give
+it the fixtures, and it calls each match to a free board. Players check in and report their scores
+at its keyboard. It looks after rests, absences and disputed scores, and ends the night with the
+standings and an account of every fixture.
 
-## Running a night
-`stet build` writes the program to tmp/main. List the fixtures, and start it:
+Its rules of fairness are proved, such as that nobody is called to two boards at once or before
+their rest is over. Reading what people write, printing, and keeping results on disk are only
+tested. The last sections, from [What's proved](#whats-proved) on, say exactly which is which.
 
-    cat > thursday.txt <<'END'
+## A short night
+Build the program, list three players who each play the others, and start a night on one board. This
+one has no rests, and closes in three hours. A club would give its own time, as in `--closes 22:00`.
+
+    stet build
+    echo 'round robin: Asha, Ben, Chitra' > thursday.txt
+    tmp/main thursday.txt --boards 1 --rest 0s --closes "$(date -d '+3 hours' +%H:%M)"
+
+Then type the lines that are marked with `>`, without the mark. Each side reports **its own points
+first**. In the second match both claim to have won, so it's disputed and stays out of the
+standings.
+
+    19:00:00 3 fixtures on 1 board. The hall closes in 3h.
+    19:00:00 Type here NAME, away NAME, score NAME 25-12 (your own points first), status, standings or close
+    19:00:00 Board 1: Asha vs Ben. Check in within 5m.
+    > here Asha
+    19:01:10 Board 1: Asha vs Ben, waiting for Ben
+    > here Ben
+    19:01:30 Board 1: Asha vs Ben, under way
+    > score Asha 25-12
+    19:24:00 Board 1: Asha vs Ben, Asha reported 25-12, waiting for the other side
+    > score Ben 12-25
+    19:24:20 Played: Asha vs Ben, 25-12
+    19:24:20 Board 1: Asha vs Chitra. Check in within 5m.
+    > here Asha
+    19:25:00 Board 1: Asha vs Chitra, waiting for Chitra
+    > here Chitra
+    19:25:10 Board 1: Asha vs Chitra, under way
+    > score Asha 25-20
+    19:50:00 Board 1: Asha vs Chitra, Asha reported 25-20, waiting for the other side
+    > score Chitra 25-20
+    19:50:30 Disputed: Asha vs Chitra, Asha reported 25-20, Chitra reported 20-25
+    19:50:30 Board 1: Ben vs Chitra. Check in within 5m.
+    > close
+    19:52:00 The desk is closing
+    19:52:00 The night is over
+
+    Singles standings
+    #  Name    Points  Won  Drawn  Lost  For  Against
+    1  Asha         2    1      0     0   25       12
+    2  Chitra       0    0      0     0    0        0
+    3  Ben          0    0      0     1   12       25
+
+    Played
+    Asha vs Ben  25-12
+
+    Disputed
+    Asha vs Chitra  Asha reported 25-20, Chitra reported 20-25
+
+    Carried over
+    Ben vs Chitra  # the night closed early
+
+    3 fixtures: 1 played, 0 forfeited, 1 disputed, 1 carried over
+
+That night saved nothing, but the lines under "Carried over" can be pasted into the next night's
+list. To keep the results, use [a book](#several-nights-on-one-book).
+
+## At the desk
+The program, which this page calls the caller, understands six kinds of line.
+
+| Type | To |
+|-|-|
+| `here Asha` | check in after a call. Play begins when all the match's players have |
+| `away Asha` | step away without forfeiting, until `here Asha` |
+| `score Asha 25-12` | report a score, **with your own points first**. Ben then types `score Ben 12-25` |
+| `status` | see the boards, who's absent or away, and how much is left |
+| `standings` | see the tables so far |
+| `close` | end the night early, as Ctrl-C and the end of the input also do |
+
+If one side has checked in when the time runs out, and the other hasn't, it wins by walkover.
+
+None of a player's matches is called while they're away, though those still count as games left, and
+are carried over as others are. If one has been called, it's withdrawn. If it's under way, `away` is
+refused. A withdrawn match has waited its turn, so once none of its players is away it goes ahead of
+the others, and everyone checks in afresh. It still has to fit, its players have to be free and
+rested, and with an absent player it only gets a spare board.
+
+### Warnings
+- Scores are shown in the fixture's order, whoever typed them. In Asha vs Ben, `score Ben 12-25` is
+  shown as `Ben reported 25-12`, and needs no correcting.
+- An abandoned match keeps its board until the night closes, unless someone reports a score. With
+  `--book`, a restart within two hours of its start puts it back on that board.
+- Ctrl-Z pauses check-ins and rests until `fg`. Don't use `bg`: the time then runs on, while what's
+  typed goes to the shell, so players can lose by walkover.
+- To keep the output, run the caller under `script night.log`, and not through `| tee`. That hides a
+  held terminal from the caller, so a player can forfeit a call that nobody saw.
+
+## The fixture list
+Each line of the list is a round robin or one fixture, of singles or doubles.
+
     round robin: Asha, Ben, Chitra, Dev   # each plays all the others, and pairs work too
     Asha & Ben vs Chitra & Dev            # one fixture
-    END
-    tmp/main thursday.txt --boards 2 --closes 22:00
 
 Write pairs with `&`, and separate entrants with commas. A list is refused, with the number of its
 first bad line, if a name has `/`, `+`, the whole word `and` in any case, or the word `vs` in lower
@@ -35,52 +125,15 @@ others stay distinct.
 | `"` | `“ ” „ ‟ « » ＂` |
 | `-` | `‐ ‑ ‒ – — ― − －`, which are U+2010 to U+2015, U+2212 and U+FF0D |
 
-Apart from invisible characters, any other misspelling in the list makes a new player.
+Apart from invisible characters, any other misspelling in the list makes a new player. So
+`R. K. Sharma` and `R.K. Sharma` are two people, and so are `1. Asha` and `2. Asha`.
+
+## Options and exit codes
+A night needs `--boards`, which is how many boards there are, and `--closes`.
 
 `--closes` takes a 24-hour time, and means the next time that the local clock shows it. It's refused
-if that's after today and also over 12 hours away, as `--closes 10:00` is at 19:00. A bad list is
-reported first. Exactly 12 hours is allowed, and so is any time later today, so `--closes 10:00`
-typed at 09:00 means this morning.
-
-The caller announces matches, and players type at its keyboard:
-
-| Type | To |
-|-|-|
-| `here Asha` | check in after a call. Play begins when all the match's players have |
-| `away Asha` | step away without forfeiting, until `here Asha` |
-| `score Asha 25-12` | report a score, **with your own points first**. Ben then types `score Ben 12-25` |
-| `status` | see the boards, who's absent or away, and how much is left |
-| `standings` | see the tables so far |
-| `close` | end the night early, as Ctrl-C and the end of the input also do |
-
-    19:00:00 Board 1: Asha vs Ben. Check in within 5m.
-    19:00:00 Board 2: Chitra vs Dev. Check in within 5m.
-    19:01:10 Board 1: Asha vs Ben, waiting for Ben
-    19:01:30 Board 1: Asha vs Ben, under way
-    19:02:00 Board 2: Chitra vs Dev, waiting for Dev
-    19:05:00 Forfeited: Chitra vs Dev, walkover to Chitra, Dev absent
-    19:24:00 Board 1: Asha vs Ben, Asha reported 25-12, waiting for the other side
-    19:24:20 Played: Asha vs Ben, 25-12
-
-Scores are shown in the fixture's order, whoever typed them. In Asha vs Ben, `score Ben 12-25` is
-shown as `Ben reported 25-12`, and needs no correcting.
-
-An abandoned match keeps its board until the night closes, unless someone reports a score. With
-`--book`, a restart within two hours of its start puts it back on that board.
-
-None of a player's matches is called while they're away, though those still count as games left, and
-are carried over as others are. If one has been called, it's withdrawn. If it's under way, `away` is
-refused.
-
-    19:30:00 Board 2: Ben vs Dev. Check in within 5m.
-    19:31:00 Withdrawn: Ben vs Dev, Dev is away
-    19:31:00 Dev is away, and won't be called until they type here
-    19:40:00 Dev is in the hall, and should check in again when called
-    19:40:00 Board 2: Ben vs Dev. Check in within 5m.
-
-A withdrawn match has waited its turn, so once none of its players is away it goes ahead of the
-others, and everyone checks in afresh. It still has to fit, its players have to be free and rested,
-and with an absent player it only gets a spare board.
+if that's after today and also over 12 hours away, as `--closes 10:00` is at 19:00. Exactly 12 hours
+is allowed, and so is any time later today, so `--closes 10:00` typed at 09:00 means this morning.
 
 | Option | Default | The time |
 |-|-|-|
@@ -88,13 +141,6 @@ and with an absent player it only gets a spare board.
 | `--check-in` | 5m | to check in after a call |
 | `--confirm` | 5m | for the second side to report a score |
 | `--singles`, `--doubles` | 30m, 40m | to allow for a match, after its check-in |
-
-Without `--book` nothing is saved, and the lines under "Carried over" can be pasted into the next
-night's list. To keep the output, run it under `script night.log`, and not through `| tee`, which
-hides a held terminal from the caller.
-
-Ctrl-Z pauses check-ins and rests until `fg`. Don't use `bg`: the time then runs on, while what's
-typed goes to the shell, so players can lose by walkover.
 
 The exit code is 1 if the input broke, 2 if the night couldn't begin, 3 if output was lost, and 4 if
 the book has lost lines or a write to it failed. Lost output ends the night, and the summary goes to
@@ -137,13 +183,14 @@ A week later, or after a crash, the same command goes on from there:
 no result carried over as `not played yet`. It reads no input, changes no file and works while a
 night runs. It exits 2 if there's no book.
 
-**Editing.** Between runs, settle a dispute or mend a score by rewriting its line as `Played`. Blank
-lines, extra spaces and line endings are as in the list, and any `#` begins a comment. A line is bad
-if its time is invalid, no fixture is left for it, it couldn't have been announced, or its match
-would go back on a board beyond `--boards`. The caller then exits 2, names the first bad line, and
-leaves the book as it is. A bad list is reported before that, and a bad closing time after.
+### Editing the book
+Between runs, settle a dispute or mend a score by rewriting its line as `Played`. Blank lines, extra
+spaces and line endings are as in the list, and any `#` begins a comment. A line is bad if its time
+is invalid, no fixture is left for it, it couldn't have been announced, or its match would go back
+on a board beyond `--boards`. The caller then exits 2, names the first bad line, and leaves the book
+as it is. A bad list is reported first, then a bad book, and then a bad closing time.
 
-**Failures and limits.**
+### Failures and limits
 - A night doesn't begin, and exits 2, if the book can't be read or written, or another night is
   running on it. A night that was killed doesn't block the next.
 - If a write fails later, the night closes, prints its whole summary and exits 4. That summary can
@@ -151,7 +198,8 @@ leaves the book as it is. A bad list is reported before that, and a bad closing 
 - A slow disk never makes a line late. The caller can't tell when during a write a line came, so it
   takes it as in time for any deadline that passed meanwhile. A rest, or the time to confirm a
   score, still runs from when the line was read.
-- Don't edit the book during a night. The edit is kept, but the night's next write fails.
+- Don't edit the book during a night. The edit is kept, but the night's next write fails, even if an
+  identical copy was saved.
 - After its summary, a night checks that the book still has every line that it read or wrote. If
   not, it leaves the file as it is and exits 4. Standard error lists the lost lines in their order,
   and then any that couldn't be written. Put each back in its place, by its time. A rewritten line
@@ -200,7 +248,7 @@ code.
 The rules on check-ins, walkovers and scores are about what happens tonight. Results in the book are
 taken on trust.
 
-Outside that state:
+These are proved of the rest of the program.
 - A night only begins if its closing time is no later than today's date, or at most 12 hours away,
   by the clock as it's read then. That every other closing time is allowed is only tested.
 - Each side has one row in its table. Each played or forfeited match counts there once, for the
@@ -236,29 +284,31 @@ can't tell if a line is waiting in a pipe that has room, or in a later program, 
 - A line of the book is only applied to a fixture with the same sides, that has no result.
 
 ## What's only tested
-- The rest of a running night: that it asks for calls until there are none, wakes for each alarm,
-  reads the stopwatch every second, and times lines, signals and the end of the input by when they
-  came. It's tested on a simulated machine, with the output held up and the clock jumping at
-  generated times, and by the scripts in test/. One of those stops a real terminal and the program
-  itself, and two play a round robin of 100 players, one with every match withdrawn once.
-- That a slow disk makes no line late. It's tested with drawn stalls before each kind of deadline,
-  and by a script that has strace stall each call of one write in the built program.
-- Reading the options, the fixture list and the typed lines, and finding the closing time. That
-  includes which names are refused, and which spellings are one player. The proofs take the players
-  as the list was read.
-- That the desk passes each request on to the night, with the right player, score and time: whole
-  nights are compared with a plain model.
-- That going away adds nothing to the book, and that a restart forgets what was withdrawn.
-- That the book opens after a kill or a power cut, with every announced result once and whole. It's
-  tested with a kill, a power cut and a failing disk at each file operation of a simulated night,
-  and by a script that kills the built program. Keeping a second night out is tested in both ways.
-- That a night lists just the lines that its book has lost, and exits 4. It's tested with drawn
-  edits of the book, and each way to end a night.
-- That a match gets its line in the book when it gets under way.
-- That a book which the caller wrote opens with the same list. It's tested with names that are made
-  of the book's own words.
-- The words of the book's lines, which lines are bad, which fixture and time each gives, and which
-  matches go back on their boards. Drawn books are compared with a plain model, and drawn nights
-  with the books that they wrote. So that a result is found again after a restart, and that a
-  restart shortens no rest, are tested and not proved.
-- All that's printed, including the Points column and the account of every fixture.
+`stet prove` checks the proofs, and `stet test --scripts` runs the tests. Those in src/scenes/ run
+the whole program on a simulated machine, and the scripts in test/ run the built one. All that
+follows is tested and not proved.
+- A running night asks for calls until there are none, wakes for each alarm, reads the stopwatch
+  every second, and times lines, signals and the end of the input by when they came. The tests hold
+  the output up and make the clock jump at generated times. One script stops a real terminal and the
+  program itself, and two play a round robin of 100 players, one with every match withdrawn once.
+- A slow disk makes no line late. The tests stall a write before each kind of deadline, and a script
+  has strace stall each call of one write in the built program.
+- The options, the fixture list and the typed lines are read correctly, and the right closing time
+  is found. That includes which names are refused, and which spellings are one player. The proofs
+  take the players as the list was read.
+- The desk passes each request on to the night, with the right player, score and time. Whole nights
+  are compared with a plain model.
+- Going away adds nothing to the book, and a restart forgets what was withdrawn.
+- The book opens after a kill or a power cut, with every announced result once and whole. The tests
+  try a kill, a power cut and a failing disk at each file operation of a simulated night, and a
+  script kills the built program. Keeping a second night out is tested in both ways.
+- A night lists just the lines that its book has lost, and exits 4. The tests try generated edits of
+  the book, and each way to end a night.
+- A match gets its line in the book when it gets under way.
+- A book that the caller wrote opens with the same list, even if the names are made of the book's
+  own words.
+- The book's lines have the right words, the bad ones are refused, each gives the right fixture and
+  time, and the right matches go back on their boards. Generated books are compared with a plain
+  model, and generated nights with the books that they wrote. So it's only tested that a result is
+  found again after a restart, and that a restart shortens no rest.
+- What's printed is right, including the Points column and the account of every fixture.
